@@ -1,0 +1,19 @@
+test "every spine is made of whole steps, and lies level" {
+  for seed in 0..3000 {
+    scrap = Scrap(seed)
+    expect scrap.kind.steps.0 <= scrap.steps() <= scrap.kind.steps.1
+    expect scrap.spine[0].y.is_near(scrap.spine[scrap.steps()].y, 1e-9)
+    for i in 0..scrap.steps() {
+      expect scrap.spine[i].distance_to(scrap.spine[i + 1]).is_near(8.0, 1e-9)
+    }
+  }
+}
+
+test "every kind turns up" {
+  expect Set.of(List.filled_by(500, seed => Scrap(seed).kind)).size == Kind.all.size
+}
+
+test "the magnet holds an object by its metal" (seed: Int) {
+  scrap = Scrap(seed)
+  expect scrap.grip().distance_to_path(scrap.spine) < 1e-9
+}
