@@ -1,0 +1,104 @@
+// Comparing one object with one stretch of chalk.
+import ./chalk { Line, Stretch }
+import ./geometry { Point, Pose }
+import ./scrap { Scrap }
+
+// A weld is a blob on the line. Both ends of a piece have to come this near the middle of one.
+pub const weld_reach = 4.0
+
+// How far any point of a piece may stray from its point of the line.
+pub table Tolerance | label: Str | limit: F64 {
+  fussy             | "Fussy"    | 2.5
+  fair              | "Fair"     | 4.5
+  loose             | "Loose"    | 9.0
+}
+
+// How an object lies along a stretch. If it's reversed, its spine runs against the line.
+pub data Fit { stretch: Stretch, pose: Pose, is_reversed: Bool, tolerance: Tolerance }
+
+// This is what "close enough" means.
+pub fn Fit.is_close(self, scrap: Scrap, line: Line) -> Bool {
+  if @stretch.to > line.steps() or @stretch.steps() != scrap.steps() { return false }
+  strays = @strays(scrap, line)
+  strays[0] <= weld_reach
+    and strays[scrap.steps()] <= weld_reach
+    and strays.all(stray => stray <= @tolerance.limit)
+}
+
+// The distance from each point of the spine to its point of the line.
+pub fn Fit.strays(self, scrap: Scrap, line: Line) -> List<F64> {
+  List.filled_by(scrap.spine.size, i => {
+    on_line = if @is_reversed { @stretch.to - i } else { @stretch.from + i }
+    @pose.place(scrap.spine[i]).distance_to(line.points[on_line])
+  })
+}
+
+// Turns and flips an object to suit a stretch, and gives none if it still isn't close enough.
+pub fn best_fit(scrap: Scrap, line: Line, stretch: Stretch, tolerance: Tolerance) -> Fit? {
+  require stretch.to <= line.steps(), stretch.steps() == scrap.steps()
+
+  claim if result is some(found) {
+    found.is_close(scrap, line) and found.stretch == stretch and found.tolerance == tolerance
+  }
+
+  chalk = line.points[stretch.from..stretch.to + 1]
+  if not could_match(scrap.spine, chalk, tolerance) { return none }
+  forward = align(scrap.spine, chalk, false)
+  backward = align(scrap.spine, chalk, true)
+  is_reversed = backward.agreement > forward.agreement
+  pose = if is_reversed { backward.pose } else { forward.pose }
+  fit = Fit { stretch, pose, is_reversed, tolerance }
+  if fit.is_close(scrap, line) { fit } else { none }
+}
+
+// No pose changes the distance between an object's ends, or how far its middle bulges from them.
+// Comparing those two rules out most pairs cheaply.
+fn could_match(spine: [Point], chalk: [Point], tolerance: Tolerance) -> Bool {
+  (span(spine) - span(chalk)).abs() <= 2.0 * weld_reach
+    and (bulge(spine) - bulge(chalk)).abs() <= weld_reach + tolerance.limit
+}
+
+fn span(path: [Point]) -> F64 { path[0].distance_to(path[path.size - 1]) }
+
+fn bulge(path: [Point]) -> F64 {
+  middle = path[(path.size - 1) / 2].toward(path[path.size / 2], 0.5)
+  middle.distance_to(path[0].toward(path[path.size - 1], 0.5))
+}
+
+// The higher the agreement, the less the object strays.
+data Alignment { pose: Pose, agreement: F64 }
+
+// Finds the pose with the least weighted sum of squared strays, by Procrustes analysis.
+fn align(spine: [Point], chalk: [Point], is_reversed: Bool) -> Alignment {
+  (spine_center, chalk_center) = (center(spine), center(chalk))
+  var along = Point(0.0, 0.0), across = Point(0.0, 0.0)
+  for i, point in spine {
+    from = (point - spine_center) * weight(i, spine.size)
+    to = chalk[if is_reversed { chalk.size - 1 - i } else { i }] - chalk_center
+    along += to * from.x
+    across += to * from.y
+  }
+
+  plain_turn = Point(along.x + across.y, along.y - across.x)
+  flipped_turn = Point(along.x - across.y, along.y + across.x)
+  is_flipped = flipped_turn.length() > plain_turn.length()
+  turn = if is_flipped { flipped_turn } else { plain_turn }
+  turned = Pose { at: Point(0.0, 0.0), degrees: turn.degrees(), is_flipped }
+  pose = Pose { ..turned, at: chalk_center - turned.place(spine_center) }
+  Alignment { pose, agreement: turn.length() }
+}
+
+// The ends count for more, since they have to meet the next piece.
+fn weight(index: Int, count: Int) -> F64 {
+  if index == 0 or index == count - 1 { 3.0 } else { 1.0 }
+}
+
+fn center(path: [Point]) -> Point {
+  var sum = Point(0.0, 0.0), total = 0.0
+  for i, point in path {
+    sum += point * weight(i, path.size)
+    total += weight(i, path.size)
+  }
+
+  sum / total
+}

@@ -1,0 +1,16 @@
+// Objects and lines for the rules' tests.
+import ./chalk { Line, Stretch }
+import ./geometry { Point }
+import ./scrap { Scrap }
+
+pub fn bar(steps: Int) -> Scrap {
+  spine = List.filled_by(steps + 1, i => Point(F64(i * 8 - steps * 4), 0.0))
+  Scrap { seed: 0, kind: :bolt, finish: :steel, spine }
+}
+
+// It runs to the right from (100, 200).
+pub fn level_line(steps: Int) -> Line {
+  Line { points: List.filled_by(steps + 1, i => Point(F64(100 + i * 8), 200.0)) }
+}
+
+pub fn whole(line: Line, id: Int = 0) -> Stretch { Stretch { line: id, from: 0, to: line.steps() } }
