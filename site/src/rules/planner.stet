@@ -1,0 +1,65 @@
+// Decides where to divide a stretch of chalk among the objects on offer. It only proposes, and the
+// yard checks each job before the crane may lift anything.
+import ./chalk { Line, Stretch }
+import ./fit { Fit, Tolerance, best_fit }
+import ./scrap { Scrap }
+
+// Costs are counted in steps of chalk left bare. Each piece costs a little, so that one wrench
+// beats a row of nuts. So does each hole, so that a nut is worth fetching when it would close one.
+const piece_cost = 2.0
+const hole_cost = 3.0
+const cost_per_unit_strayed = 0.1
+
+pub data Offer { id: Int, scrap: Scrap }
+
+// The crane is to put the object with this id there.
+pub data Job { key id: Int, fit: Fit }
+
+// One way to deal with a gap, from its start up to some point.
+data Route { cost: F64, jobs: List<Job> = [] }
+
+// The cheapest routes to a point, which differ in whether bare chalk would open a new hole there.
+data Routes { by_metal: Route, by_chalk: Route }
+
+const no_route = Route { cost: F64.infinity() }
+
+fn Routes.best(self) -> read Route {
+  if @by_metal.cost <= @by_chalk.cost { @by_metal } else { @by_chalk }
+}
+
+// Searches for the cheapest route along the gap, and returns its jobs in order. No route uses an
+// object twice, so the start of a gap gets first pick, and may take one that suited a later part.
+pub fn divide(line: Line, gap: Stretch, offers: [Offer], tolerance: Tolerance) -> List<Job> {
+  var routes = List.filled(gap.steps() + 1, Routes { by_metal: no_route, by_chalk: no_route })
+  routes[0].by_metal = Route { cost: 0.0 }
+  for done in 0..gap.steps() {
+    routes[done + 1].by_chalk = leave_bare(routes[done])
+    so_far = copy routes[done].best()
+    for offer in offers {
+      end = done + offer.scrap.steps()
+      if end > gap.steps() or so_far.cost + piece_cost >= routes[end].by_metal.cost { continue }
+      if so_far.jobs.any(job => job.id == offer.id) { continue }
+
+      stretch = Stretch { line: gap.line, from: gap.from + done, to: gap.from + end }
+      fit = best_fit(offer.scrap, line, stretch, tolerance) else continue
+      cost = so_far.cost + cost_of(fit, offer.scrap, line)
+      if cost < routes[end].by_metal.cost {
+        routes[end].by_metal = Route { cost, jobs: so_far.jobs + [Job { id: offer.id, fit }] }
+      }
+    }
+  }
+
+  routes[gap.steps()].best().jobs
+}
+
+fn leave_bare(before: Routes) -> Route {
+  if before.by_chalk.cost <= before.by_metal.cost + hole_cost {
+    Route { ..before.by_chalk, cost: before.by_chalk.cost + 1.0 }
+  } else {
+    Route { ..before.by_metal, cost: before.by_metal.cost + hole_cost + 1.0 }
+  }
+}
+
+fn cost_of(fit: Fit, scrap: Scrap, line: Line) -> F64 {
+  piece_cost + cost_per_unit_strayed * fit.strays(scrap, line).sum()
+}
