@@ -1,0 +1,185 @@
+// The record of every chalk line, and of where every object is. Only the functions here can change
+// it, and each has to keep the claims on Yard.
+import ./chalk { Line, Stretch }
+import ./fit { Fit }
+import ./geometry { Pose }
+import ./river { Drift }
+import ./scrap { Scrap }
+
+// An object has one place, so it can't be in two at once.
+pub type Place = river(Drift) | crane(Fit) | sculpture(Fit)
+
+pub data Object { scrap: Scrap, place: Place }
+
+// Where on the chalk it's welded, or is about to be.
+pub fn Object.fit(self) -> Fit? {
+  match @place {
+    :river(_) => none
+    :crane(fit) | :sculpture(fit) => fit
+  }
+}
+
+// Whether it's in the river, and has never been out of it.
+pub fn Object.is_fresh(self) -> Bool { @place is :river(drift) and drift.fell_from is none }
+
+fn Object.covers(self, stretch: Stretch) -> Bool {
+  @fit() is some(fit) and fit.stretch.overlaps(stretch)
+}
+
+pub type Yard {
+  pub readonly lines: Map<Int, Line> = Map(),
+  pub readonly objects: Map<Int, Object> = Map(),
+  next_id: Int = 0,
+}
+  // Whatever is out of the river is a close match for a stretch of a line that's still there.
+  claim every _, object in @objects {
+    if object.fit() is some(fit) {
+      @lines.get(fit.stretch.line) is some(line) and fit.is_close(object.scrap, line)
+    }
+  }
+  // No chalk is given to two objects.
+  claim every i, a in @objects {
+    every j, b in @objects {
+      if i != j and a.fit() is some(fit) { not b.covers(fit.stretch) }
+    }
+  }
+  // The crane holds one object at most.
+  claim every i, a in @objects {
+    every j, b in @objects {
+      if a.place is :crane(_) and b.place is :crane(_) { i == j }
+    }
+  }
+  // An id is never given out again.
+  claim every id, _ in @objects { id < @next_id }
+  claim every id, _ in @lines { id < @next_id }
+
+pub fn Yard.new() -> Yard { Yard {} }
+
+// Nothing has changed but the place of this object. That includes every object's size and shape.
+spec fn only_moved(before: Yard, after: Yard, id: Int, place: Place) -> Bool {
+  identical(after.lines, before.lines)
+    and (before.objects.get(id) is some(object)
+      and identical(after.objects.get(id), some(Object { scrap: object.scrap, place })))
+    and every other: Int {
+      other == id or identical(after.objects.get(other), before.objects.get(other))
+    }
+}
+
+// Puts a new object in the river, and returns its id.
+pub fn Yard.launch(edit self, scrap: Scrap, drift: Drift) -> ignorable Int {
+  claim not (old @objects).has(result)
+  claim identical(@objects.get(result), some(Object { scrap, place: :river(drift) }))
+  claim every id, object in old @objects { identical(@objects.get(id), some(object)) }
+
+  id = @next_id
+  @next_id += 1
+  @objects[id] = Object { scrap, place: :river(drift) }
+  id
+}
+
+pub fn Yard.can_lift(self, id: Int, fit: Fit) -> Bool {
+  object = @objects.get(id) else return false
+  line = @lines.get(fit.stretch.line) else return false
+  object.is_fresh()
+    and fit.is_close(object.scrap, line)
+    and not @objects.any((_, other) => other.place is :crane(_) or other.covers(fit.stretch))
+}
+
+// Moves an object from the river to the crane, which is to put it where the fit says.
+pub fn Yard.lift(edit self, id: Int, fit: Fit) -> Bool {
+  claim result == (old self).can_lift(id, fit)
+  claim if result { only_moved(old self, self, id, :crane(fit)) } else { identical(self, old self) }
+
+  // What has been sent back is never used again.
+  claim if result { (old @objects).get(id) is some(object) and object.is_fresh() }
+
+  if not @can_lift(id, fit) { return false }
+  if edit @objects.get(id) is some(object) { object.place = :crane(fit) }
+  true
+}
+
+// Moves an object from the crane to the sculpture.
+pub fn Yard.weld(edit self, id: Int) {
+  claim if (old @objects).get(id)?.place is some(:crane(fit)) {
+    only_moved(old self, self, id, :sculpture(fit))
+  } else {
+    identical(self, old self)
+  }
+
+  if edit @objects.get(id) is some(object) and object.place is :crane(fit) {
+    object.place = :sculpture(fit)
+  }
+}
+
+// Drops an object from the crane or the sculpture into the river.
+pub fn Yard.send_back(edit self, id: Int, from: Pose, now: F64) {
+  claim if (old @objects).get(id) is some(object) and object.fit() is not none {
+    only_moved(old self, self, id, :river(Drift.falling(from, now)))
+      and (@objects.get(id) is some(dropped) and not dropped.is_fresh())
+  } else {
+    identical(self, old self)
+  }
+
+  if edit @objects.get(id) is some(object) and object.fit() is not none {
+    object.place = :river(Drift.falling(from, now))
+  }
+}
+
+// Forgets an object that has floated out of sight.
+pub fn Yard.wash_away(edit self, id: Int) {
+  // The river never takes anything from the crane or the sculpture.
+  claim every other, object in old @objects {
+    identical(
+      @objects.get(other),
+      if other == id and object.place is :river(_) { none } else { some(object) },
+    )
+  }
+
+  if @objects.get(id)?.place is some(:river(_)) { @objects.retain((other, _) => other != id) }
+}
+
+// Adds a chalk line, and returns its id.
+pub fn Yard.draw(edit self, line: Line) -> ignorable Int {
+  claim identical(@objects, old @objects) and identical(@lines.get(result), some(line))
+
+  id = @next_id
+  @next_id += 1
+  @lines[id] = line
+  id
+}
+
+// Removes a line. Its pieces fall in the river, and nothing else moves.
+pub fn Yard.rub_out(edit self, line: Int, now: F64) {
+  claim not @lines.has(line)
+  claim every id, object in old @objects {
+    identical(@objects.get(id), some(without_line(object, line, now)))
+  }
+
+  for _, edit object in @objects {
+    if object.fit() is some(fit) and fit.stretch.line == line {
+      object.place = :river(Drift.falling(fit.pose, now))
+    }
+  }
+
+  @lines.retain((id, _) => id != line)
+}
+
+spec fn without_line(object: Object, line: Int, now: F64) -> Object {
+  fit = object.fit() else return object
+  if fit.stretch.line != line { return object }
+  Object { scrap: object.scrap, place: :river(Drift.falling(fit.pose, now)) }
+}
+
+// The stretches that nothing has been lifted for.
+pub fn Yard.gaps(self) -> List<Stretch> {
+  var taken = List<Stretch>(), gaps = List<Stretch>()
+  for _, object in @objects {
+    if object.fit() is some(fit) { taken.push(fit.stretch) }
+  }
+
+  for id, line in @lines {
+    gaps.append(Stretch { line: id, from: 0, to: line.steps() }.without(taken))
+  }
+
+  gaps
+}

@@ -1,0 +1,57 @@
+import ./fit { best_fit }
+import ./river
+import ./samples { bar, level_line }
+
+const afloat = Drift { lane: river.lanes[0], x: 0.0, since: 0.0 }
+
+fn fit_at(line: Int, from: Size, to: Size) -> Fit {
+  best_fit(bar(to - from), level_line(12), Stretch { line, from, to }, :fair) else panic("no fit")
+}
+
+fn spans(yard: Yard) -> List<(Int, Int)> { yard.gaps().map(gap => (Int(gap.from), Int(gap.to))) }
+
+test "an object goes from the river to the crane to the sculpture, and back just once" {
+  var yard = Yard()
+  (line, id) = (yard.draw(level_line(12)), yard.launch(bar(4), afloat))
+  fit = fit_at(line, 3, 7)
+  yard.weld(id)
+  expect spans(yard) == [(0, 12)]
+
+  expect yard.lift(id, fit)
+  yard.weld(id)
+  yard.wash_away(id)
+  expect yard.objects.get(id)?.place == Place.sculpture(fit)
+  expect spans(yard) == [(0, 3), (7, 12)]
+  expect not yard.lift(id, fit_at(line, 7, 11))
+
+  yard.send_back(id, fit.pose, 1.0)
+  expect spans(yard) == [(0, 12)]
+  expect not yard.lift(id, fit)
+}
+
+test "nothing is lifted while the crane is full, or for chalk that's taken or doesn't match" {
+  var yard = Yard()
+  line = yard.draw(level_line(12))
+  (first, second) = (yard.launch(bar(4), afloat), yard.launch(bar(4), afloat))
+  expect yard.lift(first, fit_at(line, 0, 4))
+  expect not yard.lift(second, fit_at(line, 4, 8))
+  yard.weld(first)
+  expect not yard.lift(second, fit_at(line, 3, 7))
+  expect not yard.lift(second, fit_at(line, 4, 9))
+  expect not yard.lift(second, Fit { ..fit_at(line, 4, 8), pose: fit_at(line, 5, 9).pose })
+  expect yard.lift(second, fit_at(line, 4, 8))
+}
+
+test "rubbing out a line drops its pieces, and no others" {
+  var yard = Yard()
+  lines = [yard.draw(level_line(12)), yard.draw(level_line(12))]
+  for line in lines {
+    id = yard.launch(bar(12), afloat)
+    expect yard.lift(id, fit_at(line, 0, 12))
+    yard.weld(id)
+  }
+
+  yard.rub_out(lines[0], 1.0)
+  expect yard.objects.values().map(object => object.place is :river(_)) == [true, false]
+  expect yard.lines.keys() == [lines[1]]
+}
