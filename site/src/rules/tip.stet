@@ -1,0 +1,50 @@
+// The rubbish tip upstream, which keeps every lane of the river full.
+import random { Rng }
+import ./chalk { Stretch }
+import ./fit { Tolerance }
+import ./geometry { Bounds }
+import ./layout
+import ./planner { Offer }
+import ./river { Drift }
+import ./scrap { Scrap }
+import ./yard { Yard }
+
+const room_between = 32.0
+const rummage_tries = 30
+
+// Each tail marks the upstream edge of the last object in its lane.
+pub type Tip { rng: Rng, tails: List<Drift> }
+
+pub fn Tip.new(seed: Int) -> Tip {
+  tails = river.lanes.map(lane => Drift { lane, x: layout.width, since: 0.0 })
+  Tip { rng: random.new(seed), tails }
+}
+
+// Launches objects just out of sight, wherever there's room. `wanted` has the stretches that
+// nothing in the river matches.
+pub fn Tip.restock(edit self, edit yard: Yard, now: F64, wanted: [Stretch], tolerance: Tolerance) {
+  for edit tail in @tails {
+    while tail.x_at(now) > 0.0 {
+      scrap = rummage(edit @rng, yard, wanted, tolerance) else any_scrap(edit @rng)
+      room = Bounds.around(scrap.spine).width() + room_between
+      yard.launch(scrap, Drift { lane: tail.lane, x: tail.x_at(now) - room / 2.0, since: now })
+      tail.x -= room
+    }
+  }
+}
+
+fn any_scrap(edit rng: Rng) -> Scrap { Scrap(rng.below(1_000_000_000)) }
+
+// By luck alone, an odd corner could wait for many minutes. So half the time, the tip looks through
+// a few random objects for the longest that would fit. It never makes one to measure.
+fn rummage(edit rng: Rng, yard: Yard, wanted: [Stretch], tolerance: Tolerance) -> Scrap? {
+  gap = try rng.choice(wanted)
+  line = try yard.lines.get(gap.line)
+  if rng.chance(0.5) { return none }
+
+  var heap = List.filled_by(rummage_tries, _ => any_scrap(edit rng))
+  heap.sort_by(scrap => -scrap.steps())
+  heap.first_where(scrap => {
+    not planner.divide(line, gap, [Offer { id: 0, scrap }], tolerance).is_empty()
+  })
+}

@@ -1,0 +1,170 @@
+// The whole works in motion. The river flows, a plan is made, and the crane carries it out.
+import ./chalk { Line, Stretch }
+import ./crane { Crane }
+import ./fit { Tolerance }
+import ./geometry { Bounds, Pose }
+import ./layout
+import ./planner { Job, Offer }
+import ./tip { Tip }
+import ./yard { Object, Yard }
+
+// The river keeps changing, so the plan only looks this far ahead, and is remade after each weld.
+const jobs_ahead = 5
+const steps_ahead = 64
+
+pub type Works {
+  pub readonly yard: Yard,
+  pub readonly crane: Crane = Crane(),
+  pub readonly plan: List<Job> = [],
+  // The chalk that the plan found no match for.
+  pub readonly unmatched: List<Stretch> = [],
+  pub readonly tolerance: Tolerance = :fair,
+  // This is in seconds.
+  pub readonly now: F64 = 0.0,
+  tip: Tip,
+  // The crane only fishes between the left and right of this.
+  reach: Bounds = layout.wall,
+  // What was last drawn or rejected, which the crane sees to first.
+  latest: Stretch? = none,
+}
+
+pub fn Works.new(seed: Int, take yard: Yard = Yard()) -> Works {
+  var works = Works { yard, tip: Tip(seed) }
+  works.advance(0.0)
+  works
+}
+
+pub fn Works.advance(edit self, seconds: F64) {
+  @now += seconds
+  @tip.restock(edit @yard, @now, @unmatched, @tolerance)
+  if @crane.progress(@now) < 1.0 { return }
+
+  match copy @crane.duty {
+    :fetching(job) => @pick_up(job)
+    :carrying(job, _) => {
+      @yard.weld(job.id)
+      @crane.begin(:welding(job), @crane.magnet(@now), @now)
+    }
+    :welding(_) | :waiting => {
+      @wash_away()
+      @crane.park(@now)
+      @replan()
+    }
+  }
+}
+
+pub fn Works.set_tolerance(edit self, tolerance: Tolerance) {
+  @tolerance = tolerance
+  @replan()
+}
+
+// Makes these the only lines on the wall. One that's there already keeps its pieces.
+pub fn Works.redraw(edit self, lines: [Line]) {
+  for id, line in copy @yard.lines {
+    if not lines.has(line) { @rub_out(id) }
+  }
+
+  for line in lines {
+    if @yard.lines.any((_, other) => other == line) { continue }
+    @latest = Stretch { line: @yard.draw(line), from: 0, to: line.steps() }
+  }
+
+  @replan()
+}
+
+// Drops a welded piece in the river, and has the crane refit its stretch.
+pub fn Works.reject(edit self, id: Int) {
+  some(:sculpture(fit)) = copy @yard.objects.get(id)?.place else return
+  @yard.send_back(id, fit.pose, @now)
+  @latest = fit.stretch
+  @replan()
+}
+
+pub fn Works.pose_of(self, object: Object) -> Pose {
+  match object.place {
+    :river(drift) => drift.pose(object.scrap.seed, @now)
+    :crane(_) =>
+      @crane.load_pose(object.scrap, @now) else panic("the crane isn't carrying its load")
+    :sculpture(fit) => fit.pose
+  }
+}
+
+fn Works.rub_out(edit self, line: Int) {
+  if copy @crane.duty is :carrying(job, _) and job.fit.stretch.line == line {
+    @yard.send_back(job.id, @pose_of(@object(job.id)), @now)
+    @crane.park(@now)
+  }
+
+  @yard.rub_out(line, @now)
+}
+
+fn Works.object(self, id: Int) -> read Object {
+  @yard.objects.get(id) else panic("the crane's object has gone")
+}
+
+fn Works.wash_away(edit self) {
+  for id in @yard.objects.keys() {
+    if @object(id).place is :river(drift) and drift.is_gone(@now) { @yard.wash_away(id) }
+  }
+}
+
+fn Works.pick_up(edit self, job: Job) {
+  object = copy @object(job.id)
+  if not @yard.lift(job.id, job.fit) { return @replan() }
+  @plan.retain(other => other.id != job.id)
+  @crane.begin(:carrying(job, @pose_of(object)), job.fit.pose.place(object.scrap.grip()), @now)
+}
+
+// An empty magnet follows the new plan at once, and a busy one finishes its weld first.
+fn Works.replan(edit self) {
+  @make_plan()
+  match (copy @crane.duty, copy @plan.first()) {
+    (:waiting | :fetching(_), some(job)) => @fetch(job)
+    (:fetching(_), none) => @crane.park(@now)
+    else => {}
+  }
+}
+
+// The magnet aims for where the object will have floated to.
+fn Works.fetch(edit self, job: Job) {
+  Object { scrap, place } = copy @object(job.id)
+  :river(drift) = place else panic("a planned object isn't in the river")
+  arrival = @crane.arrival(drift.pose(scrap.seed, @now).at, @now)
+  @crane.begin(:fetching(job), drift.pose(scrap.seed, arrival).place(scrap.grip()), @now)
+}
+
+fn Works.make_plan(edit self) {
+  var offers = @offers()
+  (@plan, @unmatched) = ([], [])
+  for gap in @gaps_by_urgency() {
+    if @plan.size >= jobs_ahead { break }
+    line = @yard.lines.get(gap.line) else panic("a gap has no line")
+    jobs = planner.divide(line, gap, offers, @tolerance)
+    if jobs.is_empty() { @unmatched.push(gap) }
+    offers.retain(offer => not jobs.any(job => job.id == offer.id))
+    @plan.append(jobs)
+  }
+
+  @plan.truncate(jobs_ahead)
+}
+
+fn Works.offers(self) -> List<Offer> {
+  var offers = List<Offer>()
+  for id, object in @yard.objects {
+    :river(drift) = object.place else continue
+    if object.is_fresh() and @reach.left <= drift.x_at(@now) <= @reach.right - drift.lane.speed {
+      offers.push(Offer { id, scrap: object.scrap })
+    }
+  }
+
+  offers
+}
+
+// After the latest, short gaps come first, since the fewest objects suit them.
+fn Works.gaps_by_urgency(self) -> List<Stretch> {
+  gaps = @yard.gaps().sorted_by(gap => (not (@latest?.overlaps(gap) else false), gap.steps()))
+  gaps.flat_map(gap => List.filled_by(gap.steps().ceil_div(steps_ahead), i => {
+    from = gap.from + i * steps_ahead
+    Stretch { line: gap.line, from, to: min(from + steps_ahead, gap.to) }
+  }))
+}

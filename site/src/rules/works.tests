@@ -1,0 +1,117 @@
+import ./fit { Fit }
+import ./geometry { Point }
+import ./samples { level_line }
+
+fn run(edit works: Works, seconds: Int) {
+  for _ in 0..seconds * 5 { works.advance(0.2) }
+}
+
+fn is_finished(works: Works) -> Bool {
+  works.yard.gaps().is_empty() and works.crane.duty == :waiting
+}
+
+fn finishes(edit works: Works) -> Bool {
+  for _ in 0..300 {
+    run(edit works, 1)
+    if is_finished(works) { return true }
+  }
+
+  false
+}
+
+fn welded(works: Works) -> List<(Int, Fit)> {
+  var pieces = List<(Int, Fit)>()
+  for id, object in works.yard.objects {
+    if object.place is :sculpture(fit) { pieces.push((id, fit)) }
+  }
+
+  pieces
+}
+
+fn scribble(corners: [(i8, i8)]) -> Line {
+  Line.along(corners.map(((x, y)) => Point(700.0 + F64(x), 300.0 + F64(y))))
+}
+
+test "any scribble ends up as metal from end to end" (seed: u8, corners: [(i8, i8); 5]) {
+  var works = Works(seed)
+  line = scribble(corners)
+  works.redraw([line])
+  expect finishes(edit works)
+  expect welded(works).sum(((_, fit)) => fit.stretch.steps()) == line.steps()
+}
+
+test "a stretch with no match stays as chalk until one arrives" {
+  var works = Works(1)
+  for id in works.yard.objects.keys() { works.yard.wash_away(id) }
+  works.redraw([level_line(1)])
+  expect works.plan.is_empty() and works.unmatched == works.yard.gaps()
+  run(edit works, 1)
+  expect welded(works).is_empty() and works.crane.duty == :waiting
+  expect finishes(edit works)
+}
+
+test "a rejected piece floats away, and just its stretch is refitted" {
+  var works = Works(2)
+  works.redraw([level_line(50)])
+  expect finishes(edit works)
+  before = welded(works)
+  (id, fit) = before[1]
+
+  works.reject(id)
+  works.reject(id)
+  expect works.yard.gaps() == [fit.stretch]
+  expect finishes(edit works)
+  expect before.filter(piece => not welded(works).has(piece)) == [(id, fit)]
+  run(edit works, 20)
+  expect not works.yard.objects.has(id)
+}
+
+test "the line that was drawn last is seen to first" {
+  var works = Works(3)
+  works.redraw([level_line(20)])
+  works.redraw([level_line(20), level_line(60)])
+  expect works.plan[0].fit.stretch.line == works.yard.lines.keys()[1]
+}
+
+test "a load whose line is rubbed out falls from the magnet" {
+  var works = Works(4)
+  works.redraw([level_line(30)])
+  while works.crane.duty is not :carrying(_, _) { works.advance(0.05) }
+  works.advance(0.2)
+  :carrying(job, _) = copy works.crane.duty else panic("it's no longer being carried")
+  held = works.pose_of(works.object(job.id))
+
+  works.redraw([])
+  expect works.object(job.id).place is :river(_) and works.pose_of(works.object(job.id)) == held
+  expect is_finished(works)
+}
+
+test "the river neither empties nor piles up" {
+  var works = Works(5)
+  for _ in 0..10 {
+    expect 40 <= works.yard.objects.size <= 85
+    run(edit works, 30)
+  }
+}
+
+type Move = draw([(i8, i8); 3]) | rub_out(u8) | reject(u8) | tolerate(Tolerance) | wait(u8)
+
+test "the crane and the yard agree, however the crane is interrupted" (moves: [Move; 20]) {
+  var works = Works(6), lines: List<Line> = [level_line(40)]
+  for move in moves {
+    pieces = welded(works)
+    match move {
+      :draw(corners) => lines.push(scribble(corners))
+      :rub_out(n) => if not lines.is_empty() { _ = lines.remove(Int(n) % lines.size) }
+      :reject(n) => if not pieces.is_empty() { works.reject(pieces[Int(n) % pieces.size].0) }
+      :tolerate(tolerance) => works.set_tolerance(tolerance)
+      :wait(n) => run(edit works, Int(n) % 4)
+    }
+
+    if move is :draw(_) | :rub_out(_) { works.redraw(lines) }
+    works.advance(0.3)
+    held = works.yard.objects.filter((_, object) => object.place is :crane(_)).keys()
+    expect held == if works.crane.duty is :carrying(job, _) { [job.id] } else { [] }
+    if works.crane.duty is :fetching(job) { expect works.yard.can_lift(job.id, job.fit) }
+  }
+}
