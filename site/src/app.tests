@@ -1,5 +1,9 @@
-import test_tabs { css, wait }
-import ./driver { open_page, pose_of }
+import test_tabs { becomes_true, css, wait }
+import ./driver {
+  chalk_ends, draw, is_at, open_page, places_of, pose_of, position_of, see, stage, wait_until_built,
+  welded,
+}
+import ./rules/geometry { Point }
 
 with test_tabs
 
@@ -9,4 +13,66 @@ test "the river is full from the start, and flows to the right" {
   before = pose_of(tab, ".object[data-id='9']")
   wait(2s)
   expect (pose_of(tab, ".object[data-id='9']").at.x - before.at.x).is_near(2.0 * 38.0, 0.1)
+}
+
+test "a line is chalk at first, and then pieces that meet end to end along it" {
+  tab = open_page()
+  draw(tab, [(300.0, 400.0), (500.0, 200.0), (800.0, 300.0)])
+  [(from, to)] = chalk_ends(tab) else panic("there should be one line")
+  expect is_at(from, 300.0, 400.0) and is_at(to, 800.0, 300.0)
+
+  wait_until_built(tab)
+  var reached = from
+  for piece in welded(tab) {
+    spine = piece.spine()
+    ends = [spine[0], spine[spine.size - 1]].sorted_by(end => end.x)
+    expect ends[0].distance_to(reached) <= 8.0
+    expect spine.all(point => point.distance_to_path([from, Point(500.0, 200.0), to]) <= 6.0)
+    reached = ends[1]
+  }
+
+  expect reached.distance_to(to) <= 4.0
+}
+
+test "an object is drawn on the magnet, and then in the sculpture, and never twice" {
+  tab = open_page()
+  draw(tab, [(300.0, 300.0), (600.0, 300.0)])
+  expect becomes_true(5s, () => tab.count(css(".crane .object")) == 1)
+  load = see(tab, ".crane .object")
+  expect places_of(tab, load.id) == [0, 1, 0]
+  expect load.pose.place(load.scrap.grip()).distance_to(position_of(tab, ".magnet")) < 0.1
+
+  expect becomes_true(5s, () => places_of(tab, load.id) != [0, 1, 0])
+  expect places_of(tab, load.id) == [0, 0, 1]
+}
+
+test "a line stops at the foot of the wall, and can't begin in the river" {
+  tab = open_page()
+  draw(tab, [(700.0, 700.0), (700.0, 300.0)])
+  expect chalk_ends(tab).is_empty()
+  draw(tab, [(300.0, 300.0), (300.0, 700.0)])
+  expect is_at(chalk_ends(tab)[0].1, 300.0, 534.0)
+}
+
+test "a second finger doesn't disturb the first one's line" {
+  tab = open_page()
+  tab.finger_down(stage, 300.0, 300.0)
+  tab.finger_down(stage, 900.0, 450.0, finger: 2)
+  tab.finger_move(stage, 950.0, 450.0, finger: 2)
+  tab.finger_up(finger: 2)
+  tab.finger_move(stage, 500.0, 300.0)
+  tab.finger_up()
+  [(from, to)] = chalk_ends(tab) else panic("there should be one line")
+  expect is_at(from, 300.0, 300.0) and is_at(to, 500.0, 300.0)
+  wait_until_built(tab)
+  expect welded(tab).sum(piece => piece.scrap.steps()) == 25
+}
+
+test "an interrupted touch leaves no line" {
+  tab = open_page()
+  tab.finger_down(stage, 300.0, 300.0)
+  tab.finger_move(stage, 500.0, 300.0)
+  expect tab.count(css(".trail")) == 1
+  tab.cancel_touch()
+  expect tab.count(css(".trail")) == 0 and chalk_ends(tab).is_empty()
 }

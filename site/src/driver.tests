@@ -1,12 +1,28 @@
 // Works the page as a person would, and reads back what it has drawn.
-import test_tabs { BrowserTab, css, open_tab, wait }
+import test_tabs { BrowserTab, becomes_true, css, open_tab, wait }
 import ./rules/geometry { Point, Pose }
+import ./rules/scrap { Scrap }
+
+pub const stage = css(".stage")
 
 pub fn open_page() -> BrowserTab {
   tab = open_tab("/")
   tab.set_frame_rate(5)
   wait(400ms)
   tab
+}
+
+pub fn draw(tab: BrowserTab, corners: [(F64, F64)]) {
+  for i, (x, y) in corners {
+    tab.point_at(stage, x, y)
+    if i == 0 { tab.pointer_down() }
+  }
+
+  tab.pointer_up()
+}
+
+pub fn wait_until_built(tab: BrowserTab) {
+  expect becomes_true(3m, () => tab.count(css(".bare")) == 0)
 }
 
 fn numbers_in(text: Str) -> List<F64> {
@@ -22,9 +38,45 @@ fn attribute(tab: BrowserTab, selector: Str, name: Str) -> Text {
   tab.attribute(css(selector), name) else panic("an attribute is missing")
 }
 
+pub fn position_of(tab: BrowserTab, selector: Str) -> Point {
+  numbers = numbers_in(attribute(tab, selector, "transform"))
+  Point(numbers[0], numbers[1])
+}
+
 // This also checks that the element is only moved, turned and flipped.
 pub fn pose_of(tab: BrowserTab, selector: Str) -> Pose {
   numbers = numbers_in(attribute(tab, selector, "transform"))
   expect numbers.size == 3 or numbers[3..] == [1.0, -1.0]
   Pose { at: Point(numbers[0], numbers[1]), degrees: numbers[2], is_flipped: numbers.size > 3 }
+}
+
+// Each stretch of chalk that shows, as its two ends.
+pub fn chalk_ends(tab: BrowserTab) -> List<(Point, Point)> {
+  List.filled_by(tab.count(css(".bare")), i => {
+    numbers = numbers_in(attribute(tab, ".bare:nth-child({i + 1}) .core", "d"))
+    last = numbers.size - 2
+    (Point(numbers[0], numbers[1]), Point(numbers[last], numbers[last + 1]))
+  })
+}
+
+pub fn is_at(point: Point, x: F64, y: F64) -> Bool { point.distance_to(Point(x, y)) < 1.0 }
+
+pub data Seen { id: Int, scrap: Scrap, pose: Pose }
+
+pub fn Seen.spine(self) -> List<Point> { @scrap.spine.map(point => @pose.place(point)) }
+
+pub fn see(tab: BrowserTab, selector: Str) -> Seen {
+  id = attribute(tab, selector, "data-id").to_int() else panic("an object has no id")
+  seed = attribute(tab, selector, "data-seed").to_int() else panic("an object has no seed")
+  Seen { id, scrap: Scrap(seed), pose: pose_of(tab, selector) }
+}
+
+pub fn welded(tab: BrowserTab) -> List<Seen> {
+  count = tab.count(css(".sculpture .object"))
+  List.filled_by(count, i => see(tab, ".sculpture .object:nth-child({i + 1})"))
+}
+
+// How many times an object is drawn in the river, on the crane and in the sculpture.
+pub fn places_of(tab: BrowserTab, id: Int) -> List<Int> {
+  ["river", "crane", "sculpture"].map(place => tab.count(css(".{place} .object[data-id='{id}']")))
 }

@@ -1,7 +1,12 @@
 // The page's state, and everything that changes it.
+import ./rules/chalk { Line }
+import ./rules/sculpture
 import ./rules/works { Works }
 
 pub var works = Works(Random.below(1_000_000_000))
+
+pub live pieces = sculpture.pieces(@works.yard)
+pub live bare_chalk = sculpture.bare_chalk(@works.yard)
 
 task run_the_works {
   var last_frame = await Window.next_frame()
@@ -13,3 +18,5 @@ task run_the_works {
     last_frame = frame
   }
 }
+
+pub fn draw(line: Line) { @works.redraw(@works.yard.lines.values() + [line]) }

@@ -1,5 +1,6 @@
 // The parts that objects are drawn from. Their colors are attributes and not styles, so that a
 // downloaded picture keeps them.
+import ../rules/fit { weld_reach }
 import ../rules/geometry { Point, Pose }
 import ../rules/scrap { Finish }
 import ./svg
@@ -61,4 +62,10 @@ pub fn zigzag(path: [Point], near: F64, far: F64, lean: F64 = 0.5) -> List<Point
   var points: List<Point> = [roots[0]]
   for i in 1..path.size { points.extend([tips[i - 1].toward(tips[i], lean), roots[i]]) }
   points
+}
+
+// The blob is a little wider than a weld's reach, so it covers the ends of both its pieces.
+pub view Weld(at: Point) {
+  <circle cx={at.x} cy={at.y} r={weld_reach + 1.0} fill="#6f6a72" stroke={ink} stroke-width="1.2"/>
+  <circle cx={at.x - 1.2} cy={at.y - 1.4} r="1.7" fill="#c9c3c9"/>
 }

@@ -1,6 +1,9 @@
 // The scene, with its layers from back to front.
+import ../hand
 import ../rules/layout
+import ./gantry { Gantry }
 import ./scenery { Scenery }
+import ./wall { Chalk, Sculpture }
 import ./water { River }
 
 pub view Stage() {
@@ -9,8 +12,15 @@ pub view Stage() {
     viewBox="0 0 {layout.width} {layout.height}"
     role="group"
     aria-label="A wall to draw on, above a river of scrap"
+    on.pointerdown={hand.press(event)}
+    on.pointermove={hand.move(event)}
+    on.pointerup={hand.release(event)}
+    on.pointercancel={hand.cancel()}
   >
     <Scenery/>
+    <Chalk/>
+    <Sculpture/>
     <River/>
+    <Gantry/>
   </svg>
 }

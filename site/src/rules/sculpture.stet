@@ -1,0 +1,41 @@
+// What's on the wall, as someone who looks at it would tell it.
+import ./chalk { Stretch }
+import ./fit { Fit }
+import ./geometry { Point }
+import ./scrap { Scrap }
+import ./yard { Yard }
+
+// A welded object. There's a weld at each end of its stretch.
+pub data Piece { key id: Int, scrap: Scrap, fit: Fit, welds: List<Point> }
+
+// The pieces, in order along each line.
+pub fn pieces(yard: Yard) -> List<Piece> {
+  var found = List<Piece>()
+  for id, object in yard.objects {
+    :sculpture(fit) = object.place else continue
+    found.push(Piece { id, scrap: object.scrap, fit, welds: ends_of(yard, fit.stretch) })
+  }
+
+  found.sorted_by(piece => (piece.fit.stretch.line, piece.fit.stretch.from))
+}
+
+// The stretches that have nothing welded to them yet.
+pub fn bare_chalk(yard: Yard) -> List<Stretch> {
+  welded = pieces(yard).map(piece => piece.fit.stretch)
+  var bare = List<Stretch>()
+  for id, line in yard.lines {
+    bare.append(Stretch { line: id, from: 0, to: line.steps() }.without(welded))
+  }
+
+  bare
+}
+
+pub fn points_of(yard: Yard, stretch: Stretch) -> List<Point> {
+  line = yard.lines.get(stretch.line) else panic("a stretch has no line")
+  line.points[stretch.from..stretch.to + 1]
+}
+
+pub fn ends_of(yard: Yard, stretch: Stretch) -> List<Point> {
+  points = points_of(yard, stretch)
+  [points[0], points[points.size - 1]]
+}

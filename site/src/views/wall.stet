@@ -1,0 +1,48 @@
+// The chalk and the metal on the wall.
+import ../hand
+import ../rules/geometry { Point }
+import ../rules/sculpture { Piece }
+import ../studio
+import ./junk { Junk }
+import ./metal { Weld }
+import ./svg
+
+pub view Chalk() {
+  <g class="chalk" aria-hidden="true">
+    for stretch in studio.bare_chalk key stretch {
+      <ChalkLine class="bare" points={sculpture.points_of(studio.works.yard, stretch)}/>
+    }
+    if hand.trail.size > 1 { <ChalkLine class="trail" points={hand.trail}/> }
+  </g>
+}
+
+// Uneven dashes over a smudge look like chalk, and cost far less to paint than a filter.
+view ChalkLine(points: List<Point>, ...g) {
+  d = svg.path(points)
+  <g ...><path class="smudge" d={d}/><path class="grain" d={d}/><path class="core" d={d}/></g>
+}
+
+pub view Sculpture() {
+  <g class="sculpture">
+    for piece in studio.pieces { <WeldedPiece piece={piece}/> }
+  </g>
+  <g class="welds" aria-hidden="true">
+    for piece in studio.pieces {
+      for i, at in piece.welds key i {
+        <Weld at={at}/>
+        <circle class="heat" cx={at.x} cy={at.y} r="5"/>
+      }
+    }
+  </g>
+}
+
+view WeldedPiece(piece: Piece) {
+  <g
+    class="object"
+    data-id={piece.id}
+    data-seed={piece.scrap.seed}
+    transform={svg.transform(piece.fit.pose)}
+  >
+    <Junk scrap={piece.scrap}/>
+  </g>
+}
