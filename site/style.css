@@ -36,10 +36,13 @@ h1 em { color: var(--crane); font-style: normal }
   width: 100%;
   border-radius: 10px;
   box-shadow: 0 0 0 1px #ffffff14, 0 12px 40px #0008;
+  cursor: crosshair;
   touch-action: none;
   user-select: none;
   -webkit-user-select: none;
 }
+
+.stage.aiming { cursor: pointer }
 
 /* The rules work out what's under the pointer, so the browser needn't. */
 .stage * { pointer-events: none }

@@ -80,3 +80,19 @@ pub fn welded(tab: BrowserTab) -> List<Seen> {
 pub fn places_of(tab: BrowserTab, id: Int) -> List<Int> {
   ["river", "crane", "sculpture"].map(place => tab.count(css(".{place} .object[data-id='{id}']")))
 }
+
+pub fn point_at(tab: BrowserTab, piece: Seen) {
+  middle = piece.pose.place(piece.scrap.grip())
+  tab.point_at(stage, middle.x, middle.y)
+}
+
+pub fn ids(pieces: [Seen]) -> List<Int> { pieces.map(piece => piece.id) }
+
+// A page with one finished line, which is 50 steps long.
+pub fn open_with_sculpture() -> BrowserTab {
+  tab = open_page()
+  draw(tab, [(500.0, 300.0), (900.0, 300.0)])
+  wait_until_built(tab)
+  wait(1s)
+  tab
+}

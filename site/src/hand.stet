@@ -1,16 +1,33 @@
-// Turns the pointer's presses and moves into lines.
+// Turns the pointer's presses and moves into lines and rejections.
 import ./rules/chalk { Line }
 import ./rules/geometry { Point }
 import ./rules/layout
+import ./rules/sculpture
 import ./studio
+
+// A press that wanders no further than this is a tap.
+const tap_wobble = 7.0
 
 // Only the first pointer to come down draws, so that a resting palm doesn't join in.
 data Gesture { pointer: Int, trail: List<Point> }
 
+fn Gesture.is_tap(self) -> Bool {
+  @trail.all(point => point.distance_to(@trail[0]) <= tap_wobble)
+}
+
 var gesture: Gesture? = none
+var hover: Point? = none
+var recent_tap: Point? = none
 
 // The line that's being drawn.
 pub live trail: List<Point> = @gesture?.trail else []
+
+// The piece that a click would reject.
+pub live aimed_piece: Int? = if @hover is some(at) {
+  sculpture.piece_at(studio.pieces, at)
+} else {
+  none
+}
 
 fn position(event: PointerEvent) -> Point { Point(event.x, event.y) * (layout.width / event.width) }
 
@@ -23,13 +40,38 @@ pub fn move(event: PointerEvent) {
   if edit @gesture is some(gesture) and gesture.pointer == event.id {
     gesture.trail.push(layout.wall.nearest_to(position(event)))
   }
+
+  is_drawing = not (@gesture?.is_tap() else true)
+  @hover = if event.touch or is_drawing { none } else { position(event) }
 }
 
 pub fn release(event: PointerEvent) {
-  if @gesture?.pointer != event.id { return }
-  studio.draw(Line.along(@trail))
+  finished = copy @gesture else return
+  if finished.pointer != event.id { return }
   @gesture = none
+  if finished.is_tap() { tap(finished.trail[0]) } else { studio.draw(Line.along(finished.trail)) }
 }
+
+// The second half of a double click would reject a neighbor, or leave a dot where the piece was.
+action remember_tap(at: Point) {
+  restart if running
+
+  @recent_tap = at
+  await sleep(500ms)
+  @recent_tap = none
+}
+
+fn tap(at: Point) {
+  if @recent_tap is some(recent) and recent.distance_to(at) <= tap_wobble { return }
+  remember_tap(at)
+  if sculpture.piece_at(studio.pieces, at) is some(id) {
+    studio.reject(id)
+  } else {
+    studio.draw(Line.along([at]))
+  }
+}
+
+pub fn leave() { @hover = none }
 
 pub fn cancel() { @gesture = none }
 

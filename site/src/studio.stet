@@ -20,3 +20,5 @@ task run_the_works {
 }
 
 pub fn draw(line: Line) { @works.redraw(@works.yard.lines.values() + [line]) }
+
+pub fn reject(id: Int) { @works.reject(id) }

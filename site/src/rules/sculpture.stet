@@ -5,6 +5,9 @@ import ./geometry { Point }
 import ./scrap { Scrap }
 import ./yard { Yard }
 
+// The pointer is on something if it comes this near.
+const touching = 16.0
+
 // A welded object. There's a weld at each end of its stretch.
 pub data Piece { key id: Int, scrap: Scrap, fit: Fit, welds: List<Point> }
 
@@ -38,4 +41,20 @@ pub fn points_of(yard: Yard, stretch: Stretch) -> List<Point> {
 pub fn ends_of(yard: Yard, stretch: Stretch) -> List<Point> {
   points = points_of(yard, stretch)
   [points[0], points[points.size - 1]]
+}
+
+// This rounds down, so it's only 100 once there's no chalk left.
+pub fn percent_welded(yard: Yard) -> Int {
+  drawn = yard.lines.values().sum(line => line.steps())
+  if drawn == 0 { 0 } else { 100 * pieces(yard).sum(piece => piece.scrap.steps()) / drawn }
+}
+
+fn Piece.distance_to(self, point: Point) -> F64 {
+  point.distance_to_path(@scrap.spine.map(on_spine => @fit.pose.place(on_spine)))
+}
+
+// The id of the piece that the pointer is on.
+pub fn piece_at(welded: [Piece], pointer: Point) -> Int? {
+  nearest = try welded.min_by(piece => piece.distance_to(pointer))
+  if nearest.distance_to(pointer) <= touching { nearest.id } else { none }
 }

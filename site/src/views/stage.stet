@@ -9,12 +9,14 @@ import ./water { River }
 pub view Stage() {
   <svg
     class="stage"
+    class.aiming={hand.aimed_piece is not none}
     viewBox="0 0 {layout.width} {layout.height}"
     role="group"
     aria-label="A wall to draw on, above a river of scrap"
     on.pointerdown={hand.press(event)}
     on.pointermove={hand.move(event)}
     on.pointerup={hand.release(event)}
+    on.pointerleave={hand.leave()}
     on.pointercancel={hand.cancel()}
   >
     <Scenery/>

@@ -3,6 +3,10 @@
 .grain { stroke-width: 5.5; stroke-opacity: 0.4; stroke-dasharray: 2 3 1 2 4 2 1 5; stroke-linecap: butt }
 .core { stroke-width: 2.6; stroke-opacity: 0.85; stroke-dasharray: 23 3 9 3 37 4 }
 
+.sculpture, .object { outline: none }
+.halo { fill: none; stroke-width: 34; stroke-linecap: round; stroke-linejoin: round }
+.aimed .halo, .object:focus-visible .halo { stroke: #ff6a4d70 }
+
 .heat { fill: transparent; animation: cool 3.5s ease-out }
 
 @keyframes cool {

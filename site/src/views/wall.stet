@@ -23,7 +23,7 @@ view ChalkLine(points: List<Point>, ...g) {
 }
 
 pub view Sculpture() {
-  <g class="sculpture">
+  <g class="sculpture" tabindex="-1">
     for piece in studio.pieces { <WeldedPiece piece={piece}/> }
   </g>
   <g class="welds" aria-hidden="true">
@@ -42,7 +42,14 @@ view WeldedPiece(piece: Piece) {
     data-id={piece.id}
     data-seed={piece.scrap.seed}
     transform={svg.transform(piece.fit.pose)}
+    class.aimed={hand.aimed_piece == piece.id}
+    role="button"
+    tabindex="0"
+    aria-label="Reject the {piece.scrap.kind.noun}"
+    on.keydown.enter={studio.reject(piece.id)}
+    on.keydown.space.prevent={studio.reject(piece.id)}
   >
+    <path class="halo" d={svg.path(piece.scrap.spine)}/>
     <Junk scrap={piece.scrap}/>
   </g>
 }

@@ -1,0 +1,40 @@
+// Says what the crane is doing, and how far it has got.
+import ../hand
+import ../rules/sculpture
+import ../studio
+
+fn noun(id: Int) -> Text {
+  studio.works.yard.objects.get(id)?.scrap.kind.noun else "piece"
+}
+
+fn activity() -> Text {
+  if hand.aimed_piece is some(id) { return "Click to send this {noun(id)} back." }
+  match studio.works.crane.duty {
+    :fetching(job) => "Fishing out a {noun(job.id)}…"
+    :carrying(job, _) | :welding(job) => "Welding on a {noun(job.id)}…"
+    :waiting => standing()
+  }
+}
+
+fn standing() -> Text {
+  if studio.works.yard.lines.is_empty() { return "The wall is bare. Draw an animal on it." }
+  if studio.bare_chalk.is_empty() { return "All welded. Click any piece that looks wrong." }
+  stretches = studio.bare_chalk.size.with_noun("stretch", "stretches")
+  "No match yet for {stretches}. Watching the river…"
+}
+
+pub view Status() {
+  live percent = sculpture.percent_welded(studio.works.yard)
+  live doing = activity()
+
+  <p class="tally">
+    <progress max="100" value={@percent} aria-label="Welded"></progress>
+    "{studio.pieces.size.with_noun("piece", "pieces")} · {@percent}%"
+  </p>
+  <p class="activity">{@doing}</p>
+
+  // The crane's every move would be too much to hear, so a screen reader is only told of the end.
+  <p class="sr-only" role="status">
+    if @percent == 100 { "The sculpture is finished." }
+  </p>
+}

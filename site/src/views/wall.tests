@@ -1,0 +1,61 @@
+import test_tabs { css, wait }
+import ../driver {
+  chalk_ends, draw, ids, open_page, open_with_sculpture, places_of, point_at, stage,
+  wait_until_built, welded,
+}
+
+with test_tabs
+
+test "a click sends a piece back to the river, and others take its place" {
+  tab = open_with_sculpture()
+  before = welded(tab)
+  rejected = before[1]
+  expect tab.texts(css(".tally")) == ["{before.size} pieces · 100%"]
+  expect tab.texts(css(".activity")) == ["All welded. Click any piece that looks wrong."]
+
+  point_at(tab, rejected)
+  expect tab.texts(css(".activity")) == ["Click to send this {rejected.scrap.kind.noun} back."]
+  tab.pointer_down()
+  tab.pointer_up()
+  expect places_of(tab, rejected.id) == [1, 0, 0]
+  expect tab.texts(css(".tally"))
+    == ["{before.size - 1} pieces · {100 - 2 * rejected.scrap.steps()}%"]
+  [(from, to)] = chalk_ends(tab) else panic("there should be one stretch")
+  expect from.x.is_near(500.0 + 8.0 * F64(before[0].scrap.steps()), 1.0)
+  expect (to.x - from.x).is_near(8.0 * F64(rejected.scrap.steps()), 1.0)
+
+  wait_until_built(tab)
+  after = ids(welded(tab))
+  expect ids(before).filter(id => not after.has(id)) == [rejected.id]
+}
+
+test "a double click rejects one piece, and leaves no dot" {
+  tab = open_with_sculpture()
+  before = welded(tab)
+  point_at(tab, before[1])
+  tab.double_click(stage)
+  expect welded(tab).size == before.size - 1 and chalk_ends(tab).size == 1
+}
+
+test "a line can begin on a piece without rejecting it" {
+  tab = open_with_sculpture()
+  before = welded(tab)
+  draw(tab, [(700.0, 300.0), (700.0, 450.0)])
+  expect welded(tab) == before and chalk_ends(tab).size == 1
+}
+
+test "a piece can be rejected from the keyboard" {
+  tab = open_with_sculpture()
+  id = welded(tab)[0].id
+  tab.press_in(css(".object[data-id='{id}']"), each("enter", "space"))
+  expect places_of(tab, id) == [1, 0, 0]
+}
+
+test "a tap on the bare wall makes an eye" {
+  tab = open_page()
+  draw(tab, [(700.0, 200.0)])
+  wait_until_built(tab)
+  [eye] = welded(tab) else panic("there should be one piece")
+  expect eye.scrap.kind is :nut | :cog
+  expect driver.is_at(eye.pose.at, 700.0, 200.0)
+}
