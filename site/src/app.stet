@@ -1,11 +1,27 @@
 // A magnet rebuilds each line that's drawn from a passing river of junk.
+import widgets/dialog
+import widgets/shortcuts
+import widgets/toasts
+import widgets/tooltips
+import ./commands
+import ./hand
+import ./views/controls { DrawingTools }
 import ./views/stage { Stage }
 import ./views/status { Status }
 
 view Page() {
-  <main class="page dark">
-    <header><h1>"Drawn in " <em>"River Scrap"</em></h1></header>
+  var keys = shortcuts.Listener()
+
+  <main
+    class="page dark"
+    on.keydown={if @keys.press(event, commands.all) is some(deed) { commands.run(deed) }}
+    on.keydown.escape={hand.cancel()}
+  >
+    <header><h1>"Drawn in " <em>"River Scrap"</em></h1><DrawingTools/></header>
     <Stage/>
     <footer><Status/></footer>
+    <dialog.ConfirmDialog/>
+    <toasts.ToastList/>
+    <tooltips.Tooltips/>
   </main>
 }

@@ -1,5 +1,5 @@
 // Works the page as a person would, and reads back what it has drawn.
-import test_tabs { BrowserTab, becomes_true, css, open_tab, wait }
+import test_tabs { BrowserTab, css, open_tab, wait }
 import ./rules/geometry { Point, Pose }
 import ./rules/scrap { Scrap }
 
@@ -22,7 +22,11 @@ pub fn draw(tab: BrowserTab, corners: [(F64, F64)]) {
 }
 
 pub fn wait_until_built(tab: BrowserTab) {
-  expect becomes_true(3m, () => tab.count(css(".bare")) == 0)
+  for _ in 0..90 {
+    if tab.count(css(".bare")) > 0 { wait(2s) } else { return }
+  }
+
+  panic("there's still chalk after three minutes")
 }
 
 fn numbers_in(text: Str) -> List<F64> {

@@ -8,6 +8,8 @@ import ./studio
 // A press that wanders no further than this is a tap.
 const tap_wobble = 7.0
 
+pub type Tool = chalk | sponge
+
 // Only the first pointer to come down draws, so that a resting palm doesn't join in.
 data Gesture { pointer: Int, trail: List<Point> }
 
@@ -15,18 +17,30 @@ fn Gesture.is_tap(self) -> Bool {
   @trail.all(point => point.distance_to(@trail[0]) <= tap_wobble)
 }
 
+pub var tool = Tool.chalk
 var gesture: Gesture? = none
 var hover: Point? = none
 var recent_tap: Point? = none
 
 // The line that's being drawn.
-pub live trail: List<Point> = @gesture?.trail else []
+pub live trail: List<Point> = if @tool == :chalk { @gesture?.trail else [] } else { [] }
 
-// The piece that a click would reject.
-pub live aimed_piece: Int? = if @hover is some(at) {
+// The piece that a click would reject, and the line that it would rub out.
+pub live aimed_piece: Int? = if @tool == :chalk and @hover is some(at) {
   sculpture.piece_at(studio.pieces, at)
 } else {
   none
+}
+
+pub live aimed_line: Line? = if @tool == :sponge and @hover is some(at) {
+  sculpture.line_at(studio.works.yard, at)
+} else {
+  none
+}
+
+pub fn pick_up(tool: Tool) {
+  @tool = tool
+  cancel()
 }
 
 fn position(event: PointerEvent) -> Point { Point(event.x, event.y) * (layout.width / event.width) }
@@ -49,7 +63,18 @@ pub fn release(event: PointerEvent) {
   finished = copy @gesture else return
   if finished.pointer != event.id { return }
   @gesture = none
-  if finished.is_tap() { tap(finished.trail[0]) } else { studio.draw(Line.along(finished.trail)) }
+  if finished.is_tap() { return tap(finished.trail[0]) }
+  match @tool {
+    :chalk => studio.draw(Line.along(finished.trail))
+    :sponge => wipe(finished.trail)
+  }
+}
+
+// A wipe rubs out just the first line that it touches.
+fn wipe(path: [Point]) {
+  for point in path[..1] + Line.along(path).points {
+    if sculpture.line_at(studio.works.yard, point) is some(line) { return studio.rub_out(line) }
+  }
 }
 
 // The second half of a double click would reject a neighbor, or leave a dot where the piece was.
@@ -64,7 +89,9 @@ action remember_tap(at: Point) {
 fn tap(at: Point) {
   if @recent_tap is some(recent) and recent.distance_to(at) <= tap_wobble { return }
   remember_tap(at)
-  if sculpture.piece_at(studio.pieces, at) is some(id) {
+  if @tool == :sponge {
+    wipe([at])
+  } else if sculpture.piece_at(studio.pieces, at) is some(id) {
     studio.reject(id)
   } else {
     studio.draw(Line.along([at]))

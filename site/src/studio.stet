@@ -1,9 +1,21 @@
 // The page's state, and everything that changes it.
+import extra/undo
+import widgets/dialog
+import widgets/toasts
 import ./rules/chalk { Line }
 import ./rules/sculpture
 import ./rules/works { Works }
 
+// This is about six animals' worth. With much more, the page would begin to stutter.
+const most_steps = 2500
+
 pub var works = Works(Random.below(1_000_000_000))
+
+// Only the chalk can be undone. A piece that has fallen in the river is gone for good.
+pub var history = undo.History<List<Line>>.new(max_steps: 100)
+
+// Whether the person has put anything into this sculpture that they'd be sorry to lose.
+var is_own_work = false
 
 pub live pieces = sculpture.pieces(@works.yard)
 pub live bare_chalk = sculpture.bare_chalk(@works.yard)
@@ -19,6 +31,54 @@ task run_the_works {
   }
 }
 
-pub fn draw(line: Line) { @works.redraw(@works.yard.lines.values() + [line]) }
+fn drawing() -> List<Line> { @works.yard.lines.values() }
 
-pub fn reject(id: Int) { @works.reject(id) }
+fn change_drawing(lines: [Line]) {
+  before = drawing()
+  @works.redraw(lines)
+  if drawing() != before { @history.record(before) }
+}
+
+pub fn draw(line: Line) {
+  if sculpture.steps_drawn(@works.yard) + line.steps() > most_steps {
+    return toasts.show("There isn't enough chalk left for that line.", kind: :warning)
+  }
+
+  change_drawing(drawing() + [line])
+  @is_own_work = true
+}
+
+pub fn rub_out(line: Line) { change_drawing(drawing().filter(other => other != line)) }
+
+pub fn reject(id: Int) {
+  @works.reject(id)
+  @is_own_work = true
+}
+
+pub fn undo_line() {
+  var lines = drawing()
+  if @history.undo(edit lines) { @works.redraw(lines) }
+}
+
+pub fn redo_line() {
+  var lines = drawing()
+  if @history.redo(edit lines) { @works.redraw(lines) }
+}
+
+pub action start_over(lines: List<Line>) {
+  skip if running
+
+  if @is_own_work and not @pieces.is_empty() {
+    is_sure = await dialog.confirm(
+      "Scrap this sculpture?",
+      detail: "Its pieces will fall in the river. Undo brings back only the chalk.",
+      accept: "Scrap it",
+      decline: "Keep it",
+      is_destructive: true,
+    )
+    if not is_sure { return }
+  }
+
+  change_drawing(lines)
+  @is_own_work = false
+}

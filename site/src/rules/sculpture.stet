@@ -1,5 +1,5 @@
 // What's on the wall, as someone who looks at it would tell it.
-import ./chalk { Stretch }
+import ./chalk { Line, Stretch }
 import ./fit { Fit }
 import ./geometry { Point }
 import ./scrap { Scrap }
@@ -43,9 +43,11 @@ pub fn ends_of(yard: Yard, stretch: Stretch) -> List<Point> {
   [points[0], points[points.size - 1]]
 }
 
+pub fn steps_drawn(yard: Yard) -> Int { yard.lines.values().sum(line => line.steps()) }
+
 // This rounds down, so it's only 100 once there's no chalk left.
 pub fn percent_welded(yard: Yard) -> Int {
-  drawn = yard.lines.values().sum(line => line.steps())
+  drawn = steps_drawn(yard)
   if drawn == 0 { 0 } else { 100 * pieces(yard).sum(piece => piece.scrap.steps()) / drawn }
 }
 
@@ -57,4 +59,10 @@ fn Piece.distance_to(self, point: Point) -> F64 {
 pub fn piece_at(welded: [Piece], pointer: Point) -> Int? {
   nearest = try welded.min_by(piece => piece.distance_to(pointer))
   if nearest.distance_to(pointer) <= touching { nearest.id } else { none }
+}
+
+// The line that the pointer is on, whether that's chalk or metal.
+pub fn line_at(yard: Yard, pointer: Point) -> Line? {
+  nearest = try yard.lines.values().min_by(line => pointer.distance_to_path(line.points))
+  if pointer.distance_to_path(nearest.points) <= touching { nearest } else { none }
 }

@@ -9,7 +9,7 @@ import ./water { River }
 pub view Stage() {
   <svg
     class="stage"
-    class.aiming={hand.aimed_piece is not none}
+    class.aiming={hand.aimed_piece is not none or hand.aimed_line is not none}
     viewBox="0 0 {layout.width} {layout.height}"
     role="group"
     aria-label="A wall to draw on, above a river of scrap"

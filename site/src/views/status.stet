@@ -8,6 +8,7 @@ fn noun(id: Int) -> Text {
 }
 
 fn activity() -> Text {
+  if hand.tool == :sponge { return "Click a line to rub it out, metal and all." }
   if hand.aimed_piece is some(id) { return "Click to send this {noun(id)} back." }
   match studio.works.crane.duty {
     :fetching(job) => "Fishing out a {noun(job.id)}…"

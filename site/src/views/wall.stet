@@ -9,6 +9,7 @@ import ./svg
 
 pub view Chalk() {
   <g class="chalk" aria-hidden="true">
+    if hand.aimed_line is some(line) { <path class="halo doomed" d={svg.path(line.points)}/> }
     for stretch in studio.bare_chalk key stretch {
       <ChalkLine class="bare" points={sculpture.points_of(studio.works.yard, stretch)}/>
     }

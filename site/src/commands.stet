@@ -1,0 +1,41 @@
+// What the buttons and the keyboard can do.
+import widgets/shortcuts { Command }
+import ./hand
+import ./studio
+
+pub type Deed = chalk | sponge | undo | redo | clear
+
+pub const all: List<Command<Deed>> = [
+  Command { id: :chalk, label: "Chalk", keys: "c" },
+  Command { id: :sponge, label: "Sponge", keys: "s" },
+  Command { id: :undo, label: "Undo line", keys: "mod+z" },
+  Command { id: :redo, label: "Redo line", keys: "mod+shift+z" },
+  Command { id: :clear, label: "Clear wall" },
+]
+
+pub fn label(deed: Deed) -> Text {
+  all.first_where(command => command.id == deed)?.label else panic("a deed has no command")
+}
+
+pub fn is_possible(deed: Deed) -> Bool {
+  match deed {
+    :undo => studio.history.can_undo()
+    :redo => studio.history.can_redo()
+    :clear => not studio.works.yard.lines.is_empty()
+    else => true
+  }
+}
+
+pub fn run(deed: Deed) {
+  if not is_possible(deed) { return }
+  match deed {
+    :chalk => hand.pick_up(:chalk)
+    :sponge => hand.pick_up(:sponge)
+    :undo => studio.undo_line()
+    :redo => studio.redo_line()
+    :clear => {
+      hand.pick_up(:chalk)
+      studio.start_over([])
+    }
+  }
+}

@@ -1,0 +1,61 @@
+import test_tabs { css, wait }
+import ./driver {
+  chalk_ends, draw, is_at, open_page, open_with_sculpture, places_of, stage, welded,
+}
+
+with test_tabs
+
+test "Undo takes back the last line, and leaves the other's pieces alone" {
+  tab = open_with_sculpture()
+  before = welded(tab)
+  draw(tab, [(200.0, 150.0), (400.0, 150.0)])
+  tab.press("ctrl+z")
+  wait(2s)
+  expect welded(tab) == before and chalk_ends(tab).is_empty()
+  tab.click("Redo line")
+  expect is_at(chalk_ends(tab)[0].0, 200.0, 150.0) and tab.is_disabled("Redo line")
+}
+
+test "the sponge drops a line's pieces in the river, and Undo brings back its chalk" {
+  tab = open_with_sculpture()
+  before = welded(tab)
+  tab.click("Sponge")
+  draw(tab, [(700.0, 150.0), (700.0, 250.0)])
+  expect welded(tab) == before and chalk_ends(tab).is_empty()
+
+  draw(tab, [(700.0, 250.0), (700.0, 350.0)])
+  expect before.all(piece => places_of(tab, piece.id) == [1, 0, 0])
+  tab.click("Undo line")
+  expect welded(tab).is_empty() and is_at(chalk_ends(tab)[0].1, 900.0, 300.0)
+}
+
+test "clearing the wall asks before it scraps someone's sculpture" {
+  tab = open_with_sculpture()
+  before = welded(tab)
+  tab.click("Clear wall")
+  tab.click("Keep it")
+  expect welded(tab) == before
+
+  tab.click("Clear wall")
+  tab.click("Scrap it")
+  expect welded(tab).is_empty() and tab.is_disabled("Clear wall")
+  expect tab.texts(css(".tally, .activity"))
+    == ["0 pieces · 0%", "The wall is bare. Draw an animal on it."]
+}
+
+test "Escape, or a change of tool, abandons the line that's being drawn" {
+  tab = open_page()
+  tab.point_at(stage, 300.0, 300.0)
+  tab.pointer_down()
+  tab.point_at(stage, 500.0, 300.0)
+  tab.press(each("escape", "s"))
+  tab.pointer_up()
+  expect chalk_ends(tab).is_empty()
+}
+
+test "a line that would use too much chalk is refused" {
+  tab = open_page()
+  draw(tab, List.filled_by(18, i => (F64(50 + i % 2 * 1300), F64(100 + i * 20))))
+  expect tab.is_visible("There isn't enough chalk left for that line.")
+  expect chalk_ends(tab).is_empty()
+}

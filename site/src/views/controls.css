@@ -1,0 +1,1 @@
+.buttons { display: flex; align-items: center; gap: 2px }

@@ -1,0 +1,36 @@
+// The buttons above and below the scene.
+import icons { Icon }
+import ../commands { Deed }
+import ../hand
+
+pub view DrawingTools() {
+  <div class="segmented" role="group" aria-label="Tool">
+    <DeedButton deed={:chalk} icon={icons.pencil} aria-pressed={hand.tool == :chalk}/>
+    <DeedButton deed={:sponge} icon={icons.eraser} aria-pressed={hand.tool == :sponge}/>
+  </div>
+  <div class="buttons">
+    <IconButton deed={:undo} icon={icons.undo_2}/>
+    <IconButton deed={:redo} icon={icons.redo_2}/>
+    <DeedButton class="ghost" deed={:clear} icon={icons.trash_2}/>
+  </div>
+}
+
+view DeedButton(deed: Deed, icon: icons.Drawing, ...button) {
+  <button disabled={not commands.is_possible(deed)} on.click={commands.run(deed)} ...>
+    <Icon name={icon}/>
+    {commands.label(deed)}
+  </button>
+}
+
+view IconButton(deed: Deed, icon: icons.Drawing, ...button) {
+  <button
+    class="ghost icon"
+    aria-label={commands.label(deed)}
+    data-tip={commands.label(deed)}
+    disabled={not commands.is_possible(deed)}
+    on.click={commands.run(deed)}
+    ...
+  >
+    <Icon name={icon}/>
+  </button>
+}
