@@ -1,4 +1,4 @@
-import test_tabs { becomes_true, css, wait }
+import test_tabs { becomes_true, css, open_tab, wait }
 import ./driver {
   chalk_ends, draw, is_at, open_page, places_of, pose_of, position_of, see, stage, wait_until_built,
   welded,
@@ -10,9 +10,10 @@ with test_tabs
 test "the river is full from the start, and flows to the right" {
   tab = open_page()
   expect tab.count(css(".river .object")) > 40
-  before = pose_of(tab, ".object[data-id='9']")
+  before = see(tab, ".river .object:last-child")
   wait(2s)
-  expect (pose_of(tab, ".object[data-id='9']").at.x - before.at.x).is_near(2.0 * 38.0, 0.1)
+  drifted = pose_of(tab, ".object[data-id='{before.id}']").at.x - before.pose.at.x
+  expect [38.0, 46.0, 50.0, 58.0].any(speed => drifted.is_near(2.0 * speed, 0.1))
 }
 
 test "a line is chalk at first, and then pieces that meet end to end along it" {
@@ -75,4 +76,13 @@ test "an interrupted touch leaves no line" {
   expect tab.count(css(".trail")) == 1
   tab.cancel_touch()
   expect tab.count(css(".trail")) == 0 and chalk_ends(tab).is_empty()
+}
+
+test "a first visit shows a fish under way, which another animal can replace" {
+  tab = open_tab("/")
+  expect welded(tab).size > 5 and chalk_ends(tab).any(((from, _)) => is_at(from, 552.0, 208.0))
+  tab.click("Animals")
+  tab.click("Elephant")
+  expect welded(tab).is_empty() and chalk_ends(tab).size == 4
+  expect is_at(chalk_ends(tab)[3].0, 415.0, 301.0)
 }

@@ -1,6 +1,7 @@
 // What the buttons and the keyboard can do.
 import widgets/shortcuts { Command }
 import ./hand
+import ./rules/chalk { Line }
 import ./studio
 
 pub type Deed = chalk | sponge | undo | redo | clear
@@ -33,9 +34,11 @@ pub fn run(deed: Deed) {
     :sponge => hand.pick_up(:sponge)
     :undo => studio.undo_line()
     :redo => studio.redo_line()
-    :clear => {
-      hand.pick_up(:chalk)
-      studio.start_over([])
-    }
+    :clear => start_over([])
   }
+}
+
+pub fn start_over(lines: List<Line>) {
+  hand.pick_up(:chalk)
+  studio.start_over(lines)
 }

@@ -8,6 +8,7 @@ pub const stage = css(".stage")
 pub fn open_page() -> BrowserTab {
   tab = open_tab("/")
   tab.set_frame_rate(5)
+  tab.click("Clear wall")
   wait(400ms)
   tab
 }

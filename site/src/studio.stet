@@ -2,6 +2,7 @@
 import extra/undo
 import widgets/dialog
 import widgets/toasts
+import ./rules/animals { Animal }
 import ./rules/chalk { Line }
 import ./rules/sculpture
 import ./rules/works { Works }
@@ -9,7 +10,7 @@ import ./rules/works { Works }
 // This is about six animals' worth. With much more, the page would begin to stutter.
 const most_steps = 2500
 
-pub var works = Works(Random.below(1_000_000_000))
+pub var works = demonstration(Random.below(1_000_000_000))
 
 // Only the chalk can be undone. A piece that has fallen in the river is gone for good.
 pub var history = undo.History<List<Line>>.new(max_steps: 100)
@@ -19,6 +20,14 @@ var is_own_work = false
 
 pub live pieces = sculpture.pieces(@works.yard)
 pub live bare_chalk = sculpture.bare_chalk(@works.yard)
+
+// A first visit opens on a fish that's already under way.
+fn demonstration(seed: Int) -> Works {
+  var begun = Works(seed)
+  begun.redraw(Animal.fish.lines())
+  for _ in 0..100 { begun.advance(0.2) }
+  begun
+}
 
 task run_the_works {
   var last_frame = await Window.next_frame()

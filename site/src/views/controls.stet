@@ -1,7 +1,9 @@
 // The buttons above and below the scene.
 import icons { Icon }
+import widgets/menus
 import ../commands { Deed }
 import ../hand
+import ../rules/animals { Animal }
 
 pub view DrawingTools() {
   <div class="segmented" role="group" aria-label="Tool">
@@ -12,7 +14,17 @@ pub view DrawingTools() {
     <IconButton deed={:undo} icon={icons.undo_2}/>
     <IconButton deed={:redo} icon={icons.redo_2}/>
     <DeedButton class="ghost" deed={:clear} icon={icons.trash_2}/>
+    <AnimalMenu/>
   </div>
+}
+
+view AnimalMenu() {
+  <menus.Menu class="ghost">
+    view label() { <Icon name={icons.fish}/> "Animals" }
+    for animal in Animal.all {
+      <menus.MenuItem on.click={commands.start_over(animal.lines())}>{animal.label}</menus.MenuItem>
+    }
+  </menus.Menu>
 }
 
 view DeedButton(deed: Deed, icon: icons.Drawing, ...button) {
