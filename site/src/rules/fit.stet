@@ -1,12 +1,13 @@
 // Comparing one object with one stretch of chalk.
-import ./chalk { Line, Stretch }
+import ./chalk { Line, Stretch, step }
 import ./geometry { Point, Pose }
 import ./scrap { Scrap }
 
 // A weld is a blob on the line. Both ends of a piece have to come this near the middle of one.
-pub const weld_reach = 4.0
+// It's just over half a step, so that a nut can fill a step even where the line doubles back.
+pub const weld_reach = step / 2.0 + 0.001
 
-// How far any point of a piece may stray from its point of the line.
+// How far a piece may stray from the line, between its ends.
 pub table Tolerance | label: Str | limit: F64 {
   fussy             | "Fussy"    | 2.5
   fair              | "Fair"     | 4.5
@@ -22,7 +23,7 @@ pub fn Fit.is_close(self, scrap: Scrap, line: Line) -> Bool {
   strays = @strays(scrap, line)
   strays[0] <= weld_reach
     and strays[scrap.steps()] <= weld_reach
-    and strays.all(stray => stray <= @tolerance.limit)
+    and strays[1..scrap.steps()].all(stray => stray <= @tolerance.limit)
 }
 
 // The distance from each point of the spine to its point of the line.

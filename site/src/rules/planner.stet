@@ -52,6 +52,20 @@ pub fn divide(line: Line, gap: Stretch, offers: [Offer], tolerance: Tolerance) -
   routes[gap.steps()].best().jobs
 }
 
+// The longest object that fits anywhere in the gap, even if `divide` would think it too small to
+// bother with.
+pub fn longest_match(line: Line, gap: Stretch, offers: [Offer], tolerance: Tolerance) -> Job? {
+  for offer in offers.sorted_by(it => -it.scrap.steps()) {
+    for to in gap.from + offer.scrap.steps()..=gap.to {
+      stretch = Stretch { line: gap.line, from: to - offer.scrap.steps(), to }
+      fit = best_fit(offer.scrap, line, stretch, tolerance) else continue
+      return Job { id: offer.id, fit }
+    }
+  }
+
+  none
+}
+
 fn leave_bare(before: Routes) -> Route {
   if before.by_chalk.cost <= before.by_metal.cost + hole_cost {
     Route { ..before.by_chalk, cost: before.by_chalk.cost + 1.0 }

@@ -21,7 +21,7 @@ pub fn Tip.new(seed: Int) -> Tip {
 }
 
 // Launches objects just out of sight, wherever there's room. `wanted` has the stretches that
-// nothing in the river matches.
+// nothing in the river matches well.
 pub fn Tip.restock(edit self, edit yard: Yard, now: F64, wanted: [Stretch], tolerance: Tolerance) {
   for edit tail in @tails {
     while tail.x_at(now) > 0.0 {
@@ -42,9 +42,7 @@ fn rummage(edit rng: Rng, yard: Yard, wanted: [Stretch], tolerance: Tolerance) -
   line = try yard.lines.get(gap.line)
   if rng.chance(0.5) { return none }
 
-  var heap = List.filled_by(rummage_tries, _ => any_scrap(edit rng))
-  heap.sort_by(scrap => -scrap.steps())
-  heap.first_where(scrap => {
-    not planner.divide(line, gap, [Offer { id: 0, scrap }], tolerance).is_empty()
-  })
+  heap = List.filled_by(rummage_tries, id => Offer { id, scrap: any_scrap(edit rng) })
+  found = try planner.longest_match(line, gap, heap, tolerance)
+  heap[found.id].scrap
 }

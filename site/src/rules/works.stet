@@ -16,7 +16,7 @@ pub type Works {
   pub readonly yard: Yard,
   pub readonly crane: Crane = Crane(),
   pub readonly plan: List<Job> = [],
-  // The chalk that the plan found no match for.
+  // The chalk that the plan found no good match for.
   pub readonly unmatched: List<Stretch> = [],
   pub readonly tolerance: Tolerance = :fair,
   // This is in seconds.
@@ -138,14 +138,25 @@ fn Works.make_plan(edit self) {
   (@plan, @unmatched) = ([], [])
   for gap in @gaps_by_urgency() {
     if @plan.size >= jobs_ahead { break }
-    line = @yard.lines.get(gap.line) else panic("a gap has no line")
-    jobs = planner.divide(line, gap, offers, @tolerance)
+    jobs = planner.divide(@line_of(gap), gap, offers, @tolerance)
     if jobs.is_empty() { @unmatched.push(gap) }
     offers.retain(offer => not jobs.any(job => job.id == offer.id))
     @plan.append(jobs)
   }
 
   @plan.truncate(jobs_ahead)
+
+  // With nothing better to do, the crane makes do with small pieces.
+  for gap in @unmatched {
+    if not @plan.is_empty() { break }
+    if planner.longest_match(@line_of(gap), gap, offers, @tolerance) is some(job) {
+      @plan.push(job)
+    }
+  }
+}
+
+fn Works.line_of(self, gap: Stretch) -> read Line {
+  @yard.lines.get(gap.line) else panic("a gap has no line")
 }
 
 fn Works.offers(self) -> List<Offer> {

@@ -40,6 +40,13 @@ test "any scribble ends up as metal from end to end" (seed: u8, corners: [(i8, i
   expect welded(works).sum(((_, fit)) => fit.stretch.steps()) == line.steps()
 }
 
+test "a line that doubles back on itself is finished too" {
+  var works = Works(0)
+  works.set_tolerance(each(Tolerance.fussy, Tolerance.fair))
+  works.redraw([scribble([(0, 0), (i8(each(5..30)), 9), (0, 0)])])
+  expect finishes(edit works)
+}
+
 test "a stretch with no match stays as chalk until one arrives" {
   var works = Works(1)
   for id in works.yard.objects.keys() { works.yard.wash_away(id) }
