@@ -18,7 +18,7 @@ pub table Kind | noun: Str | plural: Str | odds: F64 | form: Form | steps: (Int,
   wrench     | "wrench"        | "wrenches"       | 9.0 | :arc      | (7, 16)  | (0, 30)
   saw        | "saw blade"     | "saw blades"     | 3.0 | :arc      | (11, 19) | (0, 35)
   fork       | "fork"          | "forks"          | 3.0 | :elbow    | (9, 13)  | (5, 70)
-  spring     | "spring"        | "springs"        | 9.0 | :arc      | (4, 15)  | (0, 120)
+  spring     | "spring"        | "springs"        | 9.0 | :arc      | (7, 15)  | (0, 110)
   chain      | "bike chain"    | "bike chains"    | 6.0 | :wave     | (6, 18)  | (30, 160)
   pipe       | "pipe"          | "pipes"          | 7.0 | :elbow    | (6, 15)  | (25, 120)
   hex_key    | "hex key"       | "hex keys"       | 3.0 | :kink     | (5, 11)  | (75, 105)

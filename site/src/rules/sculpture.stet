@@ -11,6 +11,11 @@ const touching = 16.0
 // A welded object. There's a weld at each end of its stretch.
 pub data Piece { key id: Int, scrap: Scrap, fit: Fit, welds: List<Point> }
 
+// A nut or a cog is wider than it's long, so it hides its own welds.
+pub fn Piece.showing_welds(self) -> List<Point> {
+  if @scrap.steps() == 1 { [] } else { @welds }
+}
+
 // The pieces, in order along each line.
 pub fn pieces(yard: Yard) -> List<Piece> {
   var found = List<Piece>()

@@ -29,7 +29,7 @@ pub view Sculpture() {
   </g>
   <g class="welds" aria-hidden="true">
     for piece in studio.pieces {
-      for i, at in piece.welds key i {
+      for i, at in piece.showing_welds() key i {
         <Weld at={at}/>
         <circle class="heat" cx={at.x} cy={at.y} r="5"/>
       }

@@ -58,4 +58,5 @@ test "a tap on the bare wall makes an eye" {
   [eye] = welded(tab) else panic("there should be one piece")
   expect eye.scrap.kind is :nut | :cog
   expect driver.is_at(eye.pose.at, 700.0, 200.0)
+  expect tab.count(css(".welds circle")) == 0
 }
