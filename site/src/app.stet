@@ -5,7 +5,7 @@ import widgets/toasts
 import widgets/tooltips
 import ./commands
 import ./hand
-import ./views/controls { DrawingTools }
+import ./views/controls { CraneControls, DrawingTools }
 import ./views/stage { Stage }
 import ./views/status { Status }
 
@@ -19,7 +19,7 @@ view Page() {
   >
     <header><h1>"Drawn in " <em>"River Scrap"</em></h1><DrawingTools/></header>
     <Stage/>
-    <footer><Status/></footer>
+    <footer><Status/><CraneControls/></footer>
     <dialog.ConfirmDialog/>
     <toasts.ToastList/>
     <tooltips.Tooltips/>

@@ -4,7 +4,7 @@ import ./hand
 import ./rules/chalk { Line }
 import ./studio
 
-pub type Deed = chalk | sponge | undo | redo | clear
+pub type Deed = chalk | sponge | undo | redo | clear | pause | hurry
 
 pub const all: List<Command<Deed>> = [
   Command { id: :chalk, label: "Chalk", keys: "c" },
@@ -12,6 +12,8 @@ pub const all: List<Command<Deed>> = [
   Command { id: :undo, label: "Undo line", keys: "mod+z" },
   Command { id: :redo, label: "Redo line", keys: "mod+shift+z" },
   Command { id: :clear, label: "Clear wall" },
+  Command { id: :pause, label: "Pause", keys: "p" },
+  Command { id: :hurry, label: "Triple speed", keys: "f" },
 ]
 
 pub fn label(deed: Deed) -> Text {
@@ -35,6 +37,8 @@ pub fn run(deed: Deed) {
     :undo => studio.undo_line()
     :redo => studio.redo_line()
     :clear => start_over([])
+    :pause => studio.toggle_pause()
+    :hurry => studio.toggle_hurry()
   }
 }
 

@@ -4,6 +4,7 @@ import widgets/dialog
 import widgets/toasts
 import ./rules/animals { Animal }
 import ./rules/chalk { Line }
+import ./rules/fit { Tolerance }
 import ./rules/sculpture
 import ./rules/works { Works }
 
@@ -18,6 +19,9 @@ pub var history = undo.History<List<Line>>.new(max_steps: 100)
 // Whether the person has put anything into this sculpture that they'd be sorry to lose.
 var is_own_work = false
 
+pub var is_paused = false
+pub var is_hurrying = false
+
 pub live pieces = sculpture.pieces(@works.yard)
 pub live bare_chalk = sculpture.bare_chalk(@works.yard)
 
@@ -30,15 +34,22 @@ fn demonstration(seed: Int) -> Works {
 }
 
 task run_the_works {
+  run while not @is_paused
+
   var last_frame = await Window.next_frame()
   loop {
     frame = await Window.next_frame()
 
     // A hidden tab gets no frames, so a long gap counts as a short one.
-    @works.advance(min(frame - last_frame, 250.0) / 1000.0)
+    seconds = min(frame - last_frame, 250.0) / 1000.0
+    for _ in 0..(if @is_hurrying { 3 } else { 1 }) { @works.advance(seconds) }
     last_frame = frame
   }
 }
+
+pub fn toggle_pause() { @is_paused = not @is_paused }
+pub fn toggle_hurry() { @is_hurrying = not @is_hurrying }
+pub fn set_tolerance(tolerance: Tolerance) { @works.set_tolerance(tolerance) }
 
 fn drawing() -> List<Line> { @works.yard.lines.values() }
 

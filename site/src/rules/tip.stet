@@ -10,6 +10,7 @@ import ./scrap { Scrap }
 import ./yard { Yard }
 
 const room_between = 32.0
+const rummage_chance = 0.25
 const rummage_tries = 30
 
 // Each tail marks the upstream edge of the last object in its lane.
@@ -35,12 +36,12 @@ pub fn Tip.restock(edit self, edit yard: Yard, now: F64, wanted: [Stretch], tole
 
 fn any_scrap(edit rng: Rng) -> Scrap { Scrap(rng.below(1_000_000_000)) }
 
-// By luck alone, an odd corner could wait for many minutes. So half the time, the tip looks through
+// By luck alone, an odd corner could wait for many minutes. So now and then, the tip looks through
 // a few random objects for the longest that would fit. It never makes one to measure.
 fn rummage(edit rng: Rng, yard: Yard, wanted: [Stretch], tolerance: Tolerance) -> Scrap? {
   gap = try rng.choice(wanted)
   line = try yard.lines.get(gap.line)
-  if rng.chance(0.5) { return none }
+  if not rng.chance(rummage_chance) { return none }
 
   heap = List.filled_by(rummage_tries, id => Offer { id, scrap: any_scrap(edit rng) })
   found = try planner.longest_match(line, gap, heap, tolerance)

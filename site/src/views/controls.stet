@@ -4,6 +4,8 @@ import widgets/menus
 import ../commands { Deed }
 import ../hand
 import ../rules/animals { Animal }
+import ../rules/fit { Tolerance }
+import ../studio
 
 pub view DrawingTools() {
   <div class="segmented" role="group" aria-label="Tool">
@@ -15,6 +17,26 @@ pub view DrawingTools() {
     <IconButton deed={:redo} icon={icons.redo_2}/>
     <DeedButton class="ghost" deed={:clear} icon={icons.trash_2}/>
     <AnimalMenu/>
+  </div>
+}
+
+pub view CraneControls() {
+  <div class="buttons" role="group" aria-label="Match">
+    <span class="caption">"Match"</span>
+    <div class="segmented">
+      for tolerance in Tolerance.all {
+        <button
+          aria-pressed={studio.works.tolerance == tolerance}
+          on.click={studio.set_tolerance(tolerance)}
+        >
+          {tolerance.label}
+        </button>
+      }
+    </div>
+  </div>
+  <div class="buttons">
+    <IconButton deed={:pause} icon={icons.pause} aria-pressed={studio.is_paused}/>
+    <IconButton deed={:hurry} icon={icons.fast_forward} aria-pressed={studio.is_hurrying}/>
   </div>
 }
 

@@ -2,6 +2,7 @@
 import ../hand
 import ../rules/layout
 import ./gantry { Gantry }
+import ./plan { Plan }
 import ./scenery { Scenery }
 import ./wall { Chalk, Sculpture }
 import ./water { River }
@@ -23,6 +24,7 @@ pub view Stage() {
     <Chalk/>
     <Sculpture/>
     <River/>
+    <Plan/>
     <Gantry/>
   </svg>
 }

@@ -10,6 +10,7 @@ fn noun(id: Int) -> Text {
 fn activity() -> Text {
   if hand.tool == :sponge { return "Click a line to rub it out, metal and all." }
   if hand.aimed_piece is some(id) { return "Click to send this {noun(id)} back." }
+  if studio.is_paused { return "The river and the crane are paused." }
   match studio.works.crane.duty {
     :fetching(job) => "Fishing out a {noun(job.id)}…"
     :carrying(job, _) | :welding(job) => "Welding on a {noun(job.id)}…"
