@@ -1,23 +1,27 @@
 // The page's state, and everything that changes it.
+import storage
 import extra/undo
 import widgets/dialog
 import widgets/toasts
 import ./rules/animals { Animal }
 import ./rules/chalk { Line }
 import ./rules/fit { Tolerance }
+import ./rules/keepsake { Keepsake }
 import ./rules/sculpture
 import ./rules/works { Works }
 
 // This is about six animals' worth. With much more, the page would begin to stutter.
 const most_steps = 2500
 
-pub var works = demonstration(Random.below(1_000_000_000))
+live kept = storage.slot("sculpture", Keepsake {}, on.outside_change: follow_other_tab())
+
+pub var works = opening_works(new_seed(), @kept.found)
 
 // Only the chalk can be undone. A piece that has fallen in the river is gone for good.
 pub var history = undo.History<List<Line>>.new(max_steps: 100)
 
 // Whether the person has put anything into this sculpture that they'd be sorry to lose.
-var is_own_work = false
+var is_own_work = @kept.found is not none
 
 pub var is_paused = false
 pub var is_hurrying = false
@@ -25,8 +29,11 @@ pub var is_hurrying = false
 pub live pieces = sculpture.pieces(@works.yard)
 pub live bare_chalk = sculpture.bare_chalk(@works.yard)
 
+fn new_seed() -> Int { Random.below(1_000_000_000) }
+
 // A first visit opens on a fish that's already under way.
-fn demonstration(seed: Int) -> Works {
+fn opening_works(seed: Int, saved: Keepsake?) -> Works {
+  if saved is some(keepsake) { return Works(seed, yard: keepsake.rebuild()) }
   var begun = Works(seed)
   begun.redraw(Animal.fish.lines())
   for _ in 0..100 { begun.advance(0.2) }
@@ -45,6 +52,19 @@ task run_the_works {
     for _ in 0..(if @is_hurrying { 3 } else { 1 }) { @works.advance(seconds) }
     last_frame = frame
   }
+}
+
+task save {
+  restart on @pieces, @works.yard.lines
+
+  @kept.set(Keepsake(@works.yard))
+}
+
+// Without this, a tab that was left open would save its old sculpture over a newer one.
+fn follow_other_tab() {
+  @works.replace_yard(@kept.value.rebuild(), new_seed())
+  @history.clear()
+  @is_own_work = true
 }
 
 pub fn toggle_pause() { @is_paused = not @is_paused }

@@ -34,6 +34,11 @@ pub fn Works.new(seed: Int, take yard: Yard = Yard()) -> Works {
   works
 }
 
+// Starts again with another sculpture and a new river, and keeps the settings.
+pub fn Works.replace_yard(edit self, take yard: Yard, seed: Int) {
+  self = Works { ..Works(seed, yard: yard), tolerance: @tolerance, reach: @reach }
+}
+
 pub fn Works.advance(edit self, seconds: F64) {
   @now += seconds
   @tip.restock(edit @yard, @now, @unmatched, @tolerance)

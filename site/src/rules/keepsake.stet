@@ -1,0 +1,55 @@
+// A sculpture as it's kept between visits.
+import json { Json }
+import ./chalk { Line, Stretch }
+import ./fit { best_fit }
+import ./geometry { Point }
+import ./river { Drift }
+import ./scrap { Scrap }
+import ./sculpture
+import ./yard { Yard }
+
+pub data KeptPiece { seed: Int, from: Int }
+pub data KeptLine { points: List<(F64, F64)>, pieces: List<KeptPiece> }
+pub data Keepsake { lines: List<KeptLine> = [] }
+pub Keepsake is Json
+
+pub fn Keepsake.new(yard: Yard) -> Keepsake {
+  welded = sculpture.pieces(yard)
+  var lines = List<KeptLine>()
+  for id, line in yard.lines {
+    on_line = welded.filter(piece => piece.fit.stretch.line == id)
+    lines.push(KeptLine {
+      points: line.points.map(point => (point.x, point.y)),
+      pieces: on_line.map(piece => KeptPiece {
+        seed: piece.scrap.seed,
+        from: piece.fit.stretch.from,
+      }),
+    })
+  }
+
+  Keepsake { lines }
+}
+
+// Each piece is fitted and welded afresh, so a damaged save can't break the yard's rules. Whatever
+// doesn't fit goes back to being chalk.
+pub fn Keepsake.rebuild(self) -> Yard {
+  var yard = Yard()
+  for kept in @lines {
+    points = kept.points.map(((x, y)) => Point(x, y))
+    if points.size < 2 { continue }
+    line = Line { points }
+    line_id = yard.draw(line)
+    for piece in kept.pieces { weld_again(edit yard, line_id, line, piece) }
+  }
+
+  yard
+}
+
+fn weld_again(edit yard: Yard, line_id: Int, line: Line, piece: KeptPiece) {
+  scrap = Scrap(piece.seed)
+  if not (0 <= piece.from <= line.steps() - scrap.steps()) { return }
+  stretch = Stretch { line: line_id, from: piece.from, to: piece.from + scrap.steps() }
+  fit = best_fit(scrap, line, stretch, :loose) else return
+  id = yard.launch(scrap, Drift { lane: river.lanes[0], x: 0.0, since: 0.0 })
+  if yard.lift(id, fit) { yard.weld(id) } else { yard.wash_away(id) }
+}

@@ -1,0 +1,45 @@
+import test_tabs { css, open_blank_tab, open_tab, wait }
+import ./driver { chalk_ends, is_at, open_page, open_with_sculpture, welded }
+
+with test_tabs
+
+test "the metal and the chalk are still there after a reload" {
+  tab = open_with_sculpture()
+  before = welded(tab).map(piece => (piece.scrap, piece.pose))
+  driver.draw(tab, [(200.0, 150.0), (400.0, 150.0)])
+  tab.reload()
+  expect welded(tab).map(piece => (piece.scrap, piece.pose)) == before
+  expect chalk_ends(tab).size == 1 and is_at(chalk_ends(tab)[0].1, 400.0, 150.0)
+
+  tab.click("Clear wall")
+  expect tab.is_visible("Scrap this sculpture?")
+}
+
+test "a wall that was cleared stays clear" {
+  tab = open_page()
+  tab.reload()
+  expect tab.texts(css(".tally")) == ["0 pieces · 0%"] and chalk_ends(tab).is_empty()
+}
+
+test "a save that can't be read is like a first visit" {
+  tab = open_blank_tab()
+  tab.store(:local, "sculpture", "rust")
+  tab.visit("/")
+  expect welded(tab).size > 5
+}
+
+test "two tabs work on one sculpture, and neither loses the other's lines" {
+  set_time_limit(120s)
+  (first, second) = (open_page(), open_tab("/"))
+  second.set_frame_rate(5)
+  driver.draw(first, [(200.0, 150.0), (400.0, 150.0)])
+  wait(1s)
+  driver.draw(second, [(600.0, 350.0), (760.0, 350.0)])
+  driver.wait_until_built(second)
+  wait(2s)
+  expect first.is_disabled("Undo line")
+
+  second.close()
+  first.reload()
+  expect welded(first).sum(piece => piece.scrap.steps()) == 25 + 20
+}
