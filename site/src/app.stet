@@ -6,6 +6,7 @@ import widgets/tooltips
 import ./commands
 import ./hand
 import ./views/controls { CraneControls, DrawingTools }
+import ./views/gallery { Gallery }
 import ./views/stage { Stage }
 import ./views/status { Status }
 
@@ -20,6 +21,7 @@ view Page() {
     <header><h1>"Drawn in " <em>"River Scrap"</em></h1><DrawingTools/></header>
     <Stage/>
     <footer><Status/><CraneControls/></footer>
+    if commands.panel == :gallery { <Gallery on.close={commands.close_panel()}/> }
     <dialog.ConfirmDialog/>
     <toasts.ToastList/>
     <tooltips.Tooltips/>

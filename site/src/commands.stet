@@ -4,7 +4,7 @@ import ./hand
 import ./rules/chalk { Line }
 import ./studio
 
-pub type Deed = chalk | sponge | undo | redo | clear | pause | hurry
+pub type Deed = chalk | sponge | undo | redo | clear | pause | hurry | unveil
 
 pub const all: List<Command<Deed>> = [
   Command { id: :chalk, label: "Chalk", keys: "c" },
@@ -14,7 +14,15 @@ pub const all: List<Command<Deed>> = [
   Command { id: :clear, label: "Clear wall" },
   Command { id: :pause, label: "Pause", keys: "p" },
   Command { id: :hurry, label: "Triple speed", keys: "f" },
+  Command { id: :unveil, label: "Unveil", keys: "u" },
 ]
+
+pub type Panel = gallery
+
+// The dialog that's open.
+pub var panel: Panel? = none
+
+pub fn close_panel() { @panel = none }
 
 pub fn label(deed: Deed) -> Text {
   all.first_where(command => command.id == deed)?.label else panic("a deed has no command")
@@ -25,6 +33,7 @@ pub fn is_possible(deed: Deed) -> Bool {
     :undo => studio.history.can_undo()
     :redo => studio.history.can_redo()
     :clear => not studio.works.yard.lines.is_empty()
+    :unveil => not studio.pieces.is_empty()
     else => true
   }
 }
@@ -39,6 +48,7 @@ pub fn run(deed: Deed) {
     :clear => start_over([])
     :pause => studio.toggle_pause()
     :hurry => studio.toggle_hurry()
+    :unveil => @panel = :gallery
   }
 }
 

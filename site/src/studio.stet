@@ -23,6 +23,7 @@ pub var history = undo.History<List<Line>>.new(max_steps: 100)
 // Whether the person has put anything into this sculpture that they'd be sorry to lose.
 var is_own_work = @kept.found is not none
 
+pub var title = @kept.value.title
 pub var is_paused = false
 pub var is_hurrying = false
 
@@ -55,15 +56,21 @@ task run_the_works {
 }
 
 task save {
-  restart on @pieces, @works.yard.lines
+  restart on @pieces, @works.yard.lines, @title
 
-  @kept.set(Keepsake(@works.yard))
+  @kept.set(Keepsake(@works.yard, title: @title))
 }
 
 // Without this, a tab that was left open would save its old sculpture over a newer one.
 fn follow_other_tab() {
   @works.replace_yard(@kept.value.rebuild(), new_seed())
+  @title = @kept.value.title
   @history.clear()
+  @is_own_work = true
+}
+
+pub fn set_title(title: Str) {
+  @title = title
   @is_own_work = true
 }
 
@@ -120,5 +127,6 @@ pub action start_over(lines: List<Line>) {
   }
 
   change_drawing(lines)
+  @title = ""
   @is_own_work = false
 }

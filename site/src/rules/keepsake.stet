@@ -10,10 +10,10 @@ import ./yard { Yard }
 
 pub data KeptPiece { seed: Int, from: Int }
 pub data KeptLine { points: List<(F64, F64)>, pieces: List<KeptPiece> }
-pub data Keepsake { lines: List<KeptLine> = [] }
+pub data Keepsake { lines: List<KeptLine> = [], title: Text = "" }
 pub Keepsake is Json
 
-pub fn Keepsake.new(yard: Yard) -> Keepsake {
+pub fn Keepsake.new(yard: Yard, title: Str = "") -> Keepsake {
   welded = sculpture.pieces(yard)
   var lines = List<KeptLine>()
   for id, line in yard.lines {
@@ -27,7 +27,7 @@ pub fn Keepsake.new(yard: Yard) -> Keepsake {
     })
   }
 
-  Keepsake { lines }
+  Keepsake { lines, title }
 }
 
 // Each piece is fitted and welded afresh, so a damaged save can't break the yard's rules. Whatever

@@ -11,6 +11,9 @@ const touching = 16.0
 // A welded object. There's a weld at each end of its stretch.
 pub data Piece { key id: Int, scrap: Scrap, fit: Fit, welds: List<Point> }
 
+// Where its spine lies on the wall.
+pub fn Piece.outline(self) -> List<Point> { @scrap.spine.map(point => @fit.pose.place(point)) }
+
 // A nut or a cog is wider than it's long, so it hides its own welds.
 pub fn Piece.showing_welds(self) -> List<Point> {
   if @scrap.steps() == 1 { [] } else { @welds }
@@ -56,14 +59,10 @@ pub fn percent_welded(yard: Yard) -> Int {
   if drawn == 0 { 0 } else { 100 * pieces(yard).sum(piece => piece.scrap.steps()) / drawn }
 }
 
-fn Piece.distance_to(self, point: Point) -> F64 {
-  point.distance_to_path(@scrap.spine.map(on_spine => @fit.pose.place(on_spine)))
-}
-
 // The id of the piece that the pointer is on.
 pub fn piece_at(welded: [Piece], pointer: Point) -> Int? {
-  nearest = try welded.min_by(piece => piece.distance_to(pointer))
-  if nearest.distance_to(pointer) <= touching { nearest.id } else { none }
+  nearest = try welded.min_by(piece => pointer.distance_to_path(piece.outline()))
+  if pointer.distance_to_path(nearest.outline()) <= touching { nearest.id } else { none }
 }
 
 // The line that the pointer is on, whether that's chalk or metal.

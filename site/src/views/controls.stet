@@ -18,6 +18,7 @@ pub view DrawingTools() {
     <DeedButton class="ghost" deed={:clear} icon={icons.trash_2}/>
     <AnimalMenu/>
   </div>
+  <DeedButton class="primary" deed={:unveil} icon={icons.landmark}/>
 }
 
 pub view CraneControls() {

@@ -1,0 +1,51 @@
+import test_tabs { css, open_tab }
+import ../driver { open_page, welded }
+
+with test_tabs
+
+test "the label lists just what's in the sculpture" {
+  tab = open_tab("/")
+  pieces = welded(tab)
+  tab.click("Unveil")
+  expect tab.texts(css(".exhibit text"))[..2]
+    == ["Untitled", "{pieces.size} pieces of river scrap, welded"]
+
+  listed = tab.texts(css(".materials")).join(" · ").split_text(" · ").list()
+  expect listed.sum(item => item.cut(' ').0.to_int() else 0) == pieces.size
+  for piece in pieces {
+    kind = piece.scrap.kind
+    count = pieces.count(other => other.scrap.kind == kind)
+    expect listed.has("{count} {if count == 1 { kind.noun } else { kind.plural }}")
+  }
+}
+
+test "the picture has the title, and every piece in its place" {
+  tab = open_tab("/")
+  pieces = welded(tab)
+  tab.click("Unveil")
+  tab.type("Title", "Fish & chips")
+  tab.click("Download picture")
+  [file] = tab.downloads() else panic("there should be one download")
+  expect file.name == "Fish & chips.svg" and file.text().contains(">Fish &amp; chips<")
+  expect file.text().starts_with(`<svg xmlns="http://www.w3.org/2000/svg"`)
+  expect pieces.all(piece => file.text().contains(svg.transform(piece.pose)))
+}
+
+test "a title lasts until the wall is cleared" {
+  tab = open_tab("/")
+  tab.click("Unveil")
+  tab.type("Title", "Pike")
+  tab.reload()
+  tab.press("u")
+  expect tab.value("Title") == "Pike"
+  tab.click("Back to the river")
+  tab.click("Clear wall")
+  tab.click("Scrap it")
+  expect tab.stored(:local, "sculpture")?.contains("Pike") == false
+}
+
+test "there's nothing to unveil on a bare wall" {
+  tab = open_page()
+  tab.press("u")
+  expect tab.is_disabled("Unveil") and tab.count(css("dialog")) == 0
+}
