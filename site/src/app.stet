@@ -7,6 +7,7 @@ import ./commands
 import ./hand
 import ./views/controls { CraneControls, DrawingTools }
 import ./views/gallery { Gallery }
+import ./views/help { Help }
 import ./views/stage { Stage }
 import ./views/status { Status }
 
@@ -22,6 +23,7 @@ view Page() {
     <Stage/>
     <footer><Status/><CraneControls/></footer>
     if commands.panel == :gallery { <Gallery on.close={commands.close_panel()}/> }
+    if commands.panel == :help { <Help on.close={commands.close_panel()}/> }
     <dialog.ConfirmDialog/>
     <toasts.ToastList/>
     <tooltips.Tooltips/>

@@ -4,7 +4,7 @@ import ./hand
 import ./rules/chalk { Line }
 import ./studio
 
-pub type Deed = chalk | sponge | undo | redo | clear | pause | hurry | unveil
+pub type Deed = chalk | sponge | undo | redo | clear | pause | hurry | unveil | help
 
 pub const all: List<Command<Deed>> = [
   Command { id: :chalk, label: "Chalk", keys: "c" },
@@ -15,9 +15,10 @@ pub const all: List<Command<Deed>> = [
   Command { id: :pause, label: "Pause", keys: "p" },
   Command { id: :hurry, label: "Triple speed", keys: "f" },
   Command { id: :unveil, label: "Unveil", keys: "u" },
+  Command { id: :help, label: "Help", keys: "?" },
 ]
 
-pub type Panel = gallery
+pub type Panel = gallery | help
 
 // The dialog that's open.
 pub var panel: Panel? = none
@@ -49,6 +50,7 @@ pub fn run(deed: Deed) {
     :pause => studio.toggle_pause()
     :hurry => studio.toggle_hurry()
     :unveil => @panel = :gallery
+    :help => @panel = :help
   }
 }
 

@@ -21,7 +21,7 @@ pub var works = opening_works(new_seed(), @kept.found)
 pub var history = undo.History<List<Line>>.new(max_steps: 100)
 
 // Whether the person has put anything into this sculpture that they'd be sorry to lose.
-var is_own_work = @kept.found is not none
+pub var is_own_work = @kept.found is not none
 
 pub var title = @kept.value.title
 pub var is_paused = false

@@ -38,6 +38,7 @@ pub view CraneControls() {
   <div class="buttons">
     <IconButton deed={:pause} icon={icons.pause} aria-pressed={studio.is_paused}/>
     <IconButton deed={:hurry} icon={icons.fast_forward} aria-pressed={studio.is_hurrying}/>
+    <IconButton deed={:help} icon={icons.circle_question_mark}/>
   </div>
 }
 

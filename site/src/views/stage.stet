@@ -2,6 +2,7 @@
 import ../hand
 import ../rules/layout
 import ./gantry { Gantry }
+import ./help { WallNotes }
 import ./plan { Plan }
 import ./scenery { Scenery }
 import ./wall { Chalk, Sculpture }
@@ -21,6 +22,7 @@ pub view Stage() {
     on.pointercancel={hand.cancel()}
   >
     <Scenery/>
+    <WallNotes/>
     <Chalk/>
     <Sculpture/>
     <River/>

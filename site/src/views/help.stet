@@ -1,0 +1,53 @@
+// Instructions: notes chalked on the wall for a newcomer, and a dialog with the rest.
+import widgets/dialog
+import widgets/shortcuts
+import ../commands
+import ../hand
+import ../rules/layout
+import ../studio
+
+pub view WallNotes() {
+  if hand.trail.size > 1 { return }
+  if studio.works.yard.lines.is_empty() {
+    <Note
+      x={layout.width / 2.0}
+      heading="Draw an animal here"
+      detail="Drag for a line, tap for an eye"
+    />
+  } else if not studio.is_own_work {
+    <Note x={190.0} heading="Draw anywhere" detail="The magnet rebuilds each line"/>
+    <Note x={layout.width - 190.0} heading="Don't like a piece?" detail="Click it to send it back"/>
+  }
+}
+
+view Note(x: F64, heading: Str, detail: Str) {
+  <g class="note" transform="translate({x} 290) rotate(-3)">
+    <text font-size="30">{heading}</text>
+    <path d="M-110 14q70-7 130-2t92-3"/>
+    <text y="44" font-size="19">{detail}</text>
+  </g>
+}
+
+pub view Help(on.close) {
+  <dialog.Dialog class="help" aria-labelledby="help-title" on.close={on.close()}>
+    <h2 id="help-title" tabindex="-1" autofocus>"How it works"</h2>
+    <div class="halves">
+      <div>
+        <p>
+          <b>"Draw on the wall. "</b>
+          "The crane compares your line with the scrap in the river, and numbers the next pieces that it means to use."
+        </p>
+        <p>
+          <b>"Click a piece to reject it. "</b>
+          "It floats away for good, and its stretch is fitted again. Reject its neighbors too, to make room for something longer."
+        </p>
+        <p>
+          <b>"Nothing is ever resized. "</b>
+          "Pieces are only turned and flipped, so a stretch stays as chalk until a match floats by. Fussy, Fair and Loose set how close the next matches must be."
+        </p>
+      </div>
+      <shortcuts.Sheet commands={commands.all}/>
+    </div>
+    <button class="primary" on.click={on.close()}>"Got it"</button>
+  </dialog.Dialog>
+}

@@ -1,0 +1,22 @@
+import test_tabs { css, open_tab }
+import ../driver { draw }
+
+with test_tabs
+
+test "the wall has notes until someone draws on it" {
+  tab = open_tab("/")
+  headings = css(".note text:first-child")
+  expect tab.texts(headings) == ["Draw anywhere", "Don't like a piece?"]
+  tab.click("Clear wall")
+  expect tab.texts(headings) == ["Draw an animal here"]
+  draw(tab, [(300.0, 300.0), (400.0, 300.0)])
+  expect tab.texts(headings) == []
+}
+
+test "the help lists the shortcuts" {
+  tab = open_tab("/")
+  tab.press("?")
+  expect tab.has_text(css("dialog"), "Triple speed")
+  tab.click("Got it")
+  expect tab.count(css("dialog")) == 0
+}
