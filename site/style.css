@@ -46,3 +46,32 @@ h1 em { color: var(--crane); font-style: normal }
 
 /* The rules work out what's under the pointer, so the browser needn't. */
 .stage * { pointer-events: none }
+
+/* An upright screen has no room for the notes on the wall, so this stands in for them. */
+.hint { display: none; margin: 0; text-align: center; color: var(--crane) }
+
+@media (orientation: portrait) {
+  .page { width: min(100% - 16px, max(340px, (100dvh - 230px) * 700 / 780)) }
+  .page > header, .page > footer { justify-content: space-between; column-gap: 6px }
+  .hint { display: block }
+}
+
+/* On a phone that's held sideways, the controls go beside the scene. */
+@media (orientation: landscape) and (max-height: 500px) {
+  .page {
+    grid-template-columns: minmax(0, 1fr) 200px;
+    width: min(100% - 16px, (100dvh - 16px) * 1400 / 780 + 210px);
+  }
+
+  .page > header, .page > footer { gap: 4px }
+  .stage { grid-area: 1 / 1 / 3; align-self: center }
+  h1 { font-size: 1rem }
+}
+
+@media (max-width: 520px) {
+  h1 { font-size: 1.15rem }
+}
+
+@media (prefers-reduced-motion: reduce) {
+  .stage .sparks, .stage .splash { display: none }
+}

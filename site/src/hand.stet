@@ -5,19 +5,19 @@ import ./rules/layout
 import ./rules/sculpture
 import ./studio
 
-// A press that wanders no further than this is a tap.
-const tap_wobble = 7.0
+// A pointer is on whatever is within its radius, and a press that stays within its wobble is a tap.
+table Device | radius: F64 | wobble: F64 {
+  mouse      | 16.0        | 7.0
+  finger     | 26.0        | 14.0
+}
 
 pub type Tool = chalk | sponge
 
 // Only the first pointer to come down draws, so that a resting palm doesn't join in.
 data Gesture { pointer: Int, trail: List<Point> }
 
-fn Gesture.is_tap(self) -> Bool {
-  @trail.all(point => point.distance_to(@trail[0]) <= tap_wobble)
-}
-
 pub var tool = Tool.chalk
+var device = Device.mouse
 var gesture: Gesture? = none
 var hover: Point? = none
 var recent_tap: Point? = none
@@ -27,13 +27,13 @@ pub live trail: List<Point> = if @tool == :chalk { @gesture?.trail else [] } els
 
 // The piece that a click would reject, and the line that it would rub out.
 pub live aimed_piece: Int? = if @tool == :chalk and @hover is some(at) {
-  sculpture.piece_at(studio.pieces, at)
+  sculpture.piece_at(studio.pieces, at, @device.radius)
 } else {
   none
 }
 
 pub live aimed_line: Line? = if @tool == :sponge and @hover is some(at) {
-  sculpture.line_at(studio.works.yard, at)
+  sculpture.line_at(studio.works.yard, at, @device.radius)
 } else {
   none
 }
@@ -43,19 +43,26 @@ pub fn pick_up(tool: Tool) {
   cancel()
 }
 
-fn position(event: PointerEvent) -> Point { Point(event.x, event.y) * (layout.width / event.width) }
+fn position(event: PointerEvent) -> Point {
+  Point(studio.frame.left, 0.0) + Point(event.x, event.y) * (studio.frame.width() / event.width)
+}
+
+fn is_tap(path: [Point]) -> Bool {
+  path.all(point => point.distance_to(path[0]) <= @device.wobble)
+}
 
 pub fn press(event: PointerEvent) {
-  if event.button != 0 or @gesture is not none or not layout.wall.has(position(event)) { return }
-  @gesture = Gesture { pointer: event.id, trail: [position(event)] }
+  if event.button != 0 or @gesture is not none or position(event).y > layout.waterline { return }
+  @device = if event.touch { :finger } else { :mouse }
+  @gesture = Gesture { pointer: event.id, trail: [studio.wall.nearest_to(position(event))] }
 }
 
 pub fn move(event: PointerEvent) {
   if edit @gesture is some(gesture) and gesture.pointer == event.id {
-    gesture.trail.push(layout.wall.nearest_to(position(event)))
+    gesture.trail.push(studio.wall.nearest_to(position(event)))
   }
 
-  is_drawing = not (@gesture?.is_tap() else true)
+  is_drawing = not is_tap(@gesture?.trail else [])
   @hover = if event.touch or is_drawing { none } else { position(event) }
 }
 
@@ -63,7 +70,7 @@ pub fn release(event: PointerEvent) {
   finished = copy @gesture else return
   if finished.pointer != event.id { return }
   @gesture = none
-  if finished.is_tap() { return tap(finished.trail[0]) }
+  if is_tap(finished.trail) { return tap(finished.trail[0]) }
   match @tool {
     :chalk => studio.draw(Line.along(finished.trail))
     :sponge => wipe(finished.trail)
@@ -73,7 +80,9 @@ pub fn release(event: PointerEvent) {
 // A wipe rubs out just the first line that it touches.
 fn wipe(path: [Point]) {
   for point in path[..1] + Line.along(path).points {
-    if sculpture.line_at(studio.works.yard, point) is some(line) { return studio.rub_out(line) }
+    if sculpture.line_at(studio.works.yard, point, @device.radius) is some(line) {
+      return studio.rub_out(line)
+    }
   }
 }
 
@@ -87,11 +96,11 @@ action remember_tap(at: Point) {
 }
 
 fn tap(at: Point) {
-  if @recent_tap is some(recent) and recent.distance_to(at) <= tap_wobble { return }
+  if @recent_tap is some(recent) and recent.distance_to(at) <= @device.wobble { return }
   remember_tap(at)
   if @tool == :sponge {
     wipe([at])
-  } else if sculpture.piece_at(studio.pieces, at) is some(id) {
+  } else if sculpture.piece_at(studio.pieces, at, @device.radius) is some(id) {
     studio.reject(id)
   } else {
     studio.draw(Line.along([at]))

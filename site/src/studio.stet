@@ -7,6 +7,7 @@ import ./rules/animals { Animal }
 import ./rules/chalk { Line }
 import ./rules/fit { Tolerance }
 import ./rules/keepsake { Keepsake }
+import ./rules/layout
 import ./rules/sculpture
 import ./rules/works { Works }
 
@@ -27,6 +28,10 @@ pub var title = @kept.value.title
 pub var is_paused = false
 pub var is_hurrying = false
 
+var is_upright = is_window_upright()
+
+pub live frame = layout.frame(@is_upright, @works.yard.lines.values())
+pub live wall = layout.wall_in(@frame)
 pub live pieces = sculpture.pieces(@works.yard)
 pub live bare_chalk = sculpture.bare_chalk(@works.yard)
 
@@ -46,13 +51,31 @@ task run_the_works {
 
   var last_frame = await Window.next_frame()
   loop {
-    frame = await Window.next_frame()
+    this_frame = await Window.next_frame()
 
     // A hidden tab gets no frames, so a long gap counts as a short one.
-    seconds = min(frame - last_frame, 250.0) / 1000.0
+    seconds = min(this_frame - last_frame, 250.0) / 1000.0
     for _ in 0..(if @is_hurrying { 3 } else { 1 }) { @works.advance(seconds) }
-    last_frame = frame
+    last_frame = this_frame
   }
+}
+
+fn is_window_upright() -> Bool {
+  (width, height) = Window.size()
+  width < height
+}
+
+task watch_window {
+  loop {
+    await Window.wait_for(["resize"])
+    @is_upright = is_window_upright()
+  }
+}
+
+task keep_crane_in_sight {
+  restart on @wall
+
+  @works.set_reach(@wall)
 }
 
 task save {

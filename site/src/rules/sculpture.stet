@@ -5,9 +5,6 @@ import ./geometry { Point }
 import ./scrap { Scrap }
 import ./yard { Yard }
 
-// The pointer is on something if it comes this near.
-const touching = 16.0
-
 // A welded object. There's a weld at each end of its stretch.
 pub data Piece { key id: Int, scrap: Scrap, fit: Fit, welds: List<Point> }
 
@@ -60,13 +57,13 @@ pub fn percent_welded(yard: Yard) -> Int {
 }
 
 // The id of the piece that the pointer is on.
-pub fn piece_at(welded: [Piece], pointer: Point) -> Int? {
+pub fn piece_at(welded: [Piece], pointer: Point, radius: F64) -> Int? {
   nearest = try welded.min_by(piece => pointer.distance_to_path(piece.outline()))
-  if pointer.distance_to_path(nearest.outline()) <= touching { nearest.id } else { none }
+  if pointer.distance_to_path(nearest.outline()) <= radius { nearest.id } else { none }
 }
 
 // The line that the pointer is on, whether that's chalk or metal.
-pub fn line_at(yard: Yard, pointer: Point) -> Line? {
+pub fn line_at(yard: Yard, pointer: Point, radius: F64) -> Line? {
   nearest = try yard.lines.values().min_by(line => pointer.distance_to_path(line.points))
-  if pointer.distance_to_path(nearest.points) <= touching { nearest } else { none }
+  if pointer.distance_to_path(nearest.points) <= radius { nearest } else { none }
 }

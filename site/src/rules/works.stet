@@ -23,7 +23,7 @@ pub type Works {
   pub readonly now: F64 = 0.0,
   tip: Tip,
   // The crane only fishes between the left and right of this.
-  reach: Bounds = layout.wall,
+  reach: Bounds = layout.wall_in(layout.whole_scene),
   // What was last drawn or rejected, which the crane sees to first.
   latest: Stretch? = none,
 }
@@ -60,6 +60,11 @@ pub fn Works.advance(edit self, seconds: F64) {
 
 pub fn Works.set_tolerance(edit self, tolerance: Tolerance) {
   @tolerance = tolerance
+  @replan()
+}
+
+pub fn Works.set_reach(edit self, reach: Bounds) {
+  @reach = reach
   @replan()
 }
 

@@ -8,15 +8,17 @@ import ../rules/fit { Tolerance }
 import ../studio
 
 pub view DrawingTools() {
-  <div class="segmented" role="group" aria-label="Tool">
-    <DeedButton deed={:chalk} icon={icons.pencil} aria-pressed={hand.tool == :chalk}/>
-    <DeedButton deed={:sponge} icon={icons.eraser} aria-pressed={hand.tool == :sponge}/>
-  </div>
-  <div class="buttons">
-    <IconButton deed={:undo} icon={icons.undo_2}/>
-    <IconButton deed={:redo} icon={icons.redo_2}/>
-    <DeedButton class="ghost" deed={:clear} icon={icons.trash_2}/>
-    <AnimalMenu/>
+  <div class="tools">
+    <div class="segmented" role="group" aria-label="Tool">
+      <DeedButton deed={:chalk} icon={icons.pencil} aria-pressed={hand.tool == :chalk}/>
+      <DeedButton deed={:sponge} icon={icons.eraser} aria-pressed={hand.tool == :sponge}/>
+    </div>
+    <div class="buttons">
+      <IconButton deed={:undo} icon={icons.undo_2}/>
+      <IconButton deed={:redo} icon={icons.redo_2}/>
+      <DeedButton class="ghost" deed={:clear} icon={icons.trash_2}/>
+      <AnimalMenu/>
+    </div>
   </div>
   <DeedButton class="primary" deed={:unveil} icon={icons.landmark}/>
 }
@@ -44,7 +46,7 @@ pub view CraneControls() {
 
 view AnimalMenu() {
   <menus.Menu class="ghost">
-    view label() { <Icon name={icons.fish}/> "Animals" }
+    view label() { <Icon name={icons.rabbit}/><span>"Animals"</span> }
     for animal in Animal.all {
       <menus.MenuItem on.click={commands.start_over(animal.lines())}>{animal.label}</menus.MenuItem>
     }
@@ -54,7 +56,7 @@ view AnimalMenu() {
 view DeedButton(deed: Deed, icon: icons.Drawing, ...button) {
   <button disabled={not commands.is_possible(deed)} on.click={commands.run(deed)} ...>
     <Icon name={icon}/>
-    {commands.label(deed)}
+    <span>{commands.label(deed)}</span>
   </button>
 }
 

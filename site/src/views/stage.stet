@@ -1,10 +1,11 @@
 // The scene, with its layers from back to front.
 import ../hand
-import ../rules/layout
+import ../studio
 import ./gantry { Gantry }
 import ./help { WallNotes }
 import ./plan { Plan }
 import ./scenery { Scenery }
+import ./svg
 import ./wall { Chalk, Sculpture }
 import ./water { River }
 
@@ -12,7 +13,7 @@ pub view Stage() {
   <svg
     class="stage"
     class.aiming={hand.aimed_piece is not none or hand.aimed_line is not none}
-    viewBox="0 0 {layout.width} {layout.height}"
+    viewBox={svg.view_box(studio.frame)}
     role="group"
     aria-label="A wall to draw on, above a river of scrap"
     on.pointerdown={hand.press(event)}

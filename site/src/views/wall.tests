@@ -60,3 +60,12 @@ test "a tap on the bare wall makes an eye" {
   expect driver.is_at(eye.pose.at, 700.0, 200.0)
   expect tab.count(css(".welds circle")) == 0
 }
+
+test "a finger needn't be as exact as a mouse" {
+  tab = open_with_sculpture()
+  last = welded(tab).last() else panic("nothing was welded")
+  tab.finger_down(stage, 921.0, 300.0)
+  tab.finger_move(stage, 921.0, 311.0)
+  tab.finger_up()
+  expect places_of(tab, last.id) == [1, 0, 0]
+}
