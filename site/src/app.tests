@@ -86,3 +86,10 @@ test "a first visit shows a fish under way, which another animal can replace" {
   expect welded(tab).is_empty() and chalk_ends(tab).size == 4
   expect is_at(chalk_ends(tab)[3].0, 415.0, 301.0)
 }
+
+test "the page survives someone who presses things at random" {
+  set_time_limit(120s)
+  tab = open_tab("/")
+  tab.set_frame_rate(5)
+  expect tab.run_random_steps(40) succeeds
+}

@@ -78,7 +78,9 @@ task keep_crane_in_sight {
   @works.set_reach(@wall)
 }
 
+// The opening fish isn't saved until someone has touched it.
 task save {
+  run while @is_own_work or @history.can_undo()
   restart on @pieces, @works.yard.lines, @title
 
   @kept.set(Keepsake(@works.yard, title: @title))
@@ -107,6 +109,7 @@ fn change_drawing(lines: [Line]) {
   before = drawing()
   @works.redraw(lines)
   if drawing() != before { @history.record(before) }
+  @is_own_work = true
 }
 
 pub fn draw(line: Line) {
@@ -115,7 +118,6 @@ pub fn draw(line: Line) {
   }
 
   change_drawing(drawing() + [line])
-  @is_own_work = true
 }
 
 pub fn rub_out(line: Line) { change_drawing(drawing().filter(other => other != line)) }
@@ -128,6 +130,7 @@ pub fn reject(id: Int) {
 pub fn undo_line() {
   var lines = drawing()
   if @history.undo(edit lines) { @works.redraw(lines) }
+  @is_own_work = true
 }
 
 pub fn redo_line() {
@@ -149,7 +152,10 @@ pub action start_over(lines: List<Line>) {
     if not is_sure { return }
   }
 
-  change_drawing(lines)
+  // The wall is cleared first, so that choosing the same animal again builds it afresh.
+  @history.record(drawing())
+  @works.redraw([])
+  @works.redraw(lines)
   @title = ""
   @is_own_work = false
 }

@@ -43,3 +43,17 @@ test "two tabs work on one sculpture, and neither loses the other's lines" {
   first.reload()
   expect welded(first).sum(piece => piece.scrap.steps()) == 25 + 20
 }
+
+test "someone who has only watched the fish still gets the notes next time" {
+  tab = open_tab("/")
+  wait(1s)
+  tab.reload()
+  expect tab.is_visible("Draw anywhere")
+}
+
+test "choosing the same animal again builds it afresh" {
+  tab = open_tab("/")
+  tab.click("Animals")
+  tab.click("Fish")
+  expect welded(tab).is_empty() and chalk_ends(tab).size == 6
+}
