@@ -31,6 +31,10 @@
 h1 { margin: 0 auto 0 0; font-size: 1.35rem; white-space: nowrap }
 h1 em { color: var(--crane); font-style: normal }
 
+.scene { position: relative }
+.scene > svg { will-change: transform; contain: paint }
+.moving { position: absolute; inset: 0; width: 100%; border-radius: 10px; pointer-events: none }
+
 .stage {
   display: block;
   width: 100%;
@@ -64,7 +68,7 @@ h1 em { color: var(--crane); font-style: normal }
   }
 
   .page > header, .page > footer { gap: 4px }
-  .stage { grid-area: 1 / 1 / 3; align-self: center }
+  .scene { grid-area: 1 / 1 / 3; align-self: center }
   h1 { font-size: 1rem }
 }
 
@@ -73,5 +77,5 @@ h1 em { color: var(--crane); font-style: normal }
 }
 
 @media (prefers-reduced-motion: reduce) {
-  .stage .sparks, .stage .splash { display: none }
+  .moving .sparks, .moving .splash { display: none }
 }

@@ -6,10 +6,23 @@ import ./help { WallNotes }
 import ./plan { Plan }
 import ./scenery { Scenery }
 import ./svg
-import ./wall { Chalk, Sculpture }
+import ./wall { Chalk, Heat, Sculpture }
 import ./water { River }
 
+// What moves is in a picture of its own, so the sculpture isn't painted again for each frame.
 pub view Stage() {
+  <div class="scene">
+    <Backdrop/>
+    <svg class="moving" viewBox={svg.view_box(studio.frame)} aria-hidden="true">
+      <Heat/>
+      <River/>
+      <Plan/>
+      <Gantry/>
+    </svg>
+  </div>
+}
+
+view Backdrop() {
   <svg
     class="stage"
     class.aiming={hand.aimed_piece is not none or hand.aimed_line is not none}
@@ -26,8 +39,5 @@ pub view Stage() {
     <WallNotes/>
     <Chalk/>
     <Sculpture/>
-    <River/>
-    <Plan/>
-    <Gantry/>
   </svg>
 }

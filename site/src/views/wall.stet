@@ -29,10 +29,7 @@ pub view Sculpture() {
   </g>
   <g class="welds" aria-hidden="true">
     for piece in studio.pieces {
-      for i, at in piece.showing_welds() key i {
-        <Weld at={at}/>
-        <circle class="heat" cx={at.x} cy={at.y} r="5"/>
-      }
+      for i, at in piece.showing_welds() key i { <Weld at={at}/> }
     }
   </g>
 }
@@ -53,4 +50,11 @@ view WeldedPiece(piece: Piece) {
     <path class="halo" d={svg.path(piece.scrap.spine)}/>
     <Junk scrap={piece.scrap}/>
   </g>
+}
+
+// Each weld glows when it's made, and then fades.
+pub view Heat() {
+  for piece in studio.pieces {
+    for i, at in piece.showing_welds() key i { <circle class="heat" cx={at.x} cy={at.y} r="5"/> }
+  }
 }
