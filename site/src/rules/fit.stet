@@ -19,11 +19,24 @@ pub data Fit { stretch: Stretch, pose: Pose, is_reversed: Bool, tolerance: Toler
 
 // This is what "close enough" means.
 pub fn Fit.is_close(self, scrap: Scrap, line: Line) -> Bool {
+  // A piece is never stretched to fill its place, and never falls short of a weld.
+  claim if result {
+    @stretch.to - @stretch.from == scrap.spine.size - 1
+      and @stretch.to < line.points.size
+      and reaches(scrap, @pose, line.points[@stretch.from])
+      and reaches(scrap, @pose, line.points[@stretch.to])
+  }
+
   if @stretch.to > line.steps() or @stretch.steps() != scrap.steps() { return false }
   strays = @strays(scrap, line)
   strays[0] <= weld_reach
     and strays[scrap.steps()] <= weld_reach
     and strays[1..scrap.steps()].all(stray => stray <= @tolerance.limit)
+}
+
+spec fn reaches(scrap: Scrap, pose: Pose, weld: Point) -> Bool {
+  pose.place(scrap.spine[0]).distance_to(weld) <= weld_reach
+    or pose.place(scrap.spine[scrap.spine.size - 1]).distance_to(weld) <= weld_reach
 }
 
 // The distance from each point of the spine to its point of the line.

@@ -49,7 +49,7 @@ pub type Yard {
       if a.place is :crane(_) and b.place is :crane(_) { i == j }
     }
   }
-  // An id is never given out again.
+  // The next id isn't in use.
   claim every id, _ in @objects { id < @next_id }
   claim every id, _ in @lines { id < @next_id }
 
