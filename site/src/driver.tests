@@ -101,3 +101,8 @@ pub fn open_with_sculpture() -> BrowserTab {
   wait(1s)
   tab
 }
+
+pub fn welds(tab: BrowserTab) -> List<Point> {
+  count = tab.count(css(".welds > g"))
+  List.filled_by(count, i => position_of(tab, ".welds > g:nth-child({i + 1})"))
+}

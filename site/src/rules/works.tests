@@ -80,6 +80,33 @@ test "the line that was drawn last is seen to first" {
   expect works.plan[0].fit.stretch.line == works.yard.lines.keys()[1]
 }
 
+test "a rejected stretch is seen to before a newer line" {
+  var works = Works(3)
+  works.redraw([level_line(20)])
+  expect finishes(edit works)
+  works.redraw([level_line(20), level_line(60)])
+  (id, fit) = welded(works)[0]
+  works.reject(id)
+  expect works.plan[0].fit.stretch.overlaps(fit.stretch)
+}
+
+test "a plan for several lines names each object once, and uses the chosen tolerance" {
+  var works = Works(each(0..5))
+  works.redraw([level_line(20), level_line(21), level_line(22)])
+  works.set_tolerance(:fussy)
+  expect Set.of(works.plan.map(job => job.id)).size == 5
+  expect works.plan.all(job => job.fit.tolerance == :fussy)
+}
+
+test "the magnet meets its object as that floats by" {
+  var works = Works(each(0..5))
+  works.redraw([level_line(30)])
+  object = copy works.object(works.plan[0].id)
+  while works.crane.duty is :fetching(_) { works.advance(0.01) }
+  grip = works.pose_of(object).place(object.scrap.grip())
+  expect works.crane.magnet(works.now).distance_to(grip) < 3.0
+}
+
 test "a load whose line is rubbed out falls from the magnet" {
   var works = Works(4)
   works.redraw([level_line(30)])

@@ -21,8 +21,10 @@ test "the label lists just what's in the sculpture" {
 
 test "the picture has the title, and every piece in its place" {
   tab = open_tab("/")
+  shapes = tab.count(css(".sculpture .object > g *"))
   pieces = welded(tab)
   tab.click("Unveil")
+  expect tab.count(css(".exhibit .piece > g *")) == shapes
   tab.type("Title", "Fish & chips")
   tab.click("Download picture")
   [file] = tab.downloads() else panic("there should be one download")

@@ -66,6 +66,8 @@ pub fn zigzag(path: [Point], near: F64, far: F64, lean: F64 = 0.5) -> List<Point
 
 // The blob is a little wider than a weld's reach, so it covers the ends of both its pieces.
 pub view Weld(at: Point) {
-  <circle cx={at.x} cy={at.y} r={weld_reach + 1.0} fill="#6f6a72" stroke={ink} stroke-width="1.2"/>
-  <circle cx={at.x - 1.2} cy={at.y - 1.4} r="1.7" fill="#c9c3c9"/>
+  <g transform={svg.moved_to(at)}>
+    <circle r={weld_reach + 1.0} fill="#6f6a72" stroke={ink} stroke-width="1.2"/>
+    <circle cx="-1.2" cy="-1.4" r="1.7" fill="#c9c3c9"/>
+  </g>
 }

@@ -54,6 +54,7 @@ test "dots stay as chalk when the river runs out of nuts, until more arrive" {
 test "a fussy crane keeps closer to the line" {
   tab = open_page()
   tab.click("Fussy")
+  expect tab.attribute("Fussy", "aria-pressed") == "true"
   tab.click("Triple speed")
   teeth = List.filled_by(9, i => (F64(400 + i * 50), F64(300 + i % 2 * 14)))
   draw(tab, teeth)

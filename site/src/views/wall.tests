@@ -69,3 +69,13 @@ test "a finger needn't be as exact as a mouse" {
   tab.finger_up()
   expect places_of(tab, last.id) == [1, 0, 0]
 }
+
+test "a weld covers each end of every piece that's longer than a nut" {
+  tab = test_tabs.open_tab("/")
+  blobs = driver.welds(tab)
+  for piece in welded(tab).filter(it => it.scrap.steps() > 1) {
+    for end in [piece.spine()[0], piece.spine()[piece.scrap.steps()]] {
+      expect blobs.any(blob => blob.distance_to(end) < 4.1)
+    }
+  }
+}
