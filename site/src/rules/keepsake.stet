@@ -31,7 +31,7 @@ pub fn Keepsake.new(yard: Yard, title: Str = "") -> Keepsake {
 }
 
 // Each piece is fitted and welded afresh, so a damaged save can't break the yard's rules. Whatever
-// doesn't fit goes back to being chalk.
+// doesn't fit, or names an object that's welded already, goes back to being chalk.
 pub fn Keepsake.rebuild(self) -> Yard {
   var yard = Yard()
   for kept in @lines {
@@ -50,6 +50,6 @@ fn weld_again(edit yard: Yard, line_id: Int, line: Line, piece: KeptPiece) {
   if not (0 <= piece.from <= line.steps() - scrap.steps()) { return }
   stretch = Stretch { line: line_id, from: piece.from, to: piece.from + scrap.steps() }
   fit = best_fit(scrap, line, stretch, :loose) else return
-  id = yard.launch(scrap, Drift { lane: river.lanes[0], x: 0.0, since: 0.0 })
+  id = yard.launch(scrap, Drift { lane: river.lanes[0], x: 0.0, since: 0.0 }) else return
   if yard.lift(id, fit) { yard.weld(id) } else { yard.wash_away(id) }
 }

@@ -1,6 +1,7 @@
 import ./animals { Animal }
 import ./fit { Tolerance }
 import ./geometry { Pose }
+import ./samples { level_line }
 import ./works { Works }
 
 fn half_built(tolerance: Tolerance) -> Yard {
@@ -33,4 +34,24 @@ test "a damaged save loses only what's damaged" {
   kept.lines.push(KeptLine { points: [(1.0, 1.0)], pieces: [KeptPiece { seed: 1, from: 0 }] })
   expect looks(kept.rebuild()) == looks(yard)
   expect kept.rebuild().objects.size == looks(yard).size
+}
+
+// Seeds 11 and 28 are cans of four steps, which fit anywhere on this line.
+fn kept_level_line(pieces: [KeptPiece]) -> KeptLine {
+  KeptLine { points: level_line(20).points.map(point => (point.x, point.y)), pieces }
+}
+
+test "an object that a save names twice is welded once" {
+  (first, again) = (KeptPiece { seed: 11, from: 0 }, KeptPiece { seed: 11, from: 10 })
+  on_one_line = Keepsake { lines: [kept_level_line([first, again])] }
+  on_two_lines = Keepsake { lines: [kept_level_line([first]), kept_level_line([again])] }
+  yard = each(on_one_line, on_two_lines).rebuild()
+  expect Keepsake(yard).lines.flat_map(line => line.pieces) == [first]
+  expect yard.objects.size == 1
+}
+
+test "an object that's first named for chalk that's taken is still welded where it's free" {
+  (first, free) = (KeptPiece { seed: 11, from: 0 }, KeptPiece { seed: 28, from: 10 })
+  kept = Keepsake { lines: [kept_level_line([first, KeptPiece { ..free, from: 1 }, free])] }
+  expect Keepsake(kept.rebuild()).lines[0].pieces == [first, free]
 }

@@ -3,9 +3,9 @@ import ./chalk { Line, Stretch }
 import ./geometry { Point }
 import ./scrap { Scrap }
 
-pub fn bar(steps: Int) -> Scrap {
+pub fn bar(steps: Int, seed: Int = 0) -> Scrap {
   spine = List.filled_by(steps + 1, i => Point(F64(i * 8 - steps * 4), 0.0))
-  Scrap { seed: 0, kind: :bolt, finish: :steel, spine }
+  Scrap { seed, kind: :bolt, finish: :steel, spine }
 }
 
 // It runs to the right from (100, 200).

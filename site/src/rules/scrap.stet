@@ -49,6 +49,8 @@ fn finishes(kind: Kind) -> List<Finish> {
 pub data Scrap { seed: Int, kind: Kind, finish: Finish, spine: List<Point> } where spine.size >= 2
 
 pub fn Scrap.new(seed: Int) -> Scrap {
+  claim result.seed == seed
+
   var rng = random.new(seed)
   kind = Kind.all[rng.weighted(Kind.all.map(it => it.odds)) else panic("no kind has any odds")]
   finish = rng.choice(finishes(kind)) else panic("a kind has no finish")

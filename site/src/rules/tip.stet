@@ -28,7 +28,9 @@ pub fn Tip.restock(edit self, edit yard: Yard, now: F64, wanted: [Stretch], tole
     while tail.x_at(now) > 0.0 {
       scrap = rummage(edit @rng, yard, wanted, tolerance) else any_scrap(edit @rng)
       room = Bounds.around(scrap.spine).width() + room_between
-      yard.launch(scrap, Drift { lane: tail.lane, x: tail.x_at(now) - room / 2.0, since: now })
+
+      // If a seed comes up again, the yard refuses it, and its room in the lane stays empty.
+      _ = yard.launch(scrap, Drift { lane: tail.lane, x: tail.x_at(now) - room / 2.0, since: now })
       tail.x -= room
     }
   }

@@ -1,5 +1,6 @@
 import ./fit { Fit }
 import ./geometry { Point }
+import ./keepsake { Keepsake }
 import ./samples { level_line }
 
 fn run(edit works: Works, seconds: Int) {
@@ -148,4 +149,14 @@ test "the crane and the yard agree, however the crane is interrupted" (moves: [M
     expect held == if works.crane.duty is :carrying(job, _) { [job.id] } else { [] }
     if works.crane.duty is :fetching(job) { expect works.yard.can_lift(job.id, job.fit) }
   }
+}
+
+test "a river that's made again from the same seed has none of the sculpture's pieces" {
+  var works = Works(2)
+  works.redraw([level_line(50)])
+  expect finishes(edit works)
+
+  works.replace_yard(Keepsake(works.yard).rebuild(), 2)
+  seeds = works.yard.objects.values().map(object => object.scrap.seed)
+  expect is_finished(works) and seeds.size > 40 and Set.of(seeds).size == seeds.size
 }

@@ -29,8 +29,17 @@ fn Object.covers(self, stretch: Stretch) -> Bool {
 pub type Yard {
   pub readonly lines: Map<Int, Line> = Map(),
   pub readonly objects: Map<Int, Object> = Map(),
+  // The seed of everything that has ever been lifted, even if it has floated away since.
+  pub readonly used: Set<Int> = Set(),
   next_id: Int = 0,
 }
+  // An id is only a label, and a reload gives out new ones. It's the seed that makes an object
+  // what it is, so no two have the same seed.
+  claim every i, a in @objects {
+    every j, b in @objects { i == j or a.scrap.seed != b.scrap.seed }
+  }
+  // Nothing that has been used is fresh, so it can't be lifted again.
+  claim every _, object in @objects { not (object.is_fresh() and @used.has(object.scrap.seed)) }
   // Whatever is out of the river is a close match for a stretch of a line that's still there.
   claim every _, object in @objects {
     if object.fit() is some(fit) {
@@ -65,12 +74,25 @@ spec fn only_moved(before: Yard, after: Yard, id: Int, place: Place) -> Bool {
     }
 }
 
-// Puts a new object in the river, and returns its id.
-pub fn Yard.launch(edit self, scrap: Scrap, drift: Drift) -> ignorable Int {
-  claim not (old @objects).has(result)
-  claim identical(@objects.get(result), some(Object { scrap, place: :river(drift) }))
-  claim every id, object in old @objects { identical(@objects.get(id), some(object)) }
+// Whether the object with this seed is here, or has been used.
+pub fn Yard.knows(self, seed: Int) -> Bool {
+  @used.has(seed) or @objects.any((_, object) => object.scrap.seed == seed)
+}
 
+// Puts an object in the river and returns its id, or returns none if it isn't a new one.
+pub fn Yard.launch(edit self, scrap: Scrap, drift: Drift) -> Int? {
+  claim (result is none) == (old self).knows(scrap.seed)
+  claim if result is some(id) {
+    not (old @objects).has(id)
+      and identical(@objects.get(id), some(Object { scrap, place: :river(drift) }))
+  } else {
+    identical(self, old self)
+  }
+
+  claim every id, object in old @objects { identical(@objects.get(id), some(object)) }
+  claim identical(@used, old @used)
+
+  if @knows(scrap.seed) { return none }
   id = @next_id
   @next_id += 1
   @objects[id] = Object { scrap, place: :river(drift) }
@@ -93,8 +115,19 @@ pub fn Yard.lift(edit self, id: Int, fit: Fit) -> Bool {
   // What has been sent back is never used again.
   claim if result { (old @objects).get(id) is some(object) and object.is_fresh() }
 
+  // No seed is lifted twice, under any id.
+  claim if result and @objects.get(id) is some(object) {
+    not (old @used).has(object.scrap.seed) and every seed: Int {
+      @used.has(seed) == (seed == object.scrap.seed or (old @used).has(seed))
+    }
+  }
+
   if not @can_lift(id, fit) { return false }
-  if edit @objects.get(id) is some(object) { object.place = :crane(fit) }
+  if edit @objects.get(id) is some(object) {
+    object.place = :crane(fit)
+    @used.add(object.scrap.seed)
+  }
+
   true
 }
 
@@ -105,6 +138,8 @@ pub fn Yard.weld(edit self, id: Int) {
   } else {
     identical(self, old self)
   }
+
+  claim identical(@used, old @used)
 
   if edit @objects.get(id) is some(object) and object.place is :crane(fit) {
     object.place = :sculpture(fit)
@@ -119,6 +154,8 @@ pub fn Yard.send_back(edit self, id: Int, from: Pose, now: F64) {
   } else {
     identical(self, old self)
   }
+
+  claim identical(@used, old @used)
 
   if edit @objects.get(id) is some(object) and object.fit() is not none {
     object.place = :river(Drift.falling(from, now))
@@ -135,12 +172,15 @@ pub fn Yard.wash_away(edit self, id: Int) {
     )
   }
 
+  claim identical(@used, old @used)
+
   if @objects.get(id)?.place is some(:river(_)) { @objects.retain((other, _) => other != id) }
 }
 
 // Adds a chalk line, and returns its id.
 pub fn Yard.draw(edit self, line: Line) -> ignorable Int {
   claim identical(@objects, old @objects) and identical(@lines.get(result), some(line))
+  claim identical(@used, old @used)
 
   id = @next_id
   @next_id += 1
@@ -154,6 +194,8 @@ pub fn Yard.rub_out(edit self, line: Int, now: F64) {
   claim every id, object in old @objects {
     identical(@objects.get(id), some(without_line(object, line, now)))
   }
+
+  claim identical(@used, old @used)
 
   for _, edit object in @objects {
     if object.fit() is some(fit) and fit.stretch.line == line {

@@ -8,11 +8,15 @@ fn fit_at(line: Int, from: Size, to: Size) -> Fit {
   best_fit(bar(to - from), level_line(12), Stretch { line, from, to }, :fair) else panic("no fit")
 }
 
+fn launch_bar(edit yard: Yard, steps: Int, seed: Int = 0) -> Int {
+  yard.launch(bar(steps, seed: seed), afloat) else panic("it was refused")
+}
+
 fn spans(yard: Yard) -> List<(Int, Int)> { yard.gaps().map(gap => (Int(gap.from), Int(gap.to))) }
 
 test "an object goes from the river to the crane to the sculpture, and back just once" {
   var yard = Yard()
-  (line, id) = (yard.draw(level_line(12)), yard.launch(bar(4), afloat))
+  (line, id) = (yard.draw(level_line(12)), launch_bar(edit yard, 4))
   fit = fit_at(line, 3, 7)
   yard.weld(id)
   expect spans(yard) == [(0, 12)]
@@ -32,7 +36,7 @@ test "an object goes from the river to the crane to the sculpture, and back just
 test "nothing is lifted while the crane is full, or for chalk that's taken or doesn't match" {
   var yard = Yard()
   line = yard.draw(level_line(12))
-  (first, second) = (yard.launch(bar(4), afloat), yard.launch(bar(4), afloat))
+  (first, second) = (launch_bar(edit yard, 4, seed: 1), launch_bar(edit yard, 4, seed: 2))
   expect yard.lift(first, fit_at(line, 0, 4))
   expect not yard.lift(second, fit_at(line, 4, 8))
   yard.weld(first)
@@ -46,7 +50,7 @@ test "rubbing out a line drops its pieces, and no others" {
   var yard = Yard()
   lines = [yard.draw(level_line(12)), yard.draw(level_line(12))]
   for line in lines {
-    id = yard.launch(bar(12), afloat)
+    id = launch_bar(edit yard, 12, seed: line)
     expect yard.lift(id, fit_at(line, 0, 12))
     yard.weld(id)
   }
@@ -54,4 +58,16 @@ test "rubbing out a line drops its pieces, and no others" {
   yard.rub_out(lines[0], 1.0)
   expect yard.objects.values().map(object => object.place is :river(_)) == [true, false]
   expect yard.lines.keys() == [lines[1]]
+}
+
+test "an object can't come back under a new id, even after it has floated away" {
+  var yard = Yard()
+  (line, id) = (yard.draw(level_line(12)), launch_bar(edit yard, 4))
+  fit = fit_at(line, 3, 7)
+  expect yard.launch(bar(4), afloat) is none
+
+  expect yard.lift(id, fit)
+  yard.send_back(id, fit.pose, 1.0)
+  yard.wash_away(id)
+  expect yard.objects.is_empty() and yard.launch(bar(4), afloat) is none
 }
