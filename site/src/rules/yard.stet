@@ -69,9 +69,20 @@ spec fn only_moved(before: Yard, after: Yard, id: Int, place: Place) -> Bool {
   identical(after.lines, before.lines)
     and (before.objects.get(id) is some(object)
       and identical(after.objects.get(id), some(Object { scrap: object.scrap, place })))
-    and every other: Int {
-      other == id or identical(after.objects.get(other), before.objects.get(other))
-    }
+    and same_other_objects(before, after, id)
+}
+
+// These two cover every id, even one that's not in use, so they also say that nothing is added.
+pub spec fn same_other_objects(before: Yard, after: Yard, id: Int) -> Bool {
+  every other: Int {
+    other == id or identical(after.objects.get(other), before.objects.get(other))
+  }
+}
+
+pub spec fn same_other_lines(before: Yard, after: Yard, id: Int) -> Bool {
+  every other: Int {
+    other == id or identical(after.lines.get(other), before.lines.get(other))
+  }
 }
 
 // Whether the object with this seed is here, or has been used.
@@ -85,12 +96,13 @@ pub fn Yard.launch(edit self, scrap: Scrap, drift: Drift) -> Int? {
   claim if result is some(id) {
     not (old @objects).has(id)
       and identical(@objects.get(id), some(Object { scrap, place: :river(drift) }))
+      and same_other_objects(old self, self, id)
   } else {
     identical(self, old self)
   }
 
   claim every id, object in old @objects { identical(@objects.get(id), some(object)) }
-  claim identical(@used, old @used)
+  claim identical(@lines, old @lines) and identical(@used, old @used)
 
   if @knows(scrap.seed) { return none }
   id = @next_id
@@ -172,7 +184,8 @@ pub fn Yard.wash_away(edit self, id: Int) {
     )
   }
 
-  claim identical(@used, old @used)
+  claim every other, _ in @objects { (old @objects).has(other) }
+  claim identical(@lines, old @lines) and identical(@used, old @used)
 
   if @objects.get(id)?.place is some(:river(_)) { @objects.retain((other, _) => other != id) }
 }
@@ -180,6 +193,7 @@ pub fn Yard.wash_away(edit self, id: Int) {
 // Adds a chalk line, and returns its id.
 pub fn Yard.draw(edit self, line: Line) -> ignorable Int {
   claim identical(@objects, old @objects) and identical(@lines.get(result), some(line))
+  claim not (old @lines).has(result) and same_other_lines(old self, self, result)
   claim identical(@used, old @used)
 
   id = @next_id
@@ -190,11 +204,12 @@ pub fn Yard.draw(edit self, line: Line) -> ignorable Int {
 
 // Removes a line. Its pieces fall in the river, and nothing else moves.
 pub fn Yard.rub_out(edit self, line: Int, now: F64) {
-  claim not @lines.has(line)
+  claim not @lines.has(line) and same_other_lines(old self, self, line)
   claim every id, object in old @objects {
     identical(@objects.get(id), some(without_line(object, line, now)))
   }
 
+  claim every id, _ in @objects { (old @objects).has(id) }
   claim identical(@used, old @used)
 
   for _, edit object in @objects {
