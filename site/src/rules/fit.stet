@@ -19,12 +19,13 @@ pub data Fit { stretch: Stretch, pose: Pose, is_reversed: Bool, tolerance: Toler
 
 // This is what "close enough" means.
 pub fn Fit.is_close(self, scrap: Scrap, line: Line) -> Bool {
-  // A piece is never stretched to fill its place, and never falls short of a weld.
+  claim result == lies_along(self, scrap.spine, line.points)
+
+  // A piece is never stretched to fill its place, and each of its welds gets an end of its own.
   claim if result {
     @stretch.to - @stretch.from == scrap.spine.size - 1
       and @stretch.to < line.points.size
-      and reaches(scrap, @pose, line.points[@stretch.from])
-      and reaches(scrap, @pose, line.points[@stretch.to])
+      and joins(scrap.spine, @pose, line.points[@stretch.from], line.points[@stretch.to])
   }
 
   if @stretch.to > line.steps() or @stretch.steps() != scrap.steps() { return false }
@@ -34,10 +35,29 @@ pub fn Fit.is_close(self, scrap: Scrap, line: Line) -> Bool {
     and strays[1..scrap.steps()].all(stray => stray <= @tolerance.limit)
 }
 
-spec fn reaches(scrap: Scrap, pose: Pose, weld: Point) -> Bool {
-  pose.place(scrap.spine[0]).distance_to(weld) <= weld_reach
-    or pose.place(scrap.spine[scrap.spine.size - 1]).distance_to(weld) <= weld_reach
+// The rule again, with figures of its own, so that a slip in the code or the table can't change it.
+spec fn lies_along(fit: Fit, spine: [Point], chalk: [Point]) -> Bool {
+  (from, to) = (fit.stretch.from, fit.stretch.to)
+  most_between_ends = match fit.tolerance {
+    :fussy => 2.5
+    :fair => 4.5
+    :loose => 9.0
+  }
+
+  to - from == spine.size - 1 and to < chalk.size and every i in 0..spine.size {
+    stray =
+      fit.pose.place(spine[i]).distance_to(chalk[if fit.is_reversed { to - i } else { from + i }])
+    stray <= if i == 0 or i == spine.size - 1 { 4.001 } else { most_between_ends }
+  }
 }
+
+spec fn joins(spine: [Point], pose: Pose, weld: Point, other_weld: Point) -> Bool {
+  (head, tail) = (pose.place(spine[0]), pose.place(spine[spine.size - 1]))
+  (reaches(head, weld) and reaches(tail, other_weld))
+    or (reaches(tail, weld) and reaches(head, other_weld))
+}
+
+spec fn reaches(end: Point, weld: Point) -> Bool { end.distance_to(weld) <= weld_reach }
 
 // The distance from each point of the spine to its point of the line.
 pub fn Fit.strays(self, scrap: Scrap, line: Line) -> List<F64> {

@@ -39,6 +39,12 @@ test "both ends have to reach their welds, even in a loose fit" {
   expect not bar_is_close(line_with_bump(end, 4.1), :loose)
 }
 
+test "one end can't serve for both welds of a loop" {
+  var line = level_line(10)
+  line.points[10] = line.points[0]
+  expect not bar_is_close(line, :loose)
+}
+
 test "a piece can't run off the end of its line" { expect not bar_is_close(level_line(9), :loose) }
 
 test "a bar doesn't fit a corner" {
