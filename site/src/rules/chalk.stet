@@ -60,6 +60,24 @@ pub data Stretch { line: Int, from: Size, to: Size } where from < to
 
 pub fn Stretch.steps(self) -> Int { @to - @from }
 
+// The one step that begins at point `at` of a line.
+pub spec data Spot { line: Int, at: Int }
+
+pub spec fn Stretch.has(self, spot: Spot) -> Bool { @line == spot.line and @from <= spot.at < @to }
+
+pub spec fn Stretch.is_within(self, other: Stretch) -> Bool {
+  @line == other.line and other.from <= @from and @to <= other.to
+}
+
+// How many of the stretches include a step.
+pub spec fn layers(stretches: [Stretch], spot: Spot) -> Int {
+  stretches.count(stretch => stretch.has(spot))
+}
+
+pub spec fn is_drawn(lines: Map<Int, Line>, spot: Spot) -> Bool {
+  lines.get(spot.line) is some(drawn) and 0 <= spot.at < drawn.points.size - 1
+}
+
 // Stretches that only meet at an end don't overlap.
 pub fn Stretch.overlaps(self, other: Stretch) -> Bool {
   claim result == (@line == other.line and max(@from, other.from) < min(@to, other.to))
@@ -69,12 +87,41 @@ pub fn Stretch.overlaps(self, other: Stretch) -> Bool {
 
 // The parts of this stretch that none of the others covers, in order.
 pub fn Stretch.without(self, others: [Stretch]) -> List<Stretch> {
+  claim every spot: Spot {
+    layers(result, spot) == Int(@has(spot) and layers(others, spot) == 0)
+  }
+
   var parts = List<Stretch>(), from = @from
-  for other in others.filter(other => @overlaps(other)).sorted_by(other => other.from) {
+  covering = others.filter(other => @overlaps(other)).sorted_by(other => other.from)
+  for i, other in covering {
+    invariant @from <= from and every done in covering[..i] { done.to <= from }
+    invariant every spot: Spot {
+      layers(parts, spot) == Int(spot.at < from and @has(spot) and layers(others, spot) == 0)
+    }
+
     if from < other.from { parts.push(Stretch { line: @line, from, to: other.from }) }
     from = max(from, other.to)
   }
 
   if from < @to { parts.push(Stretch { line: @line, from, to: @to }) }
+  parts
+}
+
+// The parts of the lines that none of the stretches covers.
+pub fn uncovered(lines: Map<Int, Line>, taken: [Stretch]) -> List<Stretch> {
+  claim every spot: Spot {
+    layers(result, spot) == Int(is_drawn(lines, spot) and layers(taken, spot) == 0)
+  }
+
+  var parts = List<Stretch>()
+  for id, line in lines {
+    invariant every spot: Spot {
+      layers(parts, spot)
+        == Int(not _rest.has(spot.line) and is_drawn(lines, spot) and layers(taken, spot) == 0)
+    }
+
+    parts.append(Stretch { line: id, from: 0, to: line.steps() }.without(taken))
+  }
+
   parts
 }

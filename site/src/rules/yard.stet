@@ -1,6 +1,6 @@
 // The record of every chalk line, and of where every object is. Only the functions here can change
 // it, and each has to keep the claims on Yard.
-import ./chalk { Line, Stretch }
+import ./chalk { Line, Spot, Stretch, is_drawn, layers, uncovered }
 import ./fit { Fit }
 import ./geometry { Pose }
 import ./river { Drift }
@@ -229,14 +229,24 @@ spec fn without_line(object: Object, line: Int, now: F64) -> Object {
 
 // The stretches that nothing has been lifted for.
 pub fn Yard.gaps(self) -> List<Stretch> {
-  var taken = List<Stretch>(), gaps = List<Stretch>()
+  // The crane overlooks no chalk, and is never sent to fill what's taken.
+  claim every spot: Spot {
+    is_taken = any _, object in @objects { object.fit() is some(fit) and fit.stretch.has(spot) }
+    layers(result, spot) == Int(is_drawn(@lines, spot) and not is_taken)
+  }
+
+  var taken = List<Stretch>()
   for _, object in @objects {
     if object.fit() is some(fit) { taken.push(fit.stretch) }
   }
 
-  for id, line in @lines {
-    gaps.append(Stretch { line: id, from: 0, to: line.steps() }.without(taken))
+  prove every _, object in @objects {
+    if object.fit() is some(fit) { taken.has(fit.stretch) }
   }
 
-  gaps
+  prove every stretch in taken {
+    any _, object in @objects { object.fit()?.stretch == stretch }
+  }
+
+  uncovered(@lines, taken)
 }
