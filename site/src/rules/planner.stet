@@ -15,6 +15,33 @@ pub data Offer { id: Int, scrap: Scrap }
 // The crane is to put the object with this id there.
 pub data Job { key id: Int, fit: Fit }
 
+// The job is for an object on offer, which is close to a part of the gap at this tolerance.
+pub spec fn Job.suits(
+  self,
+  line: Line,
+  gap: Stretch,
+  offers: [Offer],
+  tolerance: Tolerance,
+) -> Bool {
+  @fit.tolerance == tolerance
+    and @fit.stretch.is_within(gap)
+    and any offer in offers { offer.id == @id and @fit.is_close(offer.scrap, line) }
+}
+
+pub spec fn names_each_once(jobs: [Job]) -> Bool {
+  every later in 0..jobs.size {
+    every earlier in 0..later { jobs[earlier].id != jobs[later].id }
+  }
+}
+
+// Each job ends before the next begins, and none goes past this point.
+spec fn are_in_order(jobs: [Job], up_to: Int) -> Bool {
+  every later, job in jobs {
+    job.fit.stretch.to <= up_to
+      and every earlier in 0..later { jobs[earlier].fit.stretch.to <= job.fit.stretch.from }
+  }
+}
+
 // One way to deal with a gap, from its start up to some point.
 data Route { cost: F64, jobs: List<Job> = [] }
 
@@ -30,12 +57,19 @@ fn Routes.best(self) -> read Route {
 // Searches for the cheapest route along the gap, and returns its jobs in order. No route uses an
 // object twice, so the start of a gap gets first pick, and may take one that suited a later part.
 pub fn divide(line: Line, gap: Stretch, offers: [Offer], tolerance: Tolerance) -> List<Job> {
+  claim every job in result { job.suits(line, gap, offers, tolerance) }
+  claim names_each_once(result) and are_in_order(result, gap.to)
+
   var routes = List.filled(gap.steps() + 1, Routes { by_metal: no_route, by_chalk: no_route })
   routes[0].by_metal = Route { cost: 0.0 }
   for done in 0..gap.steps() {
+    invariant are_sound(routes, line, gap, offers, tolerance)
+
     routes[done + 1].by_chalk = leave_bare(routes[done])
     so_far = copy routes[done].best()
     for offer in offers {
+      invariant are_sound(routes, line, gap, offers, tolerance)
+
       end = done + offer.scrap.steps()
       if end > gap.steps() or so_far.cost + piece_cost >= routes[end].by_metal.cost { continue }
       if so_far.jobs.any(job => job.id == offer.id) { continue }
@@ -52,11 +86,42 @@ pub fn divide(line: Line, gap: Stretch, offers: [Offer], tolerance: Tolerance) -
   routes[gap.steps()].best().jobs
 }
 
+// Every route keeps the claims on `divide`, as far as it goes.
+spec fn are_sound(
+  routes: [Routes],
+  line: Line,
+  gap: Stretch,
+  offers: [Offer],
+  tolerance: Tolerance,
+) -> Bool {
+  every steps, pair in routes {
+    every route in [pair.by_metal, pair.by_chalk] {
+      names_each_once(route.jobs)
+        and are_in_order(route.jobs, gap.from + steps)
+        and every job in route.jobs { job.suits(line, gap, offers, tolerance) }
+    }
+  }
+}
+
 // The longest object that fits anywhere in the gap, even if `divide` would think it too small to
 // bother with.
 pub fn longest_match(line: Line, gap: Stretch, offers: [Offer], tolerance: Tolerance) -> Job? {
-  for offer in offers.sorted_by(it => -it.scrap.steps()) {
-    for to in gap.from + offer.scrap.steps()..=gap.to {
+  claim if result is some(job) { job.suits(line, gap, offers, tolerance) }
+
+  // It only gives up once it has tried every object at every place.
+  claim if result is none {
+    every offer in offers { fits_nowhere(offer.scrap, line, gap, gap.to, tolerance) }
+  }
+
+  longest_first = offers.sorted_by(it => -it.scrap.steps())
+  for i, offer in longest_first {
+    invariant every tried in longest_first[..i] {
+      fits_nowhere(tried.scrap, line, gap, gap.to, tolerance)
+    }
+
+    for to in gap.from + offer.scrap.steps()..gap.to + 1 {
+      invariant fits_nowhere(offer.scrap, line, gap, to - 1, tolerance)
+
       stretch = Stretch { line: gap.line, from: to - offer.scrap.steps(), to }
       fit = best_fit(offer.scrap, line, stretch, tolerance) else continue
       return Job { id: offer.id, fit }
@@ -64,6 +129,22 @@ pub fn longest_match(line: Line, gap: Stretch, offers: [Offer], tolerance: Toler
   }
 
   none
+}
+
+spec fn fits_nowhere(
+  scrap: Scrap,
+  line: Line,
+  gap: Stretch,
+  up_to: Int,
+  tolerance: Tolerance,
+) -> Bool {
+  every part: Stretch {
+    if part.is_within(gap)
+        and part.to <= min(up_to, line.steps())
+        and part.steps() == scrap.steps() {
+      best_fit(scrap, line, part, tolerance) is none
+    }
+  }
 }
 
 fn leave_bare(before: Routes) -> Route {
