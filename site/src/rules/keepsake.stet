@@ -33,6 +33,8 @@ pub fn Keepsake.new(yard: Yard, title: Str = "") -> Keepsake {
 // Each piece is fitted and welded afresh, so a damaged save can't break the yard's rules. Whatever
 // doesn't fit, or names an object that's welded already, goes back to being chalk.
 pub fn Keepsake.rebuild(self) -> Yard {
+  claim is_all_welded(result)
+
   var yard = Yard()
   for kept in @lines {
     points = kept.points.map(((x, y)) => Point(x, y))
@@ -45,7 +47,13 @@ pub fn Keepsake.rebuild(self) -> Yard {
   yard
 }
 
+spec fn is_all_welded(yard: Yard) -> Bool {
+  every _, object in yard.objects { object.place is :sculpture(_) }
+}
+
 fn weld_again(edit yard: Yard, line_id: Int, line: Line, piece: KeptPiece) {
+  claim if is_all_welded(old yard) { is_all_welded(yard) }
+
   scrap = Scrap(piece.seed)
   if not (0 <= piece.from <= line.steps() - scrap.steps()) { return }
   stretch = Stretch { line: line_id, from: piece.from, to: piece.from + scrap.steps() }

@@ -7,7 +7,7 @@ import ./layout
 import ./planner { Offer }
 import ./river { Drift }
 import ./scrap { Scrap }
-import ./yard { Yard }
+import ./yard { Yard, only_restocked }
 
 const room_between = 32.0
 const rummage_chance = 0.25
@@ -24,8 +24,14 @@ pub fn Tip.new(seed: Int) -> Tip {
 // Launches objects just out of sight, wherever there's room. `wanted` has the stretches that
 // nothing in the river matches well.
 pub fn Tip.restock(edit self, edit yard: Yard, now: F64, wanted: [Stretch], tolerance: Tolerance) {
+  claim only_restocked(old yard, yard)
+
   for edit tail in @tails {
+    invariant only_restocked(old yard, yard)
+
     while tail.x_at(now) > 0.0 {
+      invariant only_restocked(old yard, yard)
+
       scrap = rummage(edit @rng, yard, wanted, tolerance) else any_scrap(edit @rng)
       room = Bounds.around(scrap.spine).width() + room_between
 

@@ -6,7 +6,7 @@ import ./geometry { Bounds, Pose }
 import ./layout
 import ./planner { Job, Offer }
 import ./tip { Tip }
-import ./yard { Object, Yard }
+import ./yard { Object, Place, Yard }
 
 // The river keeps changing, so the plan only looks this far ahead, and is remade after each weld.
 const jobs_ahead = 5
@@ -27,8 +27,16 @@ pub type Works {
   // What was last drawn or rejected, which the crane sees to first.
   latest: Stretch? = none,
 }
+  // The crane's load is the yard's, and both have it going to the same place.
+  claim if @crane.duty is :carrying(job, _) {
+    identical(@yard.objects.get(job.id)?.place, some(Place.crane(job.fit)))
+  } else {
+    @yard.is_crane_empty()
+  }
 
 pub fn Works.new(seed: Int, take yard: Yard = Yard()) -> Works {
+  proved require yard.is_crane_empty()
+
   var works = Works { yard, tip: Tip(seed) }
   works.advance(0.0)
   works
@@ -36,6 +44,8 @@ pub fn Works.new(seed: Int, take yard: Yard = Yard()) -> Works {
 
 // Starts again with another sculpture and a new river, and keeps the settings.
 pub fn Works.replace_yard(edit self, take yard: Yard, seed: Int) {
+  proved require yard.is_crane_empty()
+
   self = Works { ..Works(seed, yard: yard), tolerance: @tolerance, reach: @reach }
 }
 
@@ -120,9 +130,10 @@ fn Works.wash_away(edit self) {
 
 fn Works.pick_up(edit self, job: Job) {
   object = copy @object(job.id)
+  afloat = @pose_of(object)
   if not @yard.lift(job.id, job.fit) { return @replan() }
   @plan.retain(other => other.id != job.id)
-  @crane.begin(:carrying(job, @pose_of(object)), job.fit.pose.place(object.scrap.grip()), @now)
+  @crane.begin(:carrying(job, afloat), job.fit.pose.place(object.scrap.grip()), @now)
 }
 
 // An empty magnet follows the new plan at once, and a busy one finishes its weld first.
@@ -137,6 +148,8 @@ fn Works.replan(edit self) {
 
 // The magnet aims for where the object will have floated to.
 fn Works.fetch(edit self, job: Job) {
+  proved require @crane.duty is not :carrying(_, _)
+
   Object { scrap, place } = copy @object(job.id)
   :river(drift) = place else panic("a planned object isn't in the river")
   arrival = @crane.arrival(drift.pose(scrap.seed, @now).at, @now)

@@ -85,6 +85,18 @@ pub spec fn same_other_lines(before: Yard, after: Yard, id: Int) -> Bool {
   }
 }
 
+// Nothing has changed, except that there may be more in the river.
+pub spec fn only_restocked(before: Yard, after: Yard) -> Bool {
+  identical(after.lines, before.lines)
+    and identical(after.used, before.used)
+    and (every id, object in before.objects { identical(after.objects.get(id), some(object)) })
+    and (every id, object in after.objects { before.objects.has(id) or object.place is :river(_) })
+}
+
+pub spec fn Yard.is_crane_empty(self) -> Bool {
+  every _, object in @objects { object.place is not :crane(_) }
+}
+
 // Whether the object with this seed is here, or has been used.
 pub fn Yard.knows(self, seed: Int) -> Bool {
   @used.has(seed) or @objects.any((_, object) => object.scrap.seed == seed)
