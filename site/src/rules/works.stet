@@ -4,7 +4,7 @@ import ./crane { Crane }
 import ./fit { Tolerance }
 import ./geometry { Bounds, Pose }
 import ./layout
-import ./planner { Job, Offer }
+import ./planner { Job, Offer, names_each_once }
 import ./tip { Tip }
 import ./yard { Object, Place, Yard }
 
@@ -33,6 +33,10 @@ pub type Works {
   } else {
     @yard.is_crane_empty()
   }
+  claim names_each_once(@plan)
+  // Whatever is still to be lifted was matched at the setting that's chosen now.
+  claim every job in @plan { job.fit.tolerance == @tolerance }
+  claim if @crane.duty is :fetching(job) { job.fit.tolerance == @tolerance }
 
 pub fn Works.new(seed: Int, take yard: Yard = Yard()) -> Works {
   proved require yard.is_crane_empty()
@@ -46,10 +50,22 @@ pub fn Works.new(seed: Int, take yard: Yard = Yard()) -> Works {
 pub fn Works.replace_yard(edit self, take yard: Yard, seed: Int) {
   proved require yard.is_crane_empty()
 
-  self = Works { ..Works(seed, yard: yard), tolerance: @tolerance, reach: @reach }
+  claim @tolerance == old @tolerance
+
+  self = Works { yard, tip: Tip(seed), tolerance: @tolerance, reach: @reach }
+  @advance(0.0)
 }
 
 pub fn Works.advance(edit self, seconds: F64) {
+  claim @tolerance == old @tolerance
+
+  // A new load is a close match at the chosen setting.
+  claim every id, object in @yard.objects {
+    if object.place is :crane(fit) {
+      identical((old @yard).objects.get(id), some(object)) or fit.tolerance == @tolerance
+    }
+  }
+
   @now += seconds
   @tip.restock(edit @yard, @now, @unmatched, @tolerance)
   if @crane.progress(@now) < 1.0 { return }
@@ -69,17 +85,25 @@ pub fn Works.advance(edit self, seconds: F64) {
 }
 
 pub fn Works.set_tolerance(edit self, tolerance: Tolerance) {
+  claim @tolerance == tolerance and identical(@yard, old @yard)
+
+  @plan = []
+  if @crane.duty is :fetching(_) { @crane.park(@now) }
   @tolerance = tolerance
   @replan()
 }
 
 pub fn Works.set_reach(edit self, reach: Bounds) {
+  claim @tolerance == old @tolerance and identical(@yard, old @yard)
+
   @reach = reach
   @replan()
 }
 
 // Makes these the only lines on the wall. One that's there already keeps its pieces.
 pub fn Works.redraw(edit self, lines: [Line]) {
+  claim @tolerance == old @tolerance
+
   for id, line in copy @yard.lines {
     if not lines.has(line) { @rub_out(id) }
   }
@@ -94,6 +118,8 @@ pub fn Works.redraw(edit self, lines: [Line]) {
 
 // Drops a welded piece in the river, and has the crane refit its stretch.
 pub fn Works.reject(edit self, id: Int) {
+  claim @tolerance == old @tolerance
+
   some(:sculpture(fit)) = copy @yard.objects.get(id)?.place else return
   @yard.send_back(id, fit.pose, @now)
   @latest = fit.stretch
@@ -148,7 +174,7 @@ fn Works.replan(edit self) {
 
 // The magnet aims for where the object will have floated to.
 fn Works.fetch(edit self, job: Job) {
-  proved require @crane.duty is not :carrying(_, _)
+  proved require @crane.duty is not :carrying(_, _) and job.fit.tolerance == @tolerance
 
   Object { scrap, place } = copy @object(job.id)
   :river(drift) = place else panic("a planned object isn't in the river")
@@ -157,9 +183,15 @@ fn Works.fetch(edit self, job: Job) {
 }
 
 fn Works.make_plan(edit self) {
+  claim identical(self, Works { ..old self, plan: @plan, unmatched: @unmatched })
+
   var offers = @offers()
   (@plan, @unmatched) = ([], [])
   for gap in @gaps_by_urgency() {
+    invariant every job in @plan {
+      every offer in offers { offer.id != job.id }
+    }
+
     if @plan.size >= jobs_ahead { break }
     jobs = planner.divide(@line_of(gap), gap, offers, @tolerance)
     if jobs.is_empty() { @unmatched.push(gap) }

@@ -99,6 +99,18 @@ test "a plan for several lines names each object once, and uses the chosen toler
   expect works.plan.all(job => job.fit.tolerance == :fussy)
 }
 
+test "a setting that's chosen while the magnet is on its way applies to that lift" {
+  var works = Works(each(0..5))
+  works.redraw([level_line(30)])
+  works.advance(0.2)
+  magnet = works.crane.magnet(works.now)
+
+  works.set_tolerance(:fussy)
+  expect works.crane.duty is :fetching(_) and works.crane.magnet(works.now) == magnet
+  expect finishes(edit works)
+  expect welded(works).all(((_, fit)) => fit.tolerance == :fussy)
+}
+
 test "the magnet meets its object as that floats by" {
   var works = Works(each(0..5))
   works.redraw([level_line(30)])
