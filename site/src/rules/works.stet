@@ -5,8 +5,9 @@ import ./fit { Tolerance }
 import ./geometry { Bounds, Pose }
 import ./layout
 import ./planner { Job, Offer, names_each_once }
+import ./river { Drift }
 import ./tip { Tip }
-import ./yard { Object, Place, Yard }
+import ./yard { Object, Place, Yard, only_moved }
 
 // The river keeps changing, so the plan only looks this far ahead, and is remade after each weld.
 const jobs_ahead = 5
@@ -59,6 +60,15 @@ pub fn Works.replace_yard(edit self, take yard: Yard, seed: Int) {
 pub fn Works.advance(edit self, seconds: F64) {
   claim @tolerance == old @tolerance
 
+  // Time takes nothing from the wall, and adds nothing to it but the crane's load.
+  claim identical(@yard.lines, old @yard.lines)
+  claim every id, object in old @yard.objects { may_become(object, @yard.objects.get(id)) }
+  claim every id, object in @yard.objects {
+    (old @yard).objects.has(id) or object.place is not :sculpture(_)
+  }
+
+  claim every seed in old @yard.used { @yard.used.has(seed) }
+
   // A new load is a close match at the chosen setting.
   claim every id, object in @yard.objects {
     if object.place is :crane(fit) {
@@ -81,6 +91,17 @@ pub fn Works.advance(edit self, seconds: F64) {
       @crane.park(@now)
       @replan()
     }
+  }
+}
+
+// Left alone, an object keeps its shape, and goes only from the river to the crane to the
+// sculpture, or else out of sight.
+spec fn may_become(before: Object, after: Object?) -> Bool {
+  object = after else return before.place is :river(_)
+  identical(object.scrap, before.scrap) and match (before.place, object.place) {
+    (:river(_), :crane(_)) => before.is_fresh()
+    (:crane(planned), :sculpture(fit)) => identical(fit, planned)
+    else => identical(object.place, before.place)
   }
 }
 
@@ -118,7 +139,13 @@ pub fn Works.redraw(edit self, lines: [Line]) {
 
 // Drops a welded piece in the river, and has the crane refit its stretch.
 pub fn Works.reject(edit self, id: Int) {
-  claim @tolerance == old @tolerance
+  claim @tolerance == old @tolerance and identical(@yard.used, old @yard.used)
+  claim if (old @yard).objects.get(id)?.place is some(:sculpture(fit)) {
+    only_moved(old @yard, @yard, id, :river(Drift.falling(fit.pose, @now)))
+      and every _, object in @yard.objects { not object.covers(fit.stretch) }
+  } else {
+    identical(self, old self)
+  }
 
   some(:sculpture(fit)) = copy @yard.objects.get(id)?.place else return
   @yard.send_back(id, fit.pose, @now)
@@ -149,6 +176,13 @@ fn Works.object(self, id: Int) -> read Object {
 }
 
 fn Works.wash_away(edit self) {
+  claim identical(self, Works { ..old self, yard: @yard })
+  claim identical(@yard.lines, old @yard.lines) and identical(@yard.used, old @yard.used)
+  claim every id, object in @yard.objects { identical((old @yard).objects.get(id), some(object)) }
+  claim every id, object in old @yard.objects {
+    @yard.objects.has(id) or (object.place is :river(drift) and drift.is_gone(@now))
+  }
+
   for id in @yard.objects.keys() {
     if @object(id).place is :river(drift) and drift.is_gone(@now) { @yard.wash_away(id) }
   }
@@ -164,6 +198,8 @@ fn Works.pick_up(edit self, job: Job) {
 
 // An empty magnet follows the new plan at once, and a busy one finishes its weld first.
 fn Works.replan(edit self) {
+  claim identical(@yard, old @yard) and @tolerance == old @tolerance
+
   @make_plan()
   match (copy @crane.duty, copy @plan.first()) {
     (:waiting | :fetching(_), some(job)) => @fetch(job)

@@ -22,7 +22,7 @@ pub fn Object.fit(self) -> Fit? {
 // Whether it's in the river, and has never been out of it.
 pub fn Object.is_fresh(self) -> Bool { @place is :river(drift) and drift.fell_from is none }
 
-fn Object.covers(self, stretch: Stretch) -> Bool {
+pub fn Object.covers(self, stretch: Stretch) -> Bool {
   @fit() is some(fit) and fit.stretch.overlaps(stretch)
 }
 
@@ -65,7 +65,7 @@ pub type Yard {
 pub fn Yard.new() -> Yard { Yard {} }
 
 // Nothing has changed but the place of this object. That includes every object's size and shape.
-spec fn only_moved(before: Yard, after: Yard, id: Int, place: Place) -> Bool {
+pub spec fn only_moved(before: Yard, after: Yard, id: Int, place: Place) -> Bool {
   identical(after.lines, before.lines)
     and (before.objects.get(id) is some(object)
       and identical(after.objects.get(id), some(Object { scrap: object.scrap, place })))
