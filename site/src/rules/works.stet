@@ -7,7 +7,7 @@ import ./layout
 import ./planner { Job, Offer, names_each_once }
 import ./river { Drift }
 import ./tip { Tip }
-import ./yard { Object, Place, Yard, only_moved }
+import ./yard { Object, Place, Yard, only_moved, same_other_lines }
 
 // The river keeps changing, so the plan only looks this far ahead, and is remade after each weld.
 const jobs_ahead = 5
@@ -42,6 +42,8 @@ pub type Works {
 pub fn Works.new(seed: Int, take yard: Yard = Yard()) -> Works {
   proved require yard.is_crane_empty()
 
+  claim has_same_wall(yard, result.yard)
+
   var works = Works { yard, tip: Tip(seed) }
   works.advance(0.0)
   works
@@ -51,10 +53,19 @@ pub fn Works.new(seed: Int, take yard: Yard = Yard()) -> Works {
 pub fn Works.replace_yard(edit self, take yard: Yard, seed: Int) {
   proved require yard.is_crane_empty()
 
-  claim @tolerance == old @tolerance
+  claim @tolerance == old @tolerance and has_same_wall(yard, @yard)
 
   self = Works { yard, tip: Tip(seed), tolerance: @tolerance, reach: @reach }
   @advance(0.0)
+}
+
+spec fn has_same_wall(before: Yard, after: Yard) -> Bool {
+  identical(after.lines, before.lines) and every id: Int {
+    (was, now) = (before.objects.get(id), after.objects.get(id))
+    if was?.place is some(:sculpture(_)) or now?.place is some(:sculpture(_)) {
+      identical(now, was)
+    }
+  }
 }
 
 pub fn Works.advance(edit self, seconds: F64) {
@@ -123,9 +134,34 @@ pub fn Works.set_reach(edit self, reach: Bounds) {
 
 // Makes these the only lines on the wall. One that's there already keeps its pieces.
 pub fn Works.redraw(edit self, lines: [Line]) {
-  claim @tolerance == old @tolerance
+  claim @tolerance == old @tolerance and identical(@yard.used, old @yard.used)
+  claim every line in lines {
+    any _, drawn in @yard.lines { is_same(drawn, line) }
+  }
 
-  for id, line in copy @yard.lines {
+  claim every _, drawn in @yard.lines {
+    any line in lines { is_same(drawn, line) }
+  }
+
+  claim every id, line in old @yard.lines {
+    if lines.has(line) { identical(@yard.lines.get(id), some(line)) }
+  }
+
+  // The pieces of the other lines fall, and no other object moves or appears.
+  claim only_dropped(
+    old @yard,
+    @yard,
+    id => (old @yard).lines.get(id) is some(line) and not lines.has(line),
+  )
+
+  before = copy @yard.lines
+  for id, line in before {
+    invariant only_dropped(old @yard, @yard, other => not @yard.lines.has(other))
+    invariant every other: Int {
+      stays = before.get(other) is some(drawn) and (_rest.has(other) or lines.has(drawn))
+      identical(@yard.lines.get(other), if stays { before.get(other) } else { none })
+    }
+
     if not lines.has(line) { @rub_out(id) }
   }
 
@@ -135,6 +171,21 @@ pub fn Works.redraw(edit self, lines: [Line]) {
   }
 
   @replan()
+}
+
+// A float that isn't a number doesn't equal itself.
+spec fn is_same(a: Line, b: Line) -> Bool { a == b or identical(a, b) }
+
+// Whatever was for a line that's gone has fallen in the river, and the rest is as it was.
+spec fn only_dropped(before: Yard, after: Yard, is_gone: fn(Int) -> Bool) -> Bool {
+  (every id, _ in after.objects { before.objects.has(id) }) and every id, object in before.objects {
+    after.objects.get(id) is some(now)
+      and if object.fit() is some(fit) and is_gone(fit.stretch.line) {
+        identical(now.scrap, object.scrap) and now.place is :river(_) and not now.is_fresh()
+      } else {
+        identical(now, object)
+      }
+  }
 }
 
 // Drops a welded piece in the river, and has the crane refit its stretch.
@@ -163,6 +214,10 @@ pub fn Works.pose_of(self, object: Object) -> Pose {
 }
 
 fn Works.rub_out(edit self, line: Int) {
+  claim @tolerance == old @tolerance and identical(@yard.used, old @yard.used)
+  claim not @yard.lines.has(line) and same_other_lines(old @yard, @yard, line)
+  claim only_dropped(old @yard, @yard, other => other == line)
+
   if copy @crane.duty is :carrying(job, _) and job.fit.stretch.line == line {
     @yard.send_back(job.id, @pose_of(@object(job.id)), @now)
     @crane.park(@now)
