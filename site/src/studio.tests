@@ -28,6 +28,17 @@ test "a save that can't be read is like a first visit" {
   expect welded(tab).size > 5
 }
 
+test "a save that names one can twice shows it once, and chalk in its second place" {
+  points = List.filled_by(21, i => "[{500 + i * 8},300]").join(",")
+  twice = `{"seed":11,"from":0},{"seed":11,"from":10}`
+  tab = open_blank_tab()
+  tab.store(:local, "sculpture", `{"lines":[{"points":[` + points + `],"pieces":[` + twice + "]}]}")
+  tab.visit("/")
+  expect welded(tab).map(piece => piece.scrap.seed) == [11]
+  [(from, to)] = chalk_ends(tab) else panic("there should be one stretch")
+  expect is_at(from, 532.0, 300.0) and is_at(to, 660.0, 300.0)
+}
+
 test "two tabs work on one sculpture, and neither loses the other's lines" {
   set_time_limit(120s)
   (first, second) = (open_page(), open_tab("/"))

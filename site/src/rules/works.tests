@@ -141,6 +141,31 @@ test "the river neither empties nor piles up" {
   }
 }
 
+test "the planner is shown every step that's bare, once, however long the line" {
+  var works = Works(7)
+  works.redraw([level_line(3), level_line(each(63, 64, 65, 128, 150))])
+  for _ in 0..3 {
+    expect steps_of(works.gaps_by_urgency()) == steps_of(works.yard.gaps())
+    run(edit works, 4)
+  }
+}
+
+fn steps_of(gaps: [Stretch]) -> List<(Int, Int)> {
+  gaps.flat_map(gap => List.filled_by(gap.steps(), i => (gap.line, Int(gap.from) + i))).sorted()
+}
+
+// Whether the yard would accept every job in turn, once the crane's load is welded.
+fn can_follow_plan(works: Works) -> Bool {
+  var yard = copy works.yard
+  if works.crane.duty is :carrying(load, _) { yard.weld(load.id) }
+  for job in works.plan {
+    if not yard.lift(job.id, job.fit) { return false }
+    yard.weld(job.id)
+  }
+
+  true
+}
+
 type Move = draw([(i8, i8); 3]) | rub_out(u8) | reject(u8) | tolerate(Tolerance) | wait(u8)
 
 test "the crane and the yard agree, however the crane is interrupted" (moves: [Move; 20]) {
@@ -160,6 +185,7 @@ test "the crane and the yard agree, however the crane is interrupted" (moves: [M
     held = works.yard.objects.filter((_, object) => object.place is :crane(_)).keys()
     expect held == if works.crane.duty is :carrying(job, _) { [job.id] } else { [] }
     if works.crane.duty is :fetching(job) { expect works.yard.can_lift(job.id, job.fit) }
+    expect can_follow_plan(works)
   }
 }
 
