@@ -30,9 +30,10 @@ pub fn wait_until_built(tab: BrowserTab) {
   panic("there's still chalk after three minutes")
 }
 
-fn numbers_in(text: Str) -> List<F64> {
+pub fn numbers_in(text: Str) -> List<F64> {
   var spaced = ""
   for c in text.bytes {
+    if c == '-' { spaced.push(' ') }
     spaced.push(if c is '0'..='9' | '.' | '-' { c } else { ' ' })
   }
 
@@ -48,9 +49,14 @@ pub fn position_of(tab: BrowserTab, selector: Str) -> Point {
   Point(numbers[0], numbers[1])
 }
 
-// This also checks that the element is only moved, turned and flipped.
 pub fn pose_of(tab: BrowserTab, selector: Str) -> Pose {
-  numbers = numbers_in(attribute(tab, selector, "transform"))
+  read_pose(attribute(tab, selector, "transform"))
+}
+
+// This also checks that the transform only moves, turns and flips.
+pub fn read_pose(transform: Str) -> Pose {
+  numbers = numbers_in(transform)
+  expect transform.starts_with("translate(") and transform.contains(") rotate(")
   expect numbers.size == 3 or numbers[3..] == [1.0, -1.0]
   Pose { at: Point(numbers[0], numbers[1]), degrees: numbers[2], is_flipped: numbers.size > 3 }
 }

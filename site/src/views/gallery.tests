@@ -31,6 +31,7 @@ test "the picture has the title, and every piece in its place" {
   expect file.name == "Fish & chips.svg" and file.text().contains(">Fish &amp; chips<")
   expect file.text().starts_with(`<svg xmlns="http://www.w3.org/2000/svg"`)
   expect pieces.all(piece => file.text().contains(svg.transform(piece.pose)))
+  expect driver.welds(tab).all(weld => file.text().contains("\"{svg.moved_to(weld)}\""))
 }
 
 test "a title lasts until the wall is cleared" {
