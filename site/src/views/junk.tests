@@ -1,19 +1,14 @@
 import json
-import test_tabs { BrowserTab, css, open_tab }
+import test_tabs { BrowserTab, becomes_true, css, wait }
+import ../driver { Seen, open_page, see, stage }
 import ../rules/fit { weld_reach }
-import ../rules/geometry { heading }
+import ../rules/geometry { Bounds, heading }
 import ../rules/keepsake { Keepsake, KeptLine, KeptPiece }
+import ../rules/layout
 import ../rules/scrap { Kind }
 import ./picture { Shape, read_pieces }
 
 with test_tabs
-
-fn open_paused() -> BrowserTab {
-  tab = open_tab("/")
-  tab.set_frame_rate(5)
-  tab.click("Pause")
-  tab
-}
 
 // A line in just the shape of an object.
 fn tracing(scrap: Scrap) -> KeptLine {
@@ -78,7 +73,7 @@ fn fault_in(drawing: [Shape], object: Scrap, weld_radius: F64) -> Text? {
 
 test "each kind is drawn along its spine, and reaches both of its welds" {
   set_time_limit(120s)
-  (tab, objects) = (open_paused(), extremes())
+  (tab, objects) = (open_page(), extremes())
   drawings = drawings_of(tab, objects)
   blob = tab.attribute(css(".welds > :first-child > :first-child"), "r")
   weld_radius = blob?.to_float() else panic("a weld has no radius")
@@ -90,4 +85,62 @@ test "each kind is drawn along its spine, and reaches both of its welds" {
   }
 
   expect faults.keys() == []
+}
+
+// Where the browser put each shape of an object, in the scene's units. So this takes in every style
+// and transform above it, and the scale of its layer.
+data Sighting { place: Text, object: Seen, boxes: List<Bounds> }
+
+fn sight(tab: BrowserTab, place: Str, id: Int) -> Sighting {
+  selector = ".{place} .object[data-id='{id}']"
+  expect becomes_true(5s, () => tab.count(css(selector)) == 1)
+  scene = tab.bounding_box(stage)
+  scale = layout.width / scene.width
+  boxes = tab.bounding_boxes(css("{selector} > g :not(g)")).map(box => {
+    (left, top) = ((box.x - scene.x) * scale, (box.y - scene.y) * scale)
+    Bounds { left, top, right: left + box.width * scale, bottom: top + box.height * scale }
+  })
+
+  Sighting { place, object: see(tab, selector), boxes }
+}
+
+fn Sighting.matches(self, drawing: [Shape]) -> Bool {
+  if @boxes.size != drawing.size { return false }
+  for i, shape in drawing {
+    (a, b) = (@boxes[i], shape.box(@object.pose))
+    errors = [a.left - b.left, a.top - b.top, a.right - b.right, a.bottom - b.bottom]
+    if errors.any(error => error.abs() > 0.2) { return false }
+  }
+
+  true
+}
+
+// Starts over with a new river and a line in the model's shape, and sees what the crane goes for.
+fn choice_for(tab: BrowserTab, model: Scrap) -> Seen? {
+  // All nuts have one shape, and a save that hasn't changed isn't heard, so the title varies.
+  kept = Keepsake { lines: [tracing(model)], title: "{model.seed}" }
+  tab.store(:local, "sculpture", json.encode(kept))
+  wait(400ms)
+  if tab.count(css(".job")) == 0 { return none }
+  id = tab.attribute(css(".job:first-child"), "data-id") else panic("a job has no id")
+  see(tab, ".river .object[data-id='{id}']")
+}
+
+test "each kind is the same size in the river, on the crane, on the wall and in the picture" {
+  set_time_limit(240s)
+  tab = open_page()
+  var objects = List<Scrap>(), journeys = List<List<Sighting>>()
+  for model in List.filled_by(2000, seed => Scrap(seed)) {
+    if objects.any(it => it.kind == model.kind) { continue }
+    chosen = choice_for(tab, model) else continue
+    if objects.any(it => it.kind == chosen.scrap.kind) { continue }
+    objects.push(chosen.scrap)
+    journeys.push(["river", "crane", "sculpture"].map(place => sight(tab, place, chosen.id)))
+  }
+
+  expect objects.size == Kind.all.size
+  for i, drawing in drawings_of(tab, objects) {
+    wrong = journeys[i].filter(sighting => not sighting.matches(drawing))
+    expect wrong.map(sighting => (objects[i].kind, sighting.place)) == []
+  }
 }

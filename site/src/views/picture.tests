@@ -144,6 +144,12 @@ fn Shape.placed(self, points: [Point]) -> List<Point> {
   placed
 }
 
+// The box that a browser gives for this shape, once its object is posed.
+pub fn Shape.box(self, pose: Pose) -> Bounds {
+  own = Bounds.around(@outlines.flatten())
+  Bounds.around(@placed(corners(own)).map(point => pose.place(point)))
+}
+
 // How far from a path any of its paint may be, judging by its corners and its stroke.
 pub fn Shape.farthest_from(self, path: [Point]) -> F64 {
   distances = @placed(@outlines.flatten()).map(point => point.distance_to_path(path))
