@@ -30,8 +30,6 @@ pub fn Tip.restock(edit self, edit yard: Yard, now: F64, wanted: [Stretch], tole
     invariant only_restocked(old yard, yard)
 
     while tail.x_at(now) > 0.0 {
-      invariant only_restocked(old yard, yard)
-
       scrap = rummage(edit @rng, yard, wanted, tolerance) else any_scrap(edit @rng)
       room = Bounds.around(scrap.spine).width() + room_between
 
