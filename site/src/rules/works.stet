@@ -119,6 +119,7 @@ spec fn may_become(before: Object, after: Object?) -> Bool {
 pub fn Works.set_tolerance(edit self, tolerance: Tolerance) {
   claim @tolerance == tolerance and identical(@yard, old @yard)
 
+  // What was planned at the old setting has to go first.
   @plan = []
   if @crane.duty is :fetching(_) { @crane.park(@now) }
   @tolerance = tolerance

@@ -38,7 +38,8 @@ pub type Yard {
   claim every i, a in @objects {
     every j, b in @objects { i == j or a.scrap.seed != b.scrap.seed }
   }
-  // Nothing that has been used is fresh, so it can't be lifted again.
+  // Whatever leaves the river is used, and is then never fresh, so it can't be lifted again.
+  claim every _, object in @objects { object.place is :river(_) or @used.has(object.scrap.seed) }
   claim every _, object in @objects { not (object.is_fresh() and @used.has(object.scrap.seed)) }
   // Whatever is out of the river is a close match for a stretch of a line that's still there.
   claim every _, object in @objects {
