@@ -166,7 +166,12 @@ pub fn Works.redraw(edit self, lines: [Line]) {
     if not lines.has(line) { @rub_out(id) }
   }
 
-  for line in lines {
+  for i, line in lines {
+    // The prover can find this by itself, but only after a long search.
+    invariant every done in lines[..i] {
+      any _, drawn in @yard.lines { is_same(drawn, done) }
+    }
+
     if @yard.lines.any((_, other) => other == line) { continue }
     @latest = Stretch { line: @yard.draw(line), from: 0, to: line.steps() }
   }
