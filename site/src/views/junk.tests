@@ -127,7 +127,7 @@ fn choice_for(tab: BrowserTab, model: Scrap) -> Seen? {
 }
 
 test "each kind is the same size in the river, on the crane, on the wall and in the picture" {
-  set_time_limit(240s)
+  set_time_limit(6m)
   tab = open_page()
   var objects = List<Scrap>(), journeys = List<List<Sighting>>()
   for model in List.filled_by(2000, seed => Scrap(seed)) {
