@@ -198,3 +198,16 @@ test "a river that's made again from the same seed has none of the sculpture's p
   seeds = works.yard.objects.values().map(object => object.scrap.seed)
   expect is_finished(works) and seeds.size > 40 and Set.of(seeds).size == seeds.size
 }
+
+test "a rejected piece isn't welded again after a reload, even if the river repeats itself" {
+  var works = Works(2)
+  works.redraw([level_line(50)])
+  expect finishes(edit works)
+  id = welded(works)[0].0
+  rejected = copy works.object(id).scrap
+  works.reject(id)
+
+  works.replace_yard(Keepsake(works.yard).rebuild(), 2)
+  expect finishes(edit works)
+  expect welded(works).all(((other, _)) => works.object(other).scrap != rejected)
+}
