@@ -47,6 +47,11 @@ pub fn Keepsake.rebuild(self) -> Yard {
   yard
 }
 
+// The yard never lifts what it has marked as used, so this carries that rule across a reload.
+pub proof fn stays_used(yard: Yard, title: Str) {
+  claim every seed in yard.used { Keepsake(yard, title: title).rebuild().used.has(seed) }
+}
+
 spec fn is_all_welded(yard: Yard) -> Bool {
   every _, object in yard.objects { object.place is :sculpture(_) }
 }

@@ -43,6 +43,7 @@ pub fn Works.new(seed: Int, take yard: Yard = Yard()) -> Works {
   proved require yard.is_crane_empty()
 
   claim has_same_wall(yard, result.yard)
+  claim every used in yard.used { result.yard.used.has(used) }
 
   var works = Works { yard, tip: Tip(seed) }
   works.advance(0.0)
@@ -54,6 +55,7 @@ pub fn Works.replace_yard(edit self, take yard: Yard, seed: Int) {
   proved require yard.is_crane_empty()
 
   claim @tolerance == old @tolerance and has_same_wall(yard, @yard)
+  claim every used in yard.used { @yard.used.has(used) }
 
   self = Works { yard, tip: Tip(seed), tolerance: @tolerance, reach: @reach }
   @advance(0.0)
