@@ -10,7 +10,9 @@ import ./yard { Yard }
 
 pub data KeptPiece { seed: Int, from: Int }
 pub data KeptLine { points: List<(F64, F64)>, pieces: List<KeptPiece> }
-pub data Keepsake { lines: List<KeptLine> = [], title: Text = "" }
+
+// `used` has the seed of every object that has been lifted, even if it has since floated away.
+pub data Keepsake { lines: List<KeptLine> = [], title: Text = "", used: List<Int> = [] }
 pub Keepsake is Json
 
 pub fn Keepsake.new(yard: Yard, title: Str = "") -> Keepsake {
@@ -27,13 +29,15 @@ pub fn Keepsake.new(yard: Yard, title: Str = "") -> Keepsake {
     })
   }
 
-  Keepsake { lines, title }
+  // They're sorted so that tabs which agree on the sculpture write the same save.
+  Keepsake { lines, title, used: yard.used.keys().sorted() }
 }
 
 // Each piece is fitted and welded afresh, so a damaged save can't break the yard's rules. Whatever
 // doesn't fit, or names an object that's welded already, goes back to being chalk.
 pub fn Keepsake.rebuild(self) -> Yard {
   claim is_all_welded(result)
+  claim every seed in @used { result.used.has(seed) }
 
   var yard = Yard()
   for kept in @lines {
@@ -44,12 +48,17 @@ pub fn Keepsake.rebuild(self) -> Yard {
     for piece in kept.pieces { weld_again(edit yard, line_id, line, piece) }
   }
 
+  yard.mark_used(@used)
   yard
 }
 
 // The yard never lifts what it has marked as used, so this carries that rule across a reload.
 pub proof fn stays_used(yard: Yard, title: Str) {
-  claim every seed in yard.used { Keepsake(yard, title: title).rebuild().used.has(seed) }
+  claim every seed in yard.used {
+    if Keepsake.new(yard, title: title) returns saved and saved.rebuild() returns loaded {
+      loaded.used.has(seed)
+    }
+  }
 }
 
 spec fn is_all_welded(yard: Yard) -> Bool {

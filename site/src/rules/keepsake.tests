@@ -23,6 +23,13 @@ test "a sculpture comes back exactly as it was" {
   expect rebuilt.lines.values() == yard.lines.values()
 }
 
+test "a save that's loaded and saved again is unchanged, so two tabs don't trade it for ever" {
+  var yard = half_built(:fair)
+  rejected = sculpture.pieces(yard)[1]
+  yard.send_back(rejected.id, rejected.fit.pose, 0.0)
+  expect Keepsake(Keepsake(yard).rebuild()) == Keepsake(yard)
+}
+
 test "a damaged save loses only what's damaged" {
   yard = half_built(:fair)
   var kept = Keepsake(yard)

@@ -103,6 +103,19 @@ pub fn Yard.knows(self, seed: Int) -> Bool {
   @used.has(seed) or @objects.any((_, object) => object.scrap.seed == seed)
 }
 
+// Takes in the seeds that were used on an earlier visit, before the river is filled.
+pub fn Yard.mark_used(edit self, seeds: [Int]) {
+  proved require every _, object in @objects { not object.is_fresh() }
+
+  claim every seed: Int {
+    @used.has(seed) == (seeds.has(seed) or (old @used).has(seed))
+  }
+
+  claim identical(@lines, old @lines) and identical(@objects, old @objects)
+
+  for seed in seeds { @used.add(seed) }
+}
+
 // Puts an object in the river and returns its id, or returns none if it isn't a new one.
 pub fn Yard.launch(edit self, scrap: Scrap, drift: Drift) -> Int? {
   claim (result is none) == (old self).knows(scrap.seed)
