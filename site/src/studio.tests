@@ -15,6 +15,13 @@ test "the metal and the chalk are still there after a reload" {
   expect tab.is_visible("Scrap this sculpture?")
 }
 
+test "a fussy crane is still fussy after a reload" {
+  tab = open_page()
+  tab.click("Fussy")
+  tab.reload()
+  expect tab.attribute("Fussy", "aria-pressed") == "true"
+}
+
 test "a wall that was cleared stays clear" {
   tab = open_page()
   tab.reload()
