@@ -22,6 +22,19 @@ test "a fussy crane is still fussy after a reload" {
   expect tab.attribute("Fussy", "aria-pressed") == "true"
 }
 
+test "every crane that can work on the sculpture has the setting that was chosen last" {
+  (chooser, already_open) = (open_tab("/"), open_tab("/"))
+  already_open.click(each("Fussy", "Loose"))
+  chosen = each("Fussy", "Fair", "Loose")
+  chooser.click(chosen)
+  if each(false, true) { chooser.click("Clear wall") }
+
+  chooser.reload()
+  for tab in [chooser, already_open, open_tab("/")] {
+    expect tab.texts(css("footer [aria-pressed='true']")) == [chosen]
+  }
+}
+
 test "a wall that was cleared stays clear" {
   tab = open_page()
   tab.reload()
