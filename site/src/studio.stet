@@ -16,7 +16,10 @@ const most_steps = 2500
 
 live kept = storage.slot("sculpture", Keepsake {}, on.outside_change: follow_other_tab())
 
-pub var works = opening_works(new_seed(), @kept.found)
+// The setting has a slot of its own, so that it's kept even while the sculpture isn't.
+live setting = storage.slot("match", Tolerance.fair, on.outside_change: follow_other_setting())
+
+pub var works = opening_works(new_seed(), @kept.found, @setting.value)
 
 // Only the chalk can be undone. A piece that has fallen in the river is gone for good.
 pub var history = undo.History<List<Line>>.new(max_steps: 100)
@@ -38,9 +41,11 @@ pub live bare_chalk = sculpture.bare_chalk(@works.yard)
 fn new_seed() -> Int { Random.below(1_000_000_000) }
 
 // A first visit opens on a fish that's already under way.
-fn opening_works(seed: Int, saved: Keepsake?) -> Works {
-  if saved is some(keepsake) { return Works(seed, yard: keepsake.rebuild()) }
-  var begun = Works(seed)
+fn opening_works(seed: Int, saved: Keepsake?, tolerance: Tolerance) -> Works {
+  var begun = Works(seed, yard: (saved else Keepsake {}).rebuild())
+  begun.set_tolerance(tolerance)
+  if saved is not none { return begun }
+
   begun.redraw(Animal.fish.lines())
   for _ in 0..100 { begun.advance(0.2) }
   begun
@@ -94,6 +99,8 @@ fn follow_other_tab() {
   @is_own_work = true
 }
 
+fn follow_other_setting() { @works.set_tolerance(@setting.value) }
+
 pub fn set_title(title: Str) {
   @title = title
   @is_own_work = true
@@ -101,7 +108,11 @@ pub fn set_title(title: Str) {
 
 pub fn toggle_pause() { @is_paused = not @is_paused }
 pub fn toggle_hurry() { @is_hurrying = not @is_hurrying }
-pub fn set_tolerance(tolerance: Tolerance) { @works.set_tolerance(tolerance) }
+
+pub fn set_tolerance(tolerance: Tolerance) {
+  @works.set_tolerance(tolerance)
+  @setting.set(tolerance)
+}
 
 fn drawing() -> List<Line> { @works.yard.lines.values() }
 

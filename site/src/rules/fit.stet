@@ -1,4 +1,5 @@
 // Comparing one object with one stretch of chalk.
+import json { Json }
 import ./chalk { Line, Stretch, step }
 import ./geometry { Point, Pose }
 import ./scrap { Scrap }
@@ -13,6 +14,8 @@ pub table Tolerance | label: Str | limit: F64 {
   fair              | "Fair"     | 4.5
   loose             | "Loose"    | 9.0
 }
+
+pub Tolerance is Json
 
 // How an object lies along a stretch. If it's reversed, its spine runs against the line.
 pub data Fit { stretch: Stretch, pose: Pose, is_reversed: Bool, tolerance: Tolerance }
