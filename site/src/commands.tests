@@ -1,4 +1,4 @@
-import test_tabs { css, wait }
+import test_tabs { BrowserTab, css, wait }
 import ./driver {
   chalk_ends, draw, is_at, open_page, open_with_sculpture, places_of, stage, welded,
 }
@@ -41,6 +41,36 @@ test "clearing the wall asks before it scraps someone's sculpture" {
   expect welded(tab).is_empty() and tab.is_disabled("Clear wall")
   expect tab.texts(css(".tally, .activity"))
     == ["0 pieces · 0%", "The wall is bare. Draw an animal on it."]
+}
+
+// A cat that's under way, which someone has made their own by rejecting a piece.
+fn open_with_own_cat() -> BrowserTab {
+  tab = open_page()
+  tab.click("Animals")
+  tab.click("Cat")
+  reject_one_later(tab)
+  tab
+}
+
+fn reject_one_later(tab: BrowserTab) {
+  wait(8s)
+  tab.press_in(css(".sculpture .object:first-child"), "enter")
+  expect not welded(tab).is_empty()
+}
+
+test "Undo asks before it takes back a whole animal that someone has worked on" {
+  tab = open_with_own_cat()
+  before = welded(tab)
+  tab.press("ctrl+z")
+  expect welded(tab).size == before.size
+  tab.click("Keep it")
+  expect welded(tab) == before and tab.is_disabled("Redo line")
+
+  tab.press("ctrl+z")
+  tab.click("Scrap it")
+  expect welded(tab).is_empty() and chalk_ends(tab).is_empty()
+  tab.click("Redo line")
+  expect chalk_ends(tab).size == 12
 }
 
 test "Escape, or a change of tool, abandons the line that's being drawn" {
