@@ -73,6 +73,22 @@ test "Undo asks before it takes back a whole animal that someone has worked on" 
   expect chalk_ends(tab).size == 12
 }
 
+test "no command scraps someone's sculpture unless they say so" {
+  // Both the step before and the step after have a bare wall.
+  tab = open_with_own_cat()
+  tab.click("Clear wall")
+  tab.click("Scrap it")
+  tab.click("Undo line")
+  reject_one_later(tab)
+  before = driver.ids(welded(tab))
+
+  for command in all {
+    tab.click(command.label)
+    if tab.count(css("dialog")) > 0 { tab.press("escape") }
+    expect (command.id, driver.ids(welded(tab))) == (command.id, before)
+  }
+}
+
 test "Escape, or a change of tool, abandons the line that's being drawn" {
   tab = open_page()
   tab.point_at(stage, 300.0, 300.0)
