@@ -138,29 +138,55 @@ pub fn reject(id: Int) {
   @is_own_work = true
 }
 
-pub fn undo_line() {
-  var lines = drawing()
-  if @history.undo(edit lines) { @works.redraw(lines) }
+type Direction = back | forward
+
+pub fn undo_line() { retrace(:back) }
+pub fn redo_line() { retrace(:forward) }
+
+action retrace(direction: Direction) {
+  skip if running
+
+  var trial = copy @history
+  if would_scrap(take_step(edit trial, direction, drawing())) {
+    if not await agrees_to_scrap() { return }
+  }
+
+  // The step is worked out again, since another tab may have drawn while the question was open.
+  lines = take_step(edit @history, direction, drawing())
+  @works.redraw(lines)
   @is_own_work = true
 }
 
-pub fn redo_line() {
-  var lines = drawing()
-  if @history.redo(edit lines) { @works.redraw(lines) }
+fn take_step(
+  edit steps: undo.History<List<Line>>,
+  direction: Direction,
+  take lines: List<Line>,
+) -> List<Line> {
+  if direction == :back { steps.undo(edit lines) } else { steps.redo(edit lines) }
+  lines
+}
+
+// Whether keeping just these lines would take several from someone's work, and metal with them.
+fn would_scrap(staying: [Line]) -> Bool {
+  going = @works.yard.lines.filter((_, line) => not staying.has(line))
+  @is_own_work and going.size > 1 and @pieces.any(piece => going.has(piece.fit.stretch.line))
+}
+
+fn agrees_to_scrap() -> Bool {
+  await dialog.confirm(
+    "Scrap this sculpture?",
+    detail: "Its pieces will fall in the river. Only the chalk can be brought back.",
+    accept: "Scrap it",
+    decline: "Keep it",
+    is_destructive: true,
+  )
 }
 
 pub action start_over(lines: List<Line>) {
   skip if running
 
   if @is_own_work and not @pieces.is_empty() {
-    is_sure = await dialog.confirm(
-      "Scrap this sculpture?",
-      detail: "Its pieces will fall in the river. Undo brings back only the chalk.",
-      accept: "Scrap it",
-      decline: "Keep it",
-      is_destructive: true,
-    )
-    if not is_sure { return }
+    if not await agrees_to_scrap() { return }
   }
 
   // The wall is cleared first, so that choosing the same animal again builds it afresh.
