@@ -75,6 +75,17 @@ test "two tabs work on one sculpture, and neither loses the other's lines" {
   expect welded(first).sum(piece => piece.scrap.steps()) == 25 + 20
 }
 
+test "a line can still be undone after another tab's crane has welded to it" {
+  (first, second) = (open_page(), open_tab("/"))
+  second.set_frame_rate(5)
+  first.click("Pause")
+  driver.draw(first, [(200.0, 150.0), (800.0, 150.0)])
+  wait(4s)
+  expect not welded(first).is_empty() and not first.is_disabled("Undo line")
+  first.click("Undo line")
+  expect welded(first).is_empty() and chalk_ends(first).is_empty()
+}
+
 test "someone who has only watched the fish still gets the notes next time" {
   tab = open_tab("/")
   wait(1s)
