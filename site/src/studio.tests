@@ -1,5 +1,7 @@
+import json
 import test_tabs { css, open_blank_tab, open_tab, wait }
 import ./driver { chalk_ends, is_at, open_page, open_with_sculpture, welded }
+import ./rules/keepsake { KeptLine }
 
 with test_tabs
 
@@ -84,6 +86,31 @@ test "a line can still be undone after another tab's crane has welded to it" {
   expect not welded(first).is_empty() and not first.is_disabled("Undo line")
   first.click("Undo line")
   expect welded(first).is_empty() and chalk_ends(first).is_empty()
+}
+
+type Change = title | rejection | new_line | lost_line | moved_line
+
+test "another tab's save ends Undo just when it has changed the chalk" {
+  tab = open_page()
+  for change in Change.all {
+    tab.click("Animals")
+    tab.click("Heron")
+    if tab.is_visible("Scrap it") { tab.click("Scrap it") }
+    wait(3s)
+
+    var saved =
+      json.decode<Keepsake>(tab.stored(:local, "sculpture") else panic("nothing is saved"))
+    match change {
+      :title => saved.title = "Stork"
+      :rejection => for edit line in saved.lines { line.pieces = [] }
+      :new_line => saved.lines.push(KeptLine { points: [(90.0, 90.0), (98.0, 90.0)], pieces: [] })
+      :lost_line => _ = saved.lines.pop()
+      :moved_line => saved.lines[0].points[0].1 += 1.0
+    }
+
+    tab.store(:local, "sculpture", json.encode(saved))
+    expect tab.is_disabled("Undo line") == (change is not :title | :rejection)
+  }
 }
 
 test "someone who has only watched the fish still gets the notes next time" {
