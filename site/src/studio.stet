@@ -93,10 +93,13 @@ task save {
 
 // Without this, a tab that was left open would save its old sculpture over a newer one.
 fn follow_other_tab() {
+  before = drawing()
   @works.replace_yard(@kept.value.rebuild(), new_seed())
   @title = @kept.value.title
-  @history.clear()
   @is_own_work = true
+
+  // Undo would otherwise erase what was drawn in the other tab.
+  if drawing() != before { @history.clear() }
 }
 
 fn follow_other_setting() { @works.set_tolerance(@setting.value) }
