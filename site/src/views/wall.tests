@@ -37,6 +37,15 @@ test "a double click rejects one piece, and leaves no dot" {
   expect welded(tab).size == before.size - 1 and chalk_ends(tab).size == 1
 }
 
+test "a click on the crane's rail doesn't reject a piece at the top of the wall" {
+  tab = open_page()
+  draw(tab, [(500.0, 90.0), (700.0, 90.0)])
+  wait_until_built(tab)
+  before = ids(welded(tab))
+  draw(tab, [(600.0, 10.0)])
+  expect ids(welded(tab)) == before
+}
+
 test "a line can begin on a piece without rejecting it" {
   tab = open_with_sculpture()
   before = welded(tab)
