@@ -1,0 +1,40 @@
+import json
+import test_tabs { BrowserTab, css, wait }
+import ./driver { open_page, stage, welded }
+import ./rules/keepsake { Keepsake, KeptLine, KeptPiece }
+
+with test_tabs
+
+// Leaves just two cans on the wall, from 500 to 532 and from there to 564.
+fn weld_two_cans(tab: BrowserTab, y: F64) {
+  points = List.filled_by(9, i => (F64(500 + i * 8), y))
+  pieces = [KeptPiece { seed: 11, from: 0 }, KeptPiece { seed: 28, from: 4 }]
+  tab.store(:local, "sculpture", json.encode(Keepsake { lines: [KeptLine { points, pieces }] }))
+  wait(600ms)
+}
+
+fn seeds(tab: BrowserTab) -> List<Int> { welded(tab).map(piece => piece.scrap.seed) }
+
+test "a click takes just what's lit up, wherever it is and however the hand slips" {
+  set_time_limit(120s)
+  tab = open_page()
+  tab.click("Pause")
+  tab.click(each("Chalk", "Sponge"))
+  y = each(86.0, 532.0)
+
+  var outcomes = Set<List<Int>>()
+  for (x, offset) in [
+    (516.0, -30.0), (516.0, 30.0), (516.0, 12.0), (530.0, 0.0), (482.0, 0.0), (582.0, 0.0),
+  ] {
+    weld_two_cans(tab, y)
+    tab.point_at(stage, x, y + offset)
+    tab.pointer_down()
+    tab.point_at(stage, x + 5.0, y + offset)
+    spared = [11, 28].filter(seed => tab.count(css(".doomed, .aimed[data-seed='{seed}']")) == 0)
+    tab.pointer_up()
+    expect seeds(tab) == spared
+    outcomes.add(spared)
+  }
+
+  expect outcomes.size > 1
+}
