@@ -23,7 +23,7 @@ var hover: Point? = none
 var recent_tap: Point? = none
 
 // The line that's being drawn.
-pub live trail: List<Point> = if @tool == :chalk { @gesture?.trail else [] } else { [] }
+pub live trail: List<Point> = if @tool == :chalk { on_wall(@gesture?.trail else []) } else { [] }
 
 // The piece that a click would reject, and the line that it would rub out.
 pub live aimed_piece: Int? = if @tool == :chalk and @hover is some(at) {
@@ -47,6 +47,9 @@ fn position(event: PointerEvent) -> Point {
   Point(studio.frame.left, 0.0) + Point(event.x, event.y) * (studio.frame.width() / event.width)
 }
 
+// Chalk stops at the edges of the wall, though the pointer doesn't.
+fn on_wall(path: [Point]) -> List<Point> { path.map(point => studio.wall.nearest_to(point)) }
+
 fn is_tap(path: [Point]) -> Bool {
   path.all(point => point.distance_to(path[0]) <= @device.wobble)
 }
@@ -54,16 +57,17 @@ fn is_tap(path: [Point]) -> Bool {
 pub fn press(event: PointerEvent) {
   if event.button != 0 or @gesture is not none or position(event).y > layout.waterline { return }
   @device = if event.touch { :finger } else { :mouse }
-  @gesture = Gesture { pointer: event.id, trail: [studio.wall.nearest_to(position(event))] }
+  @gesture = Gesture { pointer: event.id, trail: [position(event)] }
 }
 
 pub fn move(event: PointerEvent) {
   if edit @gesture is some(gesture) and gesture.pointer == event.id {
-    gesture.trail.push(studio.wall.nearest_to(position(event)))
+    gesture.trail.push(position(event))
   }
 
-  is_drawing = not is_tap(@gesture?.trail else [])
-  @hover = if event.touch or is_drawing { none } else { position(event) }
+  // A tap lands where it began, so a slip of the hand doesn't change what's aimed at.
+  path: List<Point> = @gesture?.trail else [position(event)]
+  @hover = if is_tap(path) and not event.touch { path[0] } else { none }
 }
 
 pub fn release(event: PointerEvent) {
@@ -72,14 +76,14 @@ pub fn release(event: PointerEvent) {
   @gesture = none
   if is_tap(finished.trail) { return tap(finished.trail[0]) }
   match @tool {
-    :chalk => studio.draw(Line.along(finished.trail))
-    :sponge => wipe(finished.trail)
+    :chalk => studio.draw(Line.along(on_wall(finished.trail)))
+    :sponge => wipe(finished.trail[..1] + Line.along(finished.trail).points)
   }
 }
 
 // A wipe rubs out just the first line that it touches.
-fn wipe(path: [Point]) {
-  for point in path[..1] + Line.along(path).points {
+fn wipe(points: [Point]) {
+  for point in points {
     if sculpture.line_at(studio.works.yard, point, @device.radius) is some(line) {
       return studio.rub_out(line)
     }
@@ -103,7 +107,7 @@ fn tap(at: Point) {
   } else if sculpture.piece_at(studio.pieces, at, @device.radius) is some(id) {
     studio.reject(id)
   } else {
-    studio.draw(Line.along([at]))
+    studio.draw(Line.along(on_wall([at])))
   }
 }
 
