@@ -1,4 +1,4 @@
-import test_tabs { css, open_tab }
+import test_tabs { BrowserTab, css, open_tab }
 import ../driver { open_page, welded }
 
 with test_tabs
@@ -32,6 +32,31 @@ test "the picture has the title, and every piece in its place" {
   expect file.text().starts_with(`<svg xmlns="http://www.w3.org/2000/svg"`)
   expect pieces.all(piece => file.text().contains(svg.transform(piece.pose)))
   expect driver.welds(tab).all(weld => file.text().contains("\"{svg.moved_to(weld)}\""))
+}
+
+fn download_titled(tab: BrowserTab, title: Str) -> Text {
+  tab.type("Title", title)
+  tab.click("Download picture")
+  tab.downloads().last()?.text() else panic("nothing was downloaded")
+}
+
+test "a line break that's pasted from a slide doesn't spoil the picture" {
+  tab = open_tab("/")
+  tab.click("Unveil")
+  expect download_titled(tab, "Old\u{b}Pike").contains(">Old Pike<")
+}
+
+fn is_title_on_plinth(tab: BrowserTab) -> Bool {
+  title = tab.bounding_box(css(".exhibit text:first-child"))
+  plinth = tab.bounding_box(css(".exhibit > rect:last-of-type"))
+  plinth.x <= title.x and title.x + title.width <= plinth.x + plinth.width
+}
+
+test "a long title in wide letters stays on the plinth" {
+  tab = open_tab("/")
+  tab.click("Unveil")
+  tab.type("Title", "MEOWWWWWWWWWWWWWWWWWWWWWWWWWWWWWWWWW")
+  expect is_title_on_plinth(tab)
 }
 
 test "a title lasts until the wall is cleared" {
