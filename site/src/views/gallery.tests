@@ -59,6 +59,25 @@ test "a long title in wide letters stays on the plinth" {
   expect is_title_on_plinth(tab)
 }
 
+// This is the rule for Char in XML 1.0.
+fn is_xml(c: Char) -> Bool {
+  u32(c) is 0x9 | 0xa | 0xd | 0x20..=0xd7ff | 0xe000..=0xfffd | 0x10000..=0x10ffff
+}
+
+test "a title of any characters fits the plinth, and leaves the picture well formed" {
+  set_time_limit(120s)
+  tab = open_tab("/")
+  tab.click("Unveil")
+  codes =
+    List.filled_by(160, code => u32(code)) + [0xd7ff, 0xe000, 0xfffd, 0xfffe, 0xffff, 0x10ffff]
+  mixed = codes.chunks(24).map(chunk => chunk.filter_map(Char.of).map(c => "{c}").join(""))
+  wide = ["W", "@", "—", "魚"].flat_map(letter => [24, 27, 36].map(count => letter.repeat(count)))
+  for title in mixed + wide {
+    for c in download_titled(tab, title).chars { expect is_xml(c) }
+    expect is_title_on_plinth(tab)
+  }
+}
+
 test "a title lasts until the wall is cleared" {
   tab = open_tab("/")
   tab.click("Unveil")
