@@ -12,7 +12,7 @@ import ./svg
 
 const materials_per_row = 5
 
-live shown_title: Text = if studio.title.is_blank() { "Untitled" } else { studio.title.trim() }
+live shown_title = exhibit.caption(studio.title)
 
 fn download() {
   picture = document.query_selector(".exhibit") else return
@@ -90,7 +90,9 @@ view Label(at: Point) {
   live materials = exhibit.materials(studio.pieces.map(piece => piece.scrap.kind))
 
   <g transform={svg.moved_to(at)} text-anchor="middle" font-family="Georgia, serif" fill="#b9c0c7">
-    <text y="48" font-size="30" font-style="italic" fill="#f4e9cd">{@shown_title}</text>
+    <text y="48" font-size={exhibit.font_size(@shown_title)} font-style="italic" fill="#f4e9cd">
+      {@shown_title}
+    </text>
     <text y="74" font-size="16" fill="#e9b42c">
       "{studio.pieces.size.with_noun("piece", "pieces")} of river scrap, welded"
     </text>
