@@ -211,3 +211,16 @@ test "a rejected piece isn't welded again after a reload, even if the river repe
   expect finishes(edit works)
   expect welded(works).all(((other, _)) => works.object(other).scrap != rejected)
 }
+
+test "the only match is used, even where the planner looks at a long line in parts" {
+  // The line is a tight zigzag, apart from eight straight steps round its 64th point.
+  points = List.filled_by(
+    100,
+    i => Point(F64(100 + i * 8), if 60 <= i <= 68 { 200.0 } else { F64(220 + i % 2 * 20) }),
+  )
+  var works = Works(1)
+  for id in works.yard.objects.keys() { works.yard.wash_away(id) }
+  _ = works.yard.launch(samples.bar(8), Drift { lane: river.lanes[0], x: 700.0, since: 0.0 })
+  works.redraw([Line { points }])
+  expect works.crane.duty is :fetching(job) and job.fit.stretch.from == 60
+}
