@@ -29,12 +29,17 @@ pub fn mount(pieces: [Piece]) -> Mount? {
 // The title as it's shown. A picture can't be opened if it has a character that XML forbids.
 pub fn caption(title: Str) -> Text {
   var legible = ""
-  for c in title.chars { legible.push_char(if u32(c) is 0..=0x1f | 0xfffe | 0xffff { ' ' } else { c }) }
+  for c in title.chars {
+    legible.push_char(if u32(c) is 0..=0x1f | 0xfffe | 0xffff { ' ' } else { c })
+  }
+
   if legible.is_blank() { "Untitled" } else { legible.trim() }
 }
 
 // The widest letters are about square, so at this size a caption fits the narrowest plinth.
-pub fn font_size(text: Str) -> F64 { min(30.0, (least_plinth_width - 40.0) / F64(text.char_count())) }
+pub fn font_size(text: Str) -> F64 {
+  min(30.0, (least_plinth_width - 40.0) / F64(text.char_count()))
+}
 
 // What the label lists, such as "3 wrenches", with the commonest first.
 pub fn materials(kinds: [Kind]) -> List<Text> {
