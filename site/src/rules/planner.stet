@@ -131,7 +131,7 @@ pub fn longest_match(line: Line, gap: Stretch, offers: [Offer], tolerance: Toler
   none
 }
 
-spec fn fits_nowhere(
+pub spec fn fits_nowhere(
   scrap: Scrap,
   line: Line,
   gap: Stretch,

@@ -4,7 +4,7 @@ import ./crane { Crane }
 import ./fit { Tolerance }
 import ./geometry { Bounds, Pose }
 import ./layout
-import ./planner { Job, Offer, names_each_once }
+import ./planner { Job, Offer, fits_nowhere, names_each_once }
 import ./river { Drift }
 import ./tip { Tip }
 import ./yard { Object, Place, Yard, only_moved, same_other_lines }
@@ -262,12 +262,29 @@ fn Works.pick_up(edit self, job: Job) {
 // An empty magnet follows the new plan at once, and a busy one finishes its weld first.
 fn Works.replan(edit self) {
   claim identical(@yard, old @yard) and @tolerance == old @tolerance
+  claim if @crane.duty is :waiting { has_no_match(@yard, @reach, @now, @tolerance) }
 
   @make_plan()
   match (copy @crane.duty, copy @plan.first()) {
     (:waiting | :fetching(_), some(job)) => @fetch(job)
     (:fetching(_), none) => @crane.park(@now)
     else => {}
+  }
+}
+
+// No unused object in reach fits any bare stretch. One that's about to leave has to be a second
+// short of the edge, since the magnet takes that long to get there.
+spec fn has_no_match(yard: Yard, reach: Bounds, now: F64, tolerance: Tolerance) -> Bool {
+  every _, object in yard.objects {
+    if object.is_fresh()
+        and object.place is :river(drift)
+        and reach.left <= drift.x_at(now) <= reach.right - drift.lane.speed {
+      every gap in yard.gaps() {
+        if yard.lines.get(gap.line) is some(line) {
+          fits_nowhere(object.scrap, line, gap, gap.to, tolerance)
+        }
+      }
+    }
   }
 }
 
