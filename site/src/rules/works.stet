@@ -272,13 +272,18 @@ fn Works.replan(edit self) {
   }
 }
 
-// No unused object in reach fits any bare stretch. One that's about to leave has to be a second
-// short of the edge, since the magnet takes that long to get there.
+// An object has to be a second short of the far edge, since the magnet takes that long to get
+// there.
+spec fn is_in_reach(object: Object, reach: Bounds, now: F64) -> Bool {
+  object.is_fresh()
+    and object.place is :river(drift)
+    and reach.left <= drift.x_at(now) <= reach.right - drift.lane.speed
+}
+
+// Nothing in reach fits any part of any gap.
 spec fn has_no_match(yard: Yard, reach: Bounds, now: F64, tolerance: Tolerance) -> Bool {
   every _, object in yard.objects {
-    if object.is_fresh()
-        and object.place is :river(drift)
-        and reach.left <= drift.x_at(now) <= reach.right - drift.lane.speed {
+    if is_in_reach(object, reach, now) {
       every gap in yard.gaps() {
         if yard.lines.get(gap.line) is some(line) {
           fits_nowhere(object.scrap, line, gap, gap.to, tolerance)
@@ -300,10 +305,11 @@ fn Works.fetch(edit self, job: Job) {
 
 fn Works.make_plan(edit self) {
   claim identical(self, Works { ..old self, plan: @plan, unmatched: @unmatched })
+  claim if @plan.is_empty() { has_no_match(@yard, @reach, @now, @tolerance) }
 
   var offers = @offers()
   (@plan, @unmatched) = ([], [])
-  for gap in @gaps_by_urgency() {
+  for gap in @gaps_by_urgency().flat_map(in_parts) {
     invariant every job in @plan {
       every offer in offers { offer.id != job.id }
     }
@@ -318,12 +324,28 @@ fn Works.make_plan(edit self) {
   @plan.truncate(jobs_ahead)
 
   // With nothing better to do, the crane makes do with small pieces.
-  for gap in @unmatched {
-    if not @plan.is_empty() { break }
-    if planner.longest_match(@line_of(gap), gap, offers, @tolerance) is some(job) {
-      @plan.push(job)
-    }
+  if @plan.is_empty() and @any_match() is some(job) { @plan.push(job) }
+}
+
+// This looks at whole gaps, since the only match may lie across two of a long one's parts.
+fn Works.any_match(self) -> Job? {
+  claim if result is some(job) {
+    job.fit.tolerance == @tolerance
+  } else {
+    has_no_match(@yard, @reach, @now, @tolerance)
   }
+
+  (offers, gaps) = (@offers(), @gaps_by_urgency())
+  for i, gap in gaps {
+    invariant every tried in gaps[..i] {
+      @yard.lines.get(tried.line) is some(line)
+        and every offer in offers { fits_nowhere(offer.scrap, line, tried, tried.to, @tolerance) }
+    }
+
+    if planner.longest_match(@line_of(gap), gap, offers, @tolerance) is some(job) { return job }
+  }
+
+  none
 }
 
 fn Works.line_of(self, gap: Stretch) -> read Line {
@@ -331,6 +353,12 @@ fn Works.line_of(self, gap: Stretch) -> read Line {
 }
 
 fn Works.offers(self) -> List<Offer> {
+  claim every _, object in @yard.objects {
+    if is_in_reach(object, @reach, @now) {
+      any offer in result { identical(offer.scrap, object.scrap) }
+    }
+  }
+
   var offers = List<Offer>()
   for id, object in @yard.objects {
     :river(drift) = object.place else continue
@@ -344,9 +372,12 @@ fn Works.offers(self) -> List<Offer> {
 
 // After the latest, short gaps come first, since the fewest objects suit them.
 fn Works.gaps_by_urgency(self) -> List<Stretch> {
-  gaps = @yard.gaps().sorted_by(gap => (not (@latest?.overlaps(gap) else false), gap.steps()))
-  gaps.flat_map(gap => List.filled_by(gap.steps().ceil_div(steps_ahead), i => {
+  @yard.gaps().sorted_by(gap => (not (@latest?.overlaps(gap) else false), gap.steps()))
+}
+
+fn in_parts(gap: Stretch) -> List<Stretch> {
+  List.filled_by(gap.steps().ceil_div(steps_ahead), i => {
     from = gap.from + i * steps_ahead
     Stretch { line: gap.line, from, to: min(from + steps_ahead, gap.to) }
-  }))
+  })
 }

@@ -145,7 +145,7 @@ test "the planner is shown every step that's bare, once, however long the line" 
   var works = Works(7)
   works.redraw([level_line(3), level_line(each(63, 64, 65, 128, 150))])
   for _ in 0..3 {
-    expect steps_of(works.gaps_by_urgency()) == steps_of(works.yard.gaps())
+    expect steps_of(works.gaps_by_urgency().flat_map(in_parts)) == steps_of(works.yard.gaps())
     run(edit works, 4)
   }
 }
