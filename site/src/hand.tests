@@ -1,6 +1,6 @@
 import json
 import test_tabs { BrowserTab, css, wait }
-import ./driver { open_page, stage, welded }
+import ./driver { chalk_ends, open_page, stage, welded }
 import ./rules/keepsake { Keepsake, KeptLine, KeptPiece }
 
 with test_tabs
@@ -37,4 +37,17 @@ test "a click takes just what's lit up, wherever it is and however the hand slip
   }
 
   expect outcomes.size > 1
+}
+
+fn press_keys(tab: BrowserTab, keys: Str) {
+  for key in keys.words() { tab.press(key) }
+}
+
+test "a line can be drawn and rubbed out with only a keyboard" {
+  tab = open_page()
+  tab.focus("Animals")
+  press_keys(tab, "tab left space shift+right shift+down enter")
+  expect chalk_ends(tab) == [(Point(690.0, 309.0), Point(740.0, 359.0))]
+  press_keys(tab, "s enter")
+  expect chalk_ends(tab).is_empty()
 }
