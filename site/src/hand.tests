@@ -51,3 +51,51 @@ test "a line can be drawn and rubbed out with only a keyboard" {
   press_keys(tab, "s enter")
   expect chalk_ends(tab).is_empty()
 }
+
+// Both of these measure from the middle of the wall, in fifties.
+fn use_mouse(tab: BrowserTab, path: [(Int, Int)]) {
+  driver.draw(tab, path.map(((x, y)) => (F64(700 + x * 50), F64(309 + y * 50))))
+}
+
+fn use_keys(tab: BrowserTab, path: [(Int, Int)]) {
+  tab.focus(stage)
+  var at = (0, 0)
+  for i, (x, y) in path {
+    for (key, count) in [
+      ("right", x - at.0),
+      ("left", at.0 - x),
+      ("down", y - at.1),
+      ("up", at.1 - y),
+    ] {
+      for _ in 0..count { tab.press("shift+{key}") }
+    }
+
+    at = (x, y)
+    tab.press(if i == path.size - 1 { "enter" } else { "space" })
+  }
+}
+
+test "the keys do whatever the mouse does, with either tool" {
+  set_time_limit(120s)
+  tab = open_page()
+  tab.click("Pause")
+  tab.click(each("Chalk", "Sponge"))
+  paths: List<List<(Int, Int)>> = [
+    [(-3, 0)],
+    [(2, 2)],
+    [(-4, 0), (-2, 2)],
+    [(1, 1), (2, -1), (-3, 0)],
+  ]
+  for path in paths {
+    var outcomes = List<Text>()
+    for has_mouse in [true, false] {
+      weld_two_cans(tab, 309.0)
+      if has_mouse { use_mouse(tab, path) } else { use_keys(tab, path) }
+      saved = json.decode<Keepsake>(tab.stored(:local, "sculpture") else panic("nothing is saved"))
+      points = saved.lines.flat_map(line => line.points.map(((x, y)) => (x.round(), y.round())))
+      outcomes.push(json.encode((seeds(tab), points)))
+    }
+
+    expect outcomes[1] == outcomes[0]
+  }
+}
