@@ -47,6 +47,25 @@ h1 em { color: var(--crane); font-style: normal }
 }
 
 .stage.aiming { cursor: pointer }
+.stage:not(:focus-visible) { outline: none }
+
+.cursor { stroke: var(--crane); stroke-width: 3; stroke-linecap: round }
+
+/* The keys are explained only while someone is using them. */
+.keys {
+  display: none;
+  position: absolute;
+  inset: auto 0 0;
+  margin: 0;
+  padding: 6px 12px;
+  border-radius: 0 0 10px 10px;
+  background: #14110fd9;
+  color: var(--chalk);
+  text-align: center;
+  pointer-events: none;
+}
+
+.stage:focus-visible ~ .keys { display: block }
 
 /* The rules work out what's under the pointer, so the browser needn't. */
 .stage * { pointer-events: none }

@@ -1,4 +1,4 @@
-// Turns the pointer's presses and moves into lines and rejections.
+// Turns what the pointer and the keys do on the wall into lines and rejections.
 import ./rules/chalk { Line }
 import ./rules/geometry { Point }
 import ./rules/layout
@@ -22,17 +22,28 @@ var gesture: Gesture? = none
 var hover: Point? = none
 var recent_tap: Point? = none
 
+// The arrow keys move a cursor in place of the pointer. Its line runs straight between corners.
+pub var cursor: Point? = none
+var corners: List<Point> = []
+
+live keyed_trail: List<Point> = if @cursor is some(at) { @corners + [at] } else { [] }
+live aim: Point? = if @keyed_trail is [at, ..] and is_tap(@keyed_trail) { at } else { @hover }
+
 // The line that's being drawn.
-pub live trail: List<Point> = if @tool == :chalk { on_wall(@gesture?.trail else []) } else { [] }
+pub live trail: List<Point> = if @tool == :chalk {
+  on_wall(@gesture?.trail else @keyed_trail)
+} else {
+  []
+}
 
 // The piece that a click would reject, and the line that it would rub out.
-pub live aimed_piece: Int? = if @tool == :chalk and @hover is some(at) {
+pub live aimed_piece: Int? = if @tool == :chalk and @aim is some(at) {
   sculpture.piece_at(studio.pieces, at, @device.radius)
 } else {
   none
 }
 
-pub live aimed_line: Line? = if @tool == :sponge and @hover is some(at) {
+pub live aimed_line: Line? = if @tool == :sponge and @aim is some(at) {
   sculpture.line_at(studio.works.yard, at, @device.radius)
 } else {
   none
@@ -58,9 +69,11 @@ pub fn press(event: PointerEvent) {
   if event.button != 0 or @gesture is not none or position(event).y > layout.waterline { return }
   @device = if event.touch { :finger } else { :mouse }
   @gesture = Gesture { pointer: event.id, trail: [position(event)] }
+  (@cursor, @corners) = (none, [])
 }
 
 pub fn move(event: PointerEvent) {
+  hide_idle_cursor()
   if edit @gesture is some(gesture) and gesture.pointer == event.id {
     gesture.trail.push(position(event))
   }
@@ -74,10 +87,45 @@ pub fn release(event: PointerEvent) {
   finished = copy @gesture else return
   if finished.pointer != event.id { return }
   @gesture = none
-  if is_tap(finished.trail) { return tap(finished.trail[0]) }
+  use_tool(finished.trail)
+}
+
+pub fn press_key(event: KeyEvent) {
+  if not event.target_is_self or event.ctrl or event.alt or event.meta { return }
+  stride = if event.shift { 50.0 } else { 10.0 }
+  match event.key {
+    "ArrowLeft" => move_cursor(Point(-stride, 0.0))
+    "ArrowRight" => move_cursor(Point(stride, 0.0))
+    "ArrowUp" => move_cursor(Point(0.0, -stride))
+    "ArrowDown" => move_cursor(Point(0.0, stride))
+    " " => @corners = @keyed_trail
+    "Enter" => if not event.repeat { finish_keyed_trail() }
+    else => return
+  }
+
+  event.prevent_default()
+}
+
+fn move_cursor(offset: Point) {
+  @cursor = studio.wall.nearest_to((@cursor else studio.wall.center()) + offset)
+  (@device, @hover) = (:mouse, none)
+}
+
+fn finish_keyed_trail() {
+  path = copy @keyed_trail
+  @corners = []
+  if not path.is_empty() { use_tool(path) }
+}
+
+pub fn hide_idle_cursor() {
+  if @corners.is_empty() { @cursor = none }
+}
+
+fn use_tool(path: [Point]) {
+  if is_tap(path) { return tap(path[0]) }
   match @tool {
-    :chalk => studio.draw(Line.along(on_wall(finished.trail)))
-    :sponge => wipe(finished.trail[..1] + Line.along(finished.trail).points)
+    :chalk => studio.draw(Line.along(on_wall(path)))
+    :sponge => wipe(path[..1] + Line.along(path).points)
   }
 }
 
@@ -113,12 +161,12 @@ fn tap(at: Point) {
 
 pub fn leave() { @hover = none }
 
-pub fn cancel() { @gesture = none }
+pub fn cancel() { (@gesture, @corners) = (none, []) }
 
 // A button that's let go in another window may never be reported.
 task cancel_on_blur {
   loop {
     await Window.wait_for(["blur"])
-    cancel()
+    @gesture = none
   }
 }

@@ -52,6 +52,26 @@ test "a line can be drawn and rubbed out with only a keyboard" {
   expect chalk_ends(tab).is_empty()
 }
 
+test "the cursor names the piece that it's on, and Enter does nothing while it's hidden" {
+  tab = open_page()
+  weld_two_cans(tab, 309.0)
+  tab.focus(stage)
+  press_keys(tab, "enter shift+left shift+left shift+left")
+  expect tab.texts(css(".activity")) == ["Click to send this can back."]
+  tab.point_at(stage, 900.0, 200.0)
+  tab.press("enter")
+  expect tab.count(css(".cursor")) == 0 and seeds(tab) == [11, 28] and chalk_ends(tab).is_empty()
+}
+
+test "a line that's begun with the keys outlasts a move of the focus, but not Escape" {
+  tab = open_page()
+  tab.focus(stage)
+  press_keys(tab, "up space shift+up tab shift+tab")
+  expect tab.count(css(".trail")) == 1
+  tab.press("escape")
+  expect tab.count(css(".trail")) == 0 and chalk_ends(tab).is_empty()
+}
+
 // Both of these measure from the middle of the wall, in fifties.
 fn use_mouse(tab: BrowserTab, path: [(Int, Int)]) {
   driver.draw(tab, path.map(((x, y)) => (F64(700 + x * 50), F64(309 + y * 50))))

@@ -18,7 +18,13 @@ pub view Stage() {
       <River/>
       <Plan/>
       <Gantry/>
+      if hand.cursor is some(at) {
+        <path class="cursor" d="M-15 0h10m10 0h10M0-15v10m0 10v10" transform={svg.moved_to(at)}/>
+      }
     </svg>
+    <p id="wall-keys" class="keys">
+      "Arrows move, and faster with Shift. Space starts a line or adds a corner. Enter ends it, or clicks."
+    </p>
   </div>
 }
 
@@ -29,6 +35,10 @@ view Backdrop() {
     viewBox={svg.view_box(studio.frame)}
     role="group"
     aria-label="A wall to draw on, above a river of scrap"
+    aria-describedby="wall-keys"
+    tabindex="0"
+    on.keydown={hand.press_key(event)}
+    on.blur={hand.hide_idle_cursor()}
     on.pointerdown={hand.press(event)}
     on.pointermove={hand.move(event)}
     on.pointerup={hand.release(event)}
