@@ -1,5 +1,6 @@
 import ./geometry { Point }
 import ./samples { bar, level_line, whole }
+import ./scrap { shaped }
 
 fn offers_of(objects: [Scrap]) -> List<Offer> {
   List.filled_by(objects.size, id => Offer { id, scrap: objects[id] })
@@ -18,8 +19,9 @@ test "one long piece beats several short ones" {
 }
 
 test "the closer of two matches is chosen" {
-  var dented = bar(8)
-  dented.spine[4].y += 3.0
+  var spine = copy bar(8).spine
+  spine[4].y += 3.0
+  dented = shaped(spine)
   expect chosen(level_line(8), [dented]) == [0]
   expect chosen(level_line(8), [dented, bar(8)]) == [1]
   expect chosen(level_line(8), [bar(8), dented]) == [0]
@@ -37,7 +39,7 @@ test "a nut closes a hole, but isn't spent on a long line" {
 
 test "the bent piece goes on the corner" {
   line = Line.along([Point(0.0, 0.0), Point(81.0, 0.0), Point(81.0, 65.0)])
-  elbow = Scrap { ..bar(6), spine: line.points[7..14] }
+  elbow = shaped(line.points[7..14])
   expect chosen(line, [bar(5), elbow, bar(7)]) == [2, 1, 0]
 }
 

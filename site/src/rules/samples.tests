@@ -1,11 +1,11 @@
 // Objects and lines for the rules' tests.
 import ./chalk { Line, Stretch }
 import ./geometry { Point }
-import ./scrap { Scrap }
+import ./scrap { Scrap, shaped }
 
 pub fn bar(steps: Int, seed: Int = 0) -> Scrap {
   spine = List.filled_by(steps + 1, i => Point(F64(i * 8 - steps * 4), 0.0))
-  Scrap { seed, kind: :bolt, finish: :steel, spine }
+  shaped(spine, seed: seed)
 }
 
 // It runs to the right from (100, 200).

@@ -45,8 +45,14 @@ fn finishes(kind: Kind) -> List<Finish> {
 }
 
 // The spine runs through an object from one welding point to the other, with a point at each step.
-// It lies level, and is centered on the origin.
-pub data Scrap { seed: Int, kind: Kind, finish: Finish, spine: List<Point> } where spine.size >= 2
+// It lies level, and is centered on the origin. No other file can make or alter an object, so none
+// can be resized or made to measure.
+pub type Scrap {
+  pub readonly seed: Int,
+  pub readonly kind: Kind,
+  pub readonly finish: Finish,
+  pub readonly spine: List<Point>,
+} where spine.size >= 2
 
 pub fn Scrap.new(seed: Int) -> Scrap {
   claim result.seed == seed

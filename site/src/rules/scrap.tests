@@ -1,3 +1,8 @@
+// An object that's made to measure, for other files' tests.
+pub fn shaped(spine: [Point], seed: Int = 0) -> Scrap {
+  Scrap { seed, kind: :bolt, finish: :steel, spine }
+}
+
 test "every spine is made of whole steps, and lies level" {
   for seed in 0..3000 {
     scrap = Scrap(seed)
