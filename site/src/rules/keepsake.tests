@@ -30,6 +30,25 @@ test "a save that's loaded and saved again is unchanged, so two tabs don't trade
   expect Keepsake(Keepsake(yard).rebuild()) == Keepsake(yard)
 }
 
+test "a save that an earlier build wrote still gives the same sculpture" {
+  text = """
+    \{"lines":[\{"points":[
+    [832,501],[840,500],[848,500],[856,499],[864,498],[872,498],[880,497],[888,496],[896,494],
+    [904,492],[912,490],[919,486],[926,482],[932,477],[937,471],[942,465],[947,458],[950,451],
+    [954,443],[956,436],[957,428],[958,420],[957,412],[954,404],[951,397],[947,389],[943,382],
+    [939,375],[935,368],[932,361],[928,354],[925,347],[923,339],[922,331],[922,323],[922,315],
+    [923,307],[925,299],[928,291],[931,284],[935,277],[941,271],[947,266],[955,264],[963,263],
+    [971,262],[979,262],[987,261],[995,261]
+    ],"pieces":[\{"seed":110339859,"from":0},\{"seed":470651184,"from":7},
+    \{"seed":382884429,"from":23},\{"seed":399508028,"from":28},\{"seed":630732249,"from":41}
+    ]}],"title":"Tail"}
+    """
+  yard = json.decode<Keepsake>(text).rebuild()
+  expect yard.gaps().is_empty()
+  expect looks(yard).map(((scrap, _)) => "{scrap.finish.name} {scrap.kind.noun}")
+    == ["steel bolt", "red mudguard", "blue can", "blue mudguard", "red wrench"]
+}
+
 test "a damaged save loses only what's damaged" {
   yard = half_built(:fair)
   var kept = Keepsake(yard)

@@ -14,6 +14,14 @@ test "every spine is made of whole steps, and lies level" {
   }
 }
 
+// A save has only the seeds. So if these sums change, people's sculptures will lose their pieces.
+test "a seed gives the object that it always has" {
+  heap = List.filled_by(3000, seed => Scrap(seed))
+  expect heap.sum(it => it.seed * (Int(it.kind) * 9 + Int(it.finish))) == 390452313
+  distances = heap.sum(it => it.spine.sum(point => point.distance_to(Point(100.0, 100.0))))
+  expect distances.is_near(4506358.34, 0.01)
+}
+
 test "every kind turns up" {
   expect Set.of(List.filled_by(500, seed => Scrap(seed).kind)).size == Kind.all.size
 }
