@@ -88,6 +88,21 @@ pub fn best_fit(scrap: Scrap, line: Line, stretch: Stretch, tolerance: Tolerance
   if fit.is_close(scrap, line) { fit } else { none }
 }
 
+// A saved piece is fitted again as Loose, which finds it in just the pose that it was welded in.
+pub proof fn loose_finds_the_same(
+  scrap: Scrap,
+  line: Line,
+  stretch: Stretch,
+  tolerance: Tolerance,
+) {
+  require stretch.to <= line.steps(), stretch.steps() == scrap.steps()
+
+  claim if best_fit(scrap, line, stretch, tolerance) returns some(welded)
+      and best_fit(scrap, line, stretch, :loose) returns loaded {
+    identical(loaded, some(Fit { ..welded, tolerance: :loose }))
+  }
+}
+
 // No pose changes the distance between an object's ends, or how far its middle bulges from them.
 // Comparing those two rules out most pairs cheaply.
 fn could_match(spine: [Point], chalk: [Point], tolerance: Tolerance) -> Bool {
