@@ -272,8 +272,7 @@ fn Works.replan(edit self) {
   }
 }
 
-// An object has to be a second short of the far edge, since the magnet takes that long to get
-// there.
+// An object has to be a second short of the far edge, to give the magnet time to get there.
 spec fn is_in_reach(object: Object, reach: Bounds, now: F64) -> Bool {
   object.is_fresh()
     and object.place is :river(drift)
