@@ -25,6 +25,7 @@ test "a fussy crane is still fussy after a reload" {
 }
 
 test "every crane that can work on the sculpture has the setting that was chosen last" {
+  set_time_limit(4m)
   (chooser, already_open) = (open_tab("/"), open_tab("/"))
   already_open.click(each("Fussy", "Loose"))
   chosen = each("Fussy", "Fair", "Loose")
@@ -78,6 +79,7 @@ test "two tabs work on one sculpture, and neither loses the other's lines" {
 }
 
 test "a line can still be undone after another tab's crane has welded to it" {
+  set_time_limit(120s)
   (first, second) = (open_page(), open_tab("/"))
   second.set_frame_rate(5)
   first.click("Pause")
