@@ -119,3 +119,15 @@ test "the keys do whatever the mouse does, with either tool" {
     expect outcomes[1] == outcomes[0]
   }
 }
+
+test "a tap or a drag in the sky leaves no chalk, and nothing to undo" {
+  tab = open_page()
+  tab.reload()
+  driver.draw(tab, [(700.0, 30.0)])
+  driver.draw(tab, [(200.0, 30.0), (500.0, 40.0)])
+  expect chalk_ends(tab).is_empty() and tab.is_disabled("Undo line")
+
+  driver.draw(tab, [(700.0, 30.0), (700.0, 300.0)])
+  [(from, to)] = chalk_ends(tab) else panic("there should be one line")
+  expect driver.is_at(from, 700.0, 84.0) and driver.is_at(to, 700.0, 300.0)
+}
