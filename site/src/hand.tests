@@ -131,3 +131,47 @@ test "a tap or a drag in the sky leaves no chalk, and nothing to undo" {
   [(from, to)] = chalk_ends(tab) else panic("there should be one line")
   expect driver.is_at(from, 700.0, 84.0) and driver.is_at(to, 700.0, 300.0)
 }
+
+// Walks the path in small steps. The wall is painted right across the scene, from 62 down to 544.
+fn walks_on_wall(path: [(F64, F64)]) -> Bool {
+  points = path.map(((x, y)) => Point(x, y))
+  for i, point in points {
+    for n in 0..=1000 {
+      at = points[max(i - 1, 0)].toward(point, F64(n) / 1000.0)
+      if 0.0 <= at.x <= 1400.0 and 62.0 <= at.y <= 544.0 { return true }
+    }
+  }
+
+  false
+}
+
+test "a press shows and leaves chalk just when it has touched the painted wall" {
+  set_time_limit(120s)
+  tab = open_page()
+  tab.reload()
+  tab.click("Pause")
+  start = each((700.0, 30.0), (20.0, 57.0), (700.0, 67.0), (700.0, 539.0), (1380.0, 549.0))
+  onward: List<List<(F64, F64)>> = [
+    [],
+    [(1200.0, 20.0)],
+    [(200.0, 700.0)],
+    [(-20.0, 62.0)],
+    [(-20.0, 300.0)],
+    [(1420.0, 540.0)],
+    [(-20.0, 20.0), (-20.0, 600.0), (300.0, 600.0)],
+  ]
+  for rest in onward {
+    path = [start] + rest
+    for i, (x, y) in path {
+      tab.point_at(stage, x, y)
+      if i == 0 { tab.pointer_down() }
+    }
+
+    has_touched = walks_on_wall(path)
+    expect (path, tab.count(css(".trail"))) == (path, Int(has_touched and path.size > 1))
+    tab.pointer_up()
+    expect (path, chalk_ends(tab).size) == (path, Int(has_touched))
+    if has_touched { tab.click("Undo line") }
+    expect tab.is_disabled("Undo line")
+  }
+}
