@@ -58,8 +58,16 @@ fn position(event: PointerEvent) -> Point {
   Point(studio.frame.left, 0.0) + Point(event.x, event.y) * (studio.frame.width() / event.width)
 }
 
-// Chalk stops at the edges of the wall, though the pointer doesn't.
-fn on_wall(path: [Point]) -> List<Point> { path.map(point => studio.wall.nearest_to(point)) }
+// Chalk stops at the edges of the wall, though the pointer doesn't. A path that never touches the
+// wall leaves none.
+fn on_wall(path: [Point]) -> List<Point> {
+  if not layout.painted_wall_in(studio.frame).meets(path) { return [] }
+  path.map(point => studio.wall.nearest_to(point))
+}
+
+fn leave_chalk(marks: [Point]) {
+  if not marks.is_empty() { studio.draw(Line.along(marks)) }
+}
 
 fn is_tap(path: [Point]) -> Bool {
   path.all(point => point.distance_to(path[0]) <= @device.wobble)
@@ -124,7 +132,7 @@ pub fn hide_idle_cursor() {
 fn use_tool(path: [Point]) {
   if is_tap(path) { return tap(path[0]) }
   match @tool {
-    :chalk => studio.draw(Line.along(on_wall(path)))
+    :chalk => leave_chalk(on_wall(path))
     :sponge => wipe(path[..1] + Line.along(path).points)
   }
 }
@@ -155,7 +163,7 @@ fn tap(at: Point) {
   } else if sculpture.piece_at(studio.pieces, at, @device.radius) is some(id) {
     studio.reject(id)
   } else {
-    studio.draw(Line.along(on_wall([at])))
+    leave_chalk(on_wall([at]))
   }
 }
 

@@ -48,6 +48,28 @@ pub fn Bounds.has(self, point: Point) -> Bool {
   @left <= point.x <= @right and @top <= point.y <= @bottom
 }
 
+// Whether any of a path is inside, even if that's only between two of its points.
+pub fn Bounds.meets(self, path: [Point]) -> Bool {
+  for i, point in path {
+    if @meets_segment(path[max(i - 1, 0)], point) { return true }
+  }
+
+  false
+}
+
+// A segment misses if it's all beyond one edge, or if it has all four corners on one side of it.
+fn Bounds.meets_segment(self, from: Point, to: Point) -> Bool {
+  box = Bounds.around([from, to])
+  if box.right < @left or @right < box.left or box.bottom < @top or @bottom < box.top {
+    return false
+  }
+
+  across = Point(from.y - to.y, to.x - from.x)
+  corners = [Point(@left, @top), Point(@right, @top), Point(@left, @bottom), Point(@right, @bottom)]
+  sides = corners.map(corner => (corner - from).dot(across))
+  sides.any(side => side <= 0.0) and sides.any(side => side >= 0.0)
+}
+
 pub fn Bounds.nearest_to(self, point: Point) -> Point {
   Point(point.x.clamp(@left, @right), point.y.clamp(@top, @bottom))
 }

@@ -18,3 +18,15 @@ test "a path is measured along its segments" {
   expect Point(33.0, 44.0).distance_to_path(path) == 5.0
   expect Bounds.around(path) == Bounds { left: 0.0, top: 0.0, right: 30.0, bottom: 40.0 }
 }
+
+test "a segment meets a box just when some point along it is inside" {
+  box = Bounds { left: 0.0, top: 0.0, right: 2.0, bottom: 1.0 }
+  grid = List.filled_by(42, i => Point(F64(i % 7 - 2), F64(i / 7 - 2)))
+  for from in grid {
+    for to in grid {
+      // Wherever a segment between these points crosses an edge, it's at some sixtieth of its way.
+      along = List.filled_by(61, n => (from * F64(60 - n) + to * F64(n)) / 60.0)
+      expect box.meets([from, to]) == along.any(point => box.has(point))
+    }
+  }
+}

@@ -1,8 +1,5 @@
 // The parts of the scene that stand still: the sky, the wall, the quay and the crane's rail.
-import ../rules/layout { height, waterline, width }
-
-const wall_top = 62.0
-const quay_top = 544.0
+import ../rules/layout { height, quay_top, wall_top, waterline, width }
 
 pub view Scenery() {
   <defs><Gradients/><Patterns/></defs>
