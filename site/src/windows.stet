@@ -1,0 +1,1 @@
+// Which of the open windows has the crane.
