@@ -10,6 +10,7 @@ import ./rules/keepsake { Keepsake }
 import ./rules/layout
 import ./rules/sculpture
 import ./rules/works { Works }
+import ./windows
 
 // This is about six animals' worth. With much more, the page would begin to stutter.
 const most_steps = 2500
@@ -52,7 +53,7 @@ fn opening_works(seed: Int, saved: Keepsake?, tolerance: Tolerance) -> Works {
 }
 
 task run_the_works {
-  run while not @is_paused
+  run while windows.has_crane and not @is_paused
 
   var last_frame = await Window.next_frame()
   loop {
@@ -83,9 +84,10 @@ task keep_crane_in_sight {
   @works.set_reach(@wall)
 }
 
-// The opening fish isn't saved until someone has touched it.
+// The opening fish isn't saved until someone has touched it. A window without the crane has
+// nothing new to save, and could only write over what the crane has just done.
 task save {
-  run while @is_own_work or @history.can_undo()
+  run while windows.has_crane and (@is_own_work or @history.can_undo())
   restart on @pieces, @works.yard.lines, @title
 
   @kept.set(Keepsake(@works.yard, title: @title))
@@ -94,7 +96,7 @@ task save {
 // Without this, a tab that was left open would save its old sculpture over a newer one.
 fn follow_other_tab() {
   before = drawing()
-  @works.replace_yard(@kept.value.rebuild(), new_seed())
+  @works.replace_yard(@kept.value.rebuild())
   @title = @kept.value.title
   @is_own_work = true
 
@@ -103,6 +105,19 @@ fn follow_other_tab() {
 }
 
 fn follow_other_setting() { @works.set_tolerance(@setting.value) }
+
+// A window that was frozen has heard nothing meanwhile, so this looks at what's saved.
+pub fn receive_crane() {
+  @kept.read_again()
+  @setting.read_again()
+  @works.replan()
+}
+
+// Only what's welded stays, so the load goes. So does the pause, since pieces may now arrive.
+pub fn give_up_crane() {
+  @works.replace_yard(Keepsake(@works.yard).rebuild())
+  @is_paused = false
+}
 
 pub fn set_title(title: Str) {
   @title = title

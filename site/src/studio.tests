@@ -82,8 +82,8 @@ test "a line can still be undone after another tab's crane has welded to it" {
   set_time_limit(120s)
   (first, second) = (open_page(), open_tab("/"))
   second.set_frame_rate(5)
-  first.click("Pause")
   driver.draw(first, [(200.0, 150.0), (800.0, 150.0)])
+  second.click("Chalk")
   wait(4s)
   expect not welded(first).is_empty() and not first.is_disabled("Undo line")
   first.click("Undo line")

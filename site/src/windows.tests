@@ -1,8 +1,10 @@
-import test_tabs { BrowserTab, css, open_tab, wait }
+import test_tabs { BrowserTab, css, becomes_true, open_tab, role, wait }
+import ./driver { chalk_ends, draw, is_at, stage }
 
 with test_tabs
 
 const elsewhere = "The crane is working in another window."
+const pause = role(:button, "Pause")
 
 fn open_window() -> BrowserTab {
   tab = open_tab("/")
@@ -19,7 +21,7 @@ fn two_windows_on_a_cat() -> (BrowserTab, BrowserTab) {
   first.click("Animals")
   first.click("Cat")
   wait(3s)
-  first.click("Pause")
+  first.click(pause)
   (first, second)
 }
 
@@ -47,7 +49,7 @@ fn moving_parts(tab: BrowserTab) -> List<Text?> {
 }
 
 fn says_paused(tab: BrowserTab) -> Bool {
-  status(tab).contains("paused") or tab.attribute("Pause", "aria-pressed") == "true"
+  status(tab).contains("paused") or tab.attribute(pause, "aria-pressed") == "true"
 }
 
 // Lets some time pass, in which just this window may work, and only if it isn't paused.
@@ -74,7 +76,7 @@ fn use(tab: BrowserTab, how: Use) {
     }
     :click => tab.click("Sponge")
     :type_a_key => tab.press("x")
-    :click_pause => tab.click("Pause")
+    :click_pause => tab.click(pause)
     :type_pause => tab.press("p")
   }
 }
@@ -85,10 +87,85 @@ test "only the window that was used last works, and none that says it's paused g
   tabs = [first, second, open_window()]
   expect_crane_in(tabs, 2)
 
-  // Each use follows each other, both in another window and in the same one.
-  (one, other) = (Use.all[each(0..Use.all.size)], Use.all[each(0..Use.all.size)])
-  for (window, how) in [(0, one), (1, other), (1, one), (0, other)] {
+  // It's tried in a window that has the crane, while another runs or is paused, and after a pause.
+  tried = Use.all[each(0..Use.all.size)]
+  for (window, how) in [(0, tried), (0, tried), (1, Use.type_pause), (0, tried), (1, tried)] {
     use(tabs[window], how)
     expect_crane_in(tabs, window)
   }
+}
+
+test "a line in the second window brings the crane over, and nothing is lost" {
+  set_time_limit(120s)
+  (first, second) = two_windows_on_a_cat()
+  at_pause = sculpture_in(first)
+  draw(second, [(100.0, 150.0), (260.0, 150.0)])
+  expect [first, second].all(tab => chalk_ends(tab).any(((from, _)) => is_at(from, 100.0, 150.0)))
+  expect first.is_disabled("Undo line") and not second.is_disabled("Undo line")
+
+  wait(4s)
+  (pieces, chalk) = (sculpture_in(second), chalk_ends(second))
+  expect status(first) == elsewhere and sculpture_in(first) == pieces
+  expect pieces.size > at_pause.size and at_pause.all(seed => pieces.has(seed))
+  first.reload()
+  expect sculpture_in(first) == pieces and chalk_ends(first) == chalk
+}
+
+test "the key that brings the crane over also rejects its piece, and Undo is kept" {
+  (first, second) = two_windows_on_a_cat()
+  before = sculpture_in(second)
+  second.press_in(css(".sculpture .object:first-child"), "enter")
+  expect [first, second].all(tab => sculpture_in(tab) == before[1..])
+  expect status(first) == elsewhere and not first.is_disabled("Undo line")
+}
+
+test "typing in a dialog brings the crane over" {
+  (first, second) = two_windows_on_a_cat()
+  second.click("Unveil")
+  first.press("x")
+  second.type(css("dialog input"), "Tom")
+  expect status(first) == elsewhere
+  first.click("Unveil")
+  expect first.value(css("dialog input")) == "Tom"
+}
+
+test "a load is never welded once the crane has moved, even if it comes straight back" {
+  (first, second) = two_windows_on_a_cat()
+  first.click(pause)
+  expect becomes_true(5s, () => first.count(css(".crane .object")) == 1)
+  load = first.attribute(css(".crane .object"), "data-seed")
+  second.press("x")
+  expect first.count(css(".crane .object")) == 0
+
+  first.press("x")
+  expect status(first).starts_with("Fishing out")
+  before = count_pieces(first)
+  wait(5s)
+  expect count_pieces(first) > before and not sculpture_in(first).has(load)
+}
+
+test "a drag that another window's opening interrupts still leaves its line in both" {
+  first = driver.open_page()
+  first.point_at(stage, 300.0, 300.0)
+  first.pointer_down()
+  first.point_at(stage, 500.0, 300.0)
+  second = open_window()
+  first.pointer_up()
+  expect chalk_ends(second).size == 1 and status(second) == elsewhere
+}
+
+test "a window that missed a save doesn't write over it when the crane comes back" {
+  (first, second) = two_windows_on_a_cat()
+  second.store(:local, "sculpture", `{"lines":[],"title":"","used":[]}`, is_heard: false)
+  second.press("x")
+  wait(2s)
+  expect [first, second].map(count_pieces) == [0, 0]
+}
+
+test "the crane works in a browser that can save nothing" {
+  tab = test_tabs.open_blank_tab()
+  tab.set_storage_full(true)
+  tab.visit("/")
+  tab.set_frame_rate(5)
+  expect_crane_in([tab], 0)
 }

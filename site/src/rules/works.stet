@@ -7,7 +7,7 @@ import ./layout
 import ./planner { Job, Offer, fits_nowhere, names_each_once }
 import ./river { Drift }
 import ./tip { Tip }
-import ./yard { Object, Place, Yard, only_moved, same_other_lines }
+import ./yard { Object, Place, Yard, only_moved, only_restocked, same_other_lines }
 
 // The river keeps changing, so the plan only looks this far ahead, and is remade after each weld.
 const jobs_ahead = 5
@@ -50,15 +50,25 @@ pub fn Works.new(seed: Int, take yard: Yard = Yard()) -> Works {
   works
 }
 
-// Starts again with another sculpture and a new river, and keeps the settings.
-pub fn Works.replace_yard(edit self, take yard: Yard, seed: Int) {
+// Goes on with another sculpture. The river and the magnet stay where they are, and the settings
+// are kept, but the crane's load and its plan are gone.
+pub fn Works.replace_yard(edit self, take yard: Yard) {
   proved require yard.is_crane_empty()
 
   claim @tolerance == old @tolerance and has_same_wall(yard, @yard)
   claim every used in yard.used { @yard.used.has(used) }
+  claim @yard.is_crane_empty()
 
-  self = Works { yard, tip: Tip(seed), tolerance: @tolerance, reach: @reach }
-  @advance(0.0)
+  spec given = yard
+  var crane = copy @crane
+  for _, object in @yard.objects {
+    invariant only_restocked(given, yard)
+
+    if object.is_fresh() and object.place is :river(drift) { _ = yard.launch(object.scrap, drift) }
+  }
+
+  crane.park(@now)
+  self = Works { yard, crane, tolerance: @tolerance, now: @now, tip: @tip, reach: @reach }
 }
 
 spec fn has_same_wall(before: Yard, after: Yard) -> Bool {
@@ -260,7 +270,7 @@ fn Works.pick_up(edit self, job: Job) {
 }
 
 // An empty magnet follows the new plan at once, and a busy one finishes its weld first.
-fn Works.replan(edit self) {
+pub fn Works.replan(edit self) {
   claim identical(@yard, old @yard) and @tolerance == old @tolerance
   claim if @crane.duty is :waiting { has_no_match(@yard, @reach, @now, @tolerance) }
 

@@ -194,7 +194,7 @@ test "a river that's made again from the same seed has none of the sculpture's p
   works.redraw([level_line(50)])
   expect finishes(edit works)
 
-  works.replace_yard(Keepsake(works.yard).rebuild(), 2)
+  works = Works(2, yard: Keepsake(works.yard).rebuild())
   seeds = works.yard.objects.values().map(object => object.scrap.seed)
   expect is_finished(works) and seeds.size > 40 and Set.of(seeds).size == seeds.size
 }
@@ -207,7 +207,7 @@ test "a rejected piece isn't welded again after a reload, even if the river repe
   rejected = copy works.object(id).scrap
   works.reject(id)
 
-  works.replace_yard(Keepsake(works.yard).rebuild(), 2)
+  works = Works(2, yard: Keepsake(works.yard).rebuild())
   expect finishes(edit works)
   expect welded(works).all(((other, _)) => works.object(other).scrap != rejected)
 }

@@ -2,12 +2,14 @@
 import ../hand
 import ../rules/sculpture
 import ../studio
+import ../windows
 
 fn noun(id: Int) -> Text {
   studio.works.yard.objects.get(id)?.scrap.kind.noun else "piece"
 }
 
 fn activity() -> Text {
+  if not windows.has_crane { return "The crane is working in another window." }
   if hand.tool == :sponge { return "Click a line to rub it out, metal and all." }
   if hand.aimed_piece is some(id) { return "Click to send this {noun(id)} back." }
   if studio.is_paused { return "The river and the crane are paused." }
