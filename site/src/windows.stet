@@ -18,6 +18,7 @@ task watch_for_use {
   window.on_focus(_ => take_crane())
   window.on_pageshow(_ => take_crane())
   document.on_visibilitychange(_ => if Window.is_visible() { take_crane() })
+  window.on_pagehide(_ => leave_crane())
 
   // These run before the page's own handlers, so the crane is here by the time anything changes.
   window.on_pointerdown(_ => take_crane(), capture: true)
@@ -36,6 +37,13 @@ fn take_crane() {
   @holder.set(@this_window)
 }
 
+// Without this, the others would go on waiting for a window that has closed.
+fn leave_crane() {
+  @holder.read_again()
+  if @has_crane { @holder.set(none) }
+}
+
 fn follow_holder() {
+  if @holder.value is none and Window.is_visible() { return take_crane() }
   if not @has_crane { studio.give_up_crane() }
 }

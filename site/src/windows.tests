@@ -169,3 +169,21 @@ test "the crane works in a browser that can save nothing" {
   tab.set_frame_rate(5)
   expect_crane_in([tab], 0)
 }
+
+test "when the crane's window closes, one that's showing takes over" {
+  (first, second) = two_windows_on_a_cat()
+  (third, hidden) = (open_window(), open_window())
+  hidden.hide()
+  first.press("x")
+  first.close()
+  expect status(hidden) == elsewhere
+  hidden.close()
+  expect_crane_in([second, third], if status(second) == elsewhere { 1 } else { 0 })
+}
+
+test "closing another window leaves the crane where it is, and still paused" {
+  (first, second) = two_windows_on_a_cat()
+  second.close()
+  expect says_paused(first)
+  expect_crane_in([first], 0)
+}
