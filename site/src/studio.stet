@@ -20,6 +20,10 @@ live kept = storage.slot("sculpture", Keepsake {}, on.outside_change: follow_oth
 // The setting has a slot of its own, so that it's kept even while the sculpture isn't.
 live setting = storage.slot("match", Tolerance.fair, on.outside_change: follow_other_setting())
 
+// Until someone touches the opening fish, it's only passed to the other windows, and never loaded.
+live fish =
+  storage.slot("fish", Keepsake {}, shows_notice: false, on.outside_change: follow_other_fish())
+
 pub var works = opening_works(new_seed(), @kept.found, @setting.value)
 
 // Only the chalk can be undone. A piece that has fallen in the river is gone for good.
@@ -33,6 +37,8 @@ pub var is_paused = false
 pub var is_hurrying = false
 
 var is_upright = is_window_upright()
+
+live is_opening_fish = not @is_own_work and not @history.can_undo()
 
 pub live frame = layout.frame(@is_upright, @works.yard.lines.values())
 pub live wall = layout.wall_in(@frame)
@@ -84,13 +90,13 @@ task keep_crane_in_sight {
   @works.set_reach(@wall)
 }
 
-// The opening fish isn't saved until someone has touched it. A window without the crane has
-// nothing new to save, and could only write over what the crane has just done.
+// A window without the crane has nothing new to save, and could only write over the crane's work.
 task save {
-  run while windows.has_crane and (@is_own_work or @history.can_undo())
-  restart on @pieces, @works.yard.lines, @title
+  run while windows.has_crane
+  restart on @pieces, @works.yard.lines, @title, @is_opening_fish
 
-  @kept.set(Keepsake(@works.yard, title: @title))
+  keepsake = Keepsake(@works.yard, title: @title)
+  if @is_opening_fish { @fish.set(keepsake) } else { @kept.set(keepsake) }
 }
 
 // Without this, a tab that was left open would save its old sculpture over a newer one.
@@ -104,11 +110,16 @@ fn follow_other_tab() {
   if drawing() != before { @history.clear() }
 }
 
+fn follow_other_fish() {
+  if @is_opening_fish and @fish.found is some(saved) { @works.replace_yard(saved.rebuild()) }
+}
+
 fn follow_other_setting() { @works.set_tolerance(@setting.value) }
 
 // A window that was frozen has heard nothing meanwhile, so this looks at what's saved.
 pub fn receive_crane() {
   @kept.read_again()
+  @fish.read_again()
   @setting.read_again()
   @works.replan()
 }

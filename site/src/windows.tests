@@ -187,3 +187,14 @@ test "closing another window leaves the crane where it is, and still paused" {
   expect says_paused(first)
   expect_crane_in([first], 0)
 }
+
+test "two windows show the same opening fish, which is still nobody's work" {
+  (first, second) = (open_window(), open_window())
+  before = count_pieces(second)
+  expect_crane_in([first, second], 1)
+  expect count_pieces(first) > before and first.is_visible("Draw anywhere")
+
+  first.press("x")
+  expect_crane_in([first, second], 0)
+  expect first.stored(:local, "sculpture") is none
+}
