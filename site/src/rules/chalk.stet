@@ -85,6 +85,11 @@ pub fn Stretch.overlaps(self, other: Stretch) -> Bool {
   @line == other.line and @from < other.to and other.from < @to
 }
 
+// Whether one ends where the other begins.
+pub fn Stretch.adjoins(self, other: Stretch) -> Bool {
+  @line == other.line and (@to == other.from or other.to == @from)
+}
+
 // The parts of this stretch that none of the others covers, in order.
 pub fn Stretch.without(self, others: [Stretch]) -> List<Stretch> {
   claim every spot: Spot {

@@ -19,7 +19,9 @@ pub fn frame(is_upright: Bool, lines: [Line]) -> Bounds {
 }
 
 // The part of a frame that's painted as a wall, between the sky and the quay.
-pub fn painted_wall_in(shown: Bounds) -> Bounds { Bounds { ..shown, top: wall_top, bottom: quay_top } }
+pub fn painted_wall_in(shown: Bounds) -> Bounds {
+  Bounds { ..shown, top: wall_top, bottom: quay_top }
+}
 
 // The part of that wall that can be drawn on.
 pub fn wall_in(shown: Bounds) -> Bounds {

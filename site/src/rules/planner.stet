@@ -2,6 +2,7 @@
 // yard checks each job before the crane may lift anything.
 import ./chalk { Line, Stretch }
 import ./fit { Fit, Tolerance, best_fit }
+import ./holdout { Holdout }
 import ./scrap { Scrap }
 
 // Costs are counted in steps of chalk left bare. Each piece costs a little, so that one wrench
@@ -145,6 +146,19 @@ pub spec fn fits_nowhere(
       best_fit(scrap, line, part, tolerance) is none
     }
   }
+}
+
+// The closest object that a stretch which is holding out would take.
+pub fn whole_match(line: Line, holdout: Holdout, offers: [Offer], tolerance: Tolerance) -> Job? {
+  var best: Job? = none, least_cost = 0.0
+  for Offer { id, scrap } in offers {
+    if scrap.steps() != holdout.stretch.steps() or holdout.refused.has(scrap.kind) { continue }
+    fit = best_fit(scrap, line, holdout.stretch, tolerance) else continue
+    cost = cost_of(fit, scrap, line)
+    if best is none or cost < least_cost { (best, least_cost) = (Job { id, fit }, cost) }
+  }
+
+  best
 }
 
 fn leave_bare(before: Routes) -> Route {

@@ -90,3 +90,15 @@ test "with plenty of each object, the plan is as good as trying every division" 
     expect cost.is_near(least_cost(line, objects, 0, false), 1e-9)
   }
 }
+
+test "a stretch that holds out gets the closest whole piece of a kind that it doesn't refuse" {
+  var spine = copy bar(8).spine
+  spine[4].y += 3.0
+  line = level_line(8)
+  offers = offers_of([bar(4), shaped(spine), bar(8), shaped(spine), bar(9)])
+  holdout = Holdout { stretch: whole(line), refused: [:can], until: 15.0 }
+  expect whole_match(line, holdout, offers, :fair)?.id == 2
+  expect whole_match(line, holdout, offers[..2], :fair)?.id == 1
+  expect whole_match(line, holdout, offers[..2], :fussy) is none
+  expect whole_match(line, Holdout { ..holdout, refused: [:can, :bolt] }, offers, :fair) is none
+}
