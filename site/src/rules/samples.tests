@@ -1,6 +1,7 @@
 // Objects and lines for the rules' tests.
 import ./chalk { Line, Stretch }
 import ./geometry { Point }
+import ./keepsake { KeptLine, KeptPiece }
 import ./scrap { Scrap, shaped }
 
 pub fn bar(steps: Int, seed: Int = 0) -> Scrap {
@@ -14,3 +15,22 @@ pub fn level_line(steps: Int) -> Line {
 }
 
 pub fn whole(line: Line, id: Int = 0) -> Stretch { Stretch { line: id, from: 0, to: line.steps() } }
+
+// A line that's covered by the objects with these seeds, which have to be straight.
+pub fn welded_row(seeds: [Int]) -> KeptLine {
+  var pieces = List<KeptPiece>(), from = 0
+  for seed in seeds {
+    pieces.push(KeptPiece { seed, from })
+    from += Scrap(seed).steps()
+  }
+
+  KeptLine { points: level_line(from).points.map(point => (point.x, point.y)), pieces }
+}
+
+// A line that's covered by one mudguard of 20 steps, a length that no other kind has.
+pub fn welded_mudguard() -> KeptLine {
+  KeptLine {
+    points: Scrap(519).spine.map(point => (point.x + 700.0, point.y + 300.0)),
+    pieces: [KeptPiece { seed: 519, from: 0 }],
+  }
+}

@@ -3,6 +3,7 @@ import ./chalk { Line, Stretch }
 import ./crane { Crane }
 import ./fit { Tolerance }
 import ./geometry { Bounds, Pose }
+import ./holdout { Holdout, after_rejection }
 import ./layout
 import ./planner { Job, Offer, fits_nowhere, names_each_once }
 import ./river { Drift }
@@ -19,6 +20,8 @@ pub type Works {
   pub readonly plan: List<Job> = [],
   // The chalk that the plan found no good match for.
   pub readonly unmatched: List<Stretch> = [],
+  // The rejected stretches that are waiting for one better piece, with the newest first.
+  pub readonly holdouts: List<Holdout> = [],
   pub readonly tolerance: Tolerance = :fair,
   // This is in seconds.
   pub readonly now: F64 = 0.0,
@@ -51,7 +54,7 @@ pub fn Works.new(seed: Int, take yard: Yard = Yard()) -> Works {
 }
 
 // Goes on with another sculpture. The river and the magnet stay where they are, and the settings
-// are kept, but the crane's load and its plan are gone.
+// are kept, but the crane's load and its plan are gone, and nothing holds out.
 pub fn Works.replace_yard(edit self, take yard: Yard) {
   proved require yard.is_crane_empty()
 
@@ -101,6 +104,7 @@ pub fn Works.advance(edit self, seconds: F64) {
 
   @now += seconds
   @tip.restock(edit @yard, @now, @unmatched, @tolerance)
+  @end_waits()
   if @crane.progress(@now) < 1.0 { return }
 
   match copy @crane.duty {
@@ -206,7 +210,7 @@ spec fn only_dropped(before: Yard, after: Yard, is_gone: fn(Int) -> Bool) -> Boo
   }
 }
 
-// Drops a welded piece in the river, and has the crane refit its stretch.
+// Drops a welded piece in the river. Its stretch holds out for a better one, and is then refitted.
 pub fn Works.reject(edit self, id: Int) {
   claim @tolerance == old @tolerance and identical(@yard.used, old @yard.used)
   claim if (old @yard).objects.get(id)?.place is some(:sculpture(fit)) {
@@ -216,8 +220,9 @@ pub fn Works.reject(edit self, id: Int) {
     identical(self, old self)
   }
 
-  some(:sculpture(fit)) = copy @yard.objects.get(id)?.place else return
+  some(Object { scrap, place: :sculpture(fit) }) = copy @yard.objects.get(id) else return
   @yard.send_back(id, fit.pose, @now)
+  @holdouts = after_rejection(@holdouts, fit.stretch, scrap.kind, @now)
   @latest = fit.stretch
   @replan()
 }
@@ -241,7 +246,15 @@ fn Works.rub_out(edit self, line: Int) {
     @crane.park(@now)
   }
 
+  @holdouts.retain(holdout => holdout.stretch.line != line)
   @yard.rub_out(line, @now)
+}
+
+fn Works.end_waits(edit self) {
+  if @holdouts.all(holdout => @now < holdout.until) { return }
+  now = @now
+  @holdouts.retain(holdout => now < holdout.until)
+  if @crane.duty is :waiting { @replan() }
 }
 
 fn Works.object(self, id: Int) -> read Object {
@@ -264,7 +277,9 @@ fn Works.wash_away(edit self) {
 fn Works.pick_up(edit self, job: Job) {
   object = copy @object(job.id)
   afloat = @pose_of(object)
-  if not @yard.lift(job.id, job.fit) { return @replan() }
+  is_allowed = @holdouts.all(holdout => holdout.allows(object.scrap.kind, job.fit.stretch))
+  if not (is_allowed and @yard.lift(job.id, job.fit)) { return @replan() }
+  @holdouts.retain(holdout => holdout.stretch != job.fit.stretch)
   @plan.retain(other => other.id != job.id)
   @crane.begin(:carrying(job, afloat), job.fit.pose.place(object.scrap.grip()), @now)
 }
@@ -318,6 +333,19 @@ fn Works.make_plan(edit self) {
 
   var offers = @offers()
   (@plan, @unmatched) = ([], [])
+  for holdout in @holdouts {
+    invariant every job in @plan {
+      every offer in offers { offer.id != job.id }
+    }
+
+    if planner.whole_match(@line_of(holdout.stretch), holdout, offers, @tolerance) is some(job) {
+      offers.retain(offer => offer.id != job.id)
+      @plan.push(job)
+    } else {
+      @unmatched.push(holdout.stretch)
+    }
+  }
+
   for gap in @gaps_by_urgency().flat_map(in_parts) {
     invariant every job in @plan {
       every offer in offers { offer.id != job.id }
@@ -379,9 +407,13 @@ fn Works.offers(self) -> List<Offer> {
   offers
 }
 
-// After the latest, short gaps come first, since the fewest objects suit them.
+// The gaps, apart from what's holding out. After the latest, short ones come first, since the
+// fewest objects suit them.
 fn Works.gaps_by_urgency(self) -> List<Stretch> {
-  @yard.gaps().sorted_by(gap => (not (@latest?.overlaps(gap) else false), gap.steps()))
+  held = @holdouts.map(holdout => holdout.stretch)
+  @yard.gaps()
+    .flat_map(gap => gap.without(held))
+    .sorted_by(gap => (not (@latest?.overlaps(gap) else false), gap.steps()))
 }
 
 fn in_parts(gap: Stretch) -> List<Stretch> {

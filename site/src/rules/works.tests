@@ -1,7 +1,8 @@
 import ./fit { Fit }
 import ./geometry { Point }
-import ./keepsake { Keepsake }
-import ./samples { level_line }
+import ./keepsake { Keepsake, KeptLine }
+import ./samples { level_line, welded_mudguard, welded_row }
+import ./scrap { Kind }
 
 fn run(edit works: Works, seconds: Int) {
   for _ in 0..seconds * 5 { works.advance(0.2) }
@@ -81,13 +82,23 @@ test "the line that was drawn last is seen to first" {
   expect works.plan[0].fit.stretch.line == works.yard.lines.keys()[1]
 }
 
-test "a rejected stretch is seen to before a newer line" {
+test "a rejected stretch is seen to before a newer line, once there's a piece that it would take" {
   var works = Works(3)
   works.redraw([level_line(20)])
   expect finishes(edit works)
   works.redraw([level_line(20), level_line(60)])
   (id, fit) = welded(works)[0]
   works.reject(id)
+  expect works.unmatched.has(fit.stretch) and works.plan[0].fit.stretch.line != fit.stretch.line
+
+  if each(true, false) {
+    afloat = Drift { lane: river.lanes[0], x: 700.0, since: works.now }
+    _ = works.yard.launch(samples.bar(fit.stretch.steps()), afloat)
+  } else {
+    works.holdouts = []
+  }
+
+  works.replan()
   expect works.plan[0].fit.stretch.overlaps(fit.stretch)
 }
 
@@ -223,4 +234,108 @@ test "the only match is used, even where the planner looks at a long line in par
   _ = works.yard.launch(samples.bar(8), Drift { lane: river.lanes[0], x: 700.0, since: 0.0 })
   works.redraw([Line { points }])
   expect works.crane.duty is :fetching(job) and job.fit.stretch.from == 60
+}
+
+// These are seeds. The cans are 4 steps long, and the wrenches are 12 and 9.
+const nut = 9
+const two_cans = [11, 28]
+const two_wrenches = [51, 103]
+
+fn with_sculpture(line: KeptLine, seed: Int = 0) -> Works {
+  Works(seed, yard: Keepsake { lines: [line] }.rebuild())
+}
+
+fn reject_all(edit works: Works) {
+  for (id, _) in welded(works) { works.reject(id) }
+}
+
+// The kind and the length of each piece that's lifted in this time.
+fn lifts(edit works: Works, seconds: F64) -> List<(Kind, Int)> {
+  var loads = Map<Int, (Kind, Int)>()
+  end = works.now + seconds
+  while works.now < end {
+    works.advance(0.125)
+    if works.crane.duty is :carrying(job, _) {
+      loads[job.id] = (works.object(job.id).scrap.kind, job.fit.stretch.steps())
+    }
+  }
+
+  loads.values()
+}
+
+fn held_steps(works: Works) -> List<(Int, Int)> {
+  works.holdouts.map(holdout => (Int(holdout.stretch.from), Int(holdout.stretch.to)))
+}
+
+test "an eye whose nut is rejected gets a cog, and one whose cog is then rejected gets a nut" {
+  var works = with_sculpture(welded_row([nut]), seed: each(0..8))
+  for wanted in [Kind.cog, Kind.nut] {
+    reject_all(edit works)
+    expect lifts(edit works, 14.875) == [(wanted, 1)] and works.holdouts.is_empty()
+  }
+}
+
+test "a mudguard's stretch stays as chalk for 15 seconds, whatever the setting, and is refitted" {
+  var works = with_sculpture(welded_mudguard(), seed: each(0..4))
+  reject_all(edit works)
+  expect lifts(edit works, 10.0).is_empty()
+  works.set_tolerance(each(Tolerance.fair, Tolerance.loose))
+  expect lifts(edit works, 4.875).is_empty() and works.crane.duty == :waiting
+
+  works.advance(0.125)
+  expect works.holdouts.is_empty() and works.crane.duty is :fetching(_)
+  expect finishes(edit works)
+}
+
+test "two neighboring cans are replaced by one piece of 8 steps" {
+  var works = with_sculpture(welded_row(two_cans), seed: each(0..8))
+  reject_all(edit works)
+  [(_, steps)] = lifts(edit works, 14.875) else panic("there should be one piece")
+  expect steps == 8
+}
+
+test "neighbors that are longer than any object are refitted without a wait" {
+  var works = with_sculpture(welded_row(two_wrenches), seed: each(0..4))
+  expect welded(works).size == 2
+  reject_all(edit works)
+  expect works.holdouts.is_empty() and not lifts(edit works, 1.0).is_empty()
+}
+
+test "a new line is begun while a stretch holds out" {
+  var works = with_sculpture(welded_mudguard(), seed: each(0..4))
+  reject_all(edit works)
+  works.redraw(works.yard.lines.values() + [level_line(30)])
+  expect not lifts(edit works, 1.0).is_empty() and held_steps(works) == [(0, 20)]
+}
+
+test "bare chalk beside a stretch that holds out isn't joined to it, and is built meanwhile" {
+  var line = welded_mudguard()
+  (x, y) = line.points[20]
+  line.points.extend(List.filled_by(12, i => (x + F64(8 + i * 8), y)))
+  var works = with_sculpture(line)
+  reject_all(edit works)
+  expect not lifts(edit works, 14.0).is_empty() and held_steps(works) == [(0, 20)]
+  expect works.yard.gaps()[0].from == 0 and works.yard.gaps()[0].to >= 20
+}
+
+test "a stretch whose piece has been lifted isn't joined, but one whose piece is afloat is" {
+  var works = with_sculpture(welded_row(two_cans))
+  _ = works.yard.launch(samples.bar(4), Drift { lane: river.lanes[0], x: 700.0, since: 0.0 })
+  [(first, _), (second, _)] = welded(works) else panic("there should be two pieces")
+  works.reject(first)
+  expect works.crane.duty is :fetching(_)
+
+  is_lifted = each(false, true)
+  while is_lifted and works.crane.duty is :fetching(_) { works.advance(0.05) }
+  works.reject(second)
+  expect held_steps(works) == [(if is_lifted { 4 } else { 0 }, 8)]
+}
+
+test "the wait ends with its line, even if that's drawn again" {
+  var works = with_sculpture(welded_mudguard())
+  lines = works.yard.lines.values()
+  reject_all(edit works)
+  works.redraw([])
+  works.redraw(lines)
+  expect works.holdouts.is_empty() and not lifts(edit works, 1.0).is_empty()
 }
