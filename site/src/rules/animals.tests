@@ -12,3 +12,35 @@ test "every animal fits a phone's wall, and is built within four minutes" {
   for _ in 0..2400 { works.advance(0.1) }
   expect sculpture.percent_welded(works.yard) == 100
 }
+
+fn finish(edit works: Works) {
+  for _ in 0..1200 {
+    if works.yard.gaps().is_empty() and works.crane.duty == :waiting { return }
+    works.advance(0.2)
+  }
+
+  panic("there's still chalk after four minutes")
+}
+
+test "when each piece of the animals is rejected once, fewer than a quarter of them are split" {
+  set_time_limit(120s)
+  seed = each(0..4)
+  var rejected = 0, split = 0
+  for animal in Animal.all {
+    var works = Works(seed)
+    works.redraw(animal.lines())
+    finish(edit works)
+    for piece in sculpture.pieces(works.yard) {
+      works.reject(piece.id)
+      finish(edit works)
+      rejected += 1
+      if not sculpture.pieces(works.yard).any(it => it.fit.stretch == piece.fit.stretch) {
+        split += 1
+      }
+    }
+
+    expect sculpture.percent_welded(works.yard) == 100
+  }
+
+  expect split * 4 < rejected
+}

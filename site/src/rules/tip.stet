@@ -3,6 +3,7 @@ import random { Rng }
 import ./chalk { Stretch }
 import ./fit { Tolerance }
 import ./geometry { Bounds }
+import ./holdout { Holdout }
 import ./layout
 import ./planner { Offer }
 import ./river { Drift }
@@ -23,14 +24,21 @@ pub fn Tip.new(seed: Int) -> Tip {
 
 // Launches objects just out of sight, wherever there's room. `wanted` has the stretches that
 // nothing in the river matches well.
-pub fn Tip.restock(edit self, edit yard: Yard, now: F64, wanted: [Stretch], tolerance: Tolerance) {
+pub fn Tip.restock(
+  edit self,
+  edit yard: Yard,
+  now: F64,
+  wanted: [Stretch],
+  holdouts: [Holdout],
+  tolerance: Tolerance,
+) {
   claim only_restocked(old yard, yard)
 
   for edit tail in @tails {
     invariant only_restocked(old yard, yard)
 
     while tail.x_at(now) > 0.0 {
-      scrap = rummage(edit @rng, yard, wanted, tolerance) else any_scrap(edit @rng)
+      scrap = rummage(edit @rng, yard, wanted, holdouts, tolerance) else any_scrap(edit @rng)
       room = Bounds.around(scrap.spine).width() + room_between
 
       // If a seed comes up again, the yard refuses it, and its room in the lane stays empty.
@@ -43,13 +51,25 @@ pub fn Tip.restock(edit self, edit yard: Yard, now: F64, wanted: [Stretch], tole
 fn any_scrap(edit rng: Rng) -> Scrap { Scrap(rng.below(1_000_000_000)) }
 
 // By luck alone, an odd corner could wait for many minutes. So now and then, the tip looks through
-// a few random objects for the longest that would fit. It never makes one to measure.
-fn rummage(edit rng: Rng, yard: Yard, wanted: [Stretch], tolerance: Tolerance) -> Scrap? {
+// a few random objects for the longest that would fit, or for one that a stretch is holding out
+// for. It never makes one to measure.
+fn rummage(
+  edit rng: Rng,
+  yard: Yard,
+  wanted: [Stretch],
+  holdouts: [Holdout],
+  tolerance: Tolerance,
+) -> Scrap? {
   gap = try rng.choice(wanted)
   line = try yard.lines.get(gap.line)
   if not rng.chance(rummage_chance) { return none }
 
   heap = List.filled_by(rummage_tries, id => Offer { id, scrap: any_scrap(edit rng) })
-  found = try planner.longest_match(line, gap, heap, tolerance)
-  heap[found.id].scrap
+  found = if holdouts.first_where(it => it.stretch == gap) is some(holdout) {
+    planner.whole_match(line, holdout, heap, tolerance)
+  } else {
+    planner.longest_match(line, gap, heap, tolerance)
+  }
+
+  heap[(try found).id].scrap
 }

@@ -103,7 +103,7 @@ pub fn Works.advance(edit self, seconds: F64) {
   }
 
   @now += seconds
-  @tip.restock(edit @yard, @now, @unmatched, @tolerance)
+  @tip.restock(edit @yard, @now, @unmatched, @holdouts, @tolerance)
   @end_waits()
   if @crane.progress(@now) < 1.0 { return }
 
