@@ -165,11 +165,14 @@ fn steps_of(gaps: [Stretch]) -> List<(Int, Int)> {
   gaps.flat_map(gap => List.filled_by(gap.steps(), i => (gap.line, Int(gap.from) + i))).sorted()
 }
 
-// Whether the yard would accept every job in turn, once the crane's load is welded.
+// Whether the yard and the holdouts would accept every job in turn, once the crane's load is
+// welded.
 fn can_follow_plan(works: Works) -> Bool {
   var yard = copy works.yard
   if works.crane.duty is :carrying(load, _) { yard.weld(load.id) }
   for job in works.plan {
+    kind = works.object(job.id).scrap.kind
+    if not works.holdouts.all(holdout => holdout.allows(kind, job.fit.stretch)) { return false }
     if not yard.lift(job.id, job.fit) { return false }
     yard.weld(job.id)
   }

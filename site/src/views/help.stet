@@ -39,7 +39,7 @@ pub view Help(on.close) {
         </p>
         <p>
           <b>"Click a piece to reject it. "</b>
-          "It floats away for good, and its stretch is fitted again. Reject its neighbors too, to make room for something longer."
+          "It floats away for good. Its stretch holds out for 15 seconds for one whole piece of another kind, and then takes whatever fits. Reject its neighbors too, to make room for something longer."
         </p>
         <p>
           <b>"Nothing is ever resized. "</b>

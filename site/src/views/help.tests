@@ -17,6 +17,7 @@ test "the help lists the shortcuts" {
   tab = open_tab("/")
   tab.press("?")
   expect tab.has_text(css("dialog"), "Triple speed")
+  expect tab.has_text(css("dialog"), "holds out for 15 seconds")
   tab.click("Got it")
   expect tab.count(css("dialog")) == 0
 }

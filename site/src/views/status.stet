@@ -23,6 +23,7 @@ fn activity() -> Text {
 fn standing() -> Text {
   if studio.works.yard.lines.is_empty() { return "The wall is bare. Draw an animal on it." }
   if studio.bare_chalk.is_empty() { return "All welded. Click any piece that looks wrong." }
+  if not studio.works.holdouts.is_empty() { return "Holding out for a better piece…" }
   stretches = studio.bare_chalk.size.with_noun("stretch", "stretches")
   "No match yet for {stretches}. Watching the river…"
 }
