@@ -69,6 +69,10 @@ pub spec fn Stretch.is_within(self, other: Stretch) -> Bool {
   @line == other.line and other.from <= @from and @to <= other.to
 }
 
+pub spec fn Stretch.is_clear_of(self, others: [Stretch]) -> Bool {
+  every other in others { not @overlaps(other) }
+}
+
 // How many of the stretches include a step.
 pub spec fn layers(stretches: [Stretch], spot: Spot) -> Int {
   stretches.count(stretch => stretch.has(spot))
@@ -87,6 +91,8 @@ pub fn Stretch.overlaps(self, other: Stretch) -> Bool {
 
 // Whether one ends where the other begins.
 pub fn Stretch.adjoins(self, other: Stretch) -> Bool {
+  claim result == (@line == other.line and max(@from, other.from) == min(@to, other.to))
+
   @line == other.line and (@to == other.from or other.to == @from)
 }
 
@@ -96,12 +102,25 @@ pub fn Stretch.without(self, others: [Stretch]) -> List<Stretch> {
     layers(result, spot) == Int(@has(spot) and layers(others, spot) == 0)
   }
 
+  // It's cut nowhere else.
+  claim every clear: Stretch {
+    if clear.is_within(self) and clear.is_clear_of(others) {
+      any part in result { clear.is_within(part) }
+    }
+  }
+
   var parts = List<Stretch>(), from = @from
   covering = others.filter(other => @overlaps(other)).sorted_by(other => other.from)
   for i, other in covering {
     invariant @from <= from and every done in covering[..i] { done.to <= from }
     invariant every spot: Spot {
       layers(parts, spot) == Int(spot.at < from and @has(spot) and layers(others, spot) == 0)
+    }
+
+    invariant every clear: Stretch {
+      if clear.is_within(self) and clear.is_clear_of(others) and clear.from < from {
+        any part in parts { clear.is_within(part) }
+      }
     }
 
     if from < other.from { parts.push(Stretch { line: @line, from, to: other.from }) }

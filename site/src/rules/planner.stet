@@ -150,6 +150,12 @@ pub spec fn fits_nowhere(
 
 // The closest object that a stretch which is holding out would take.
 pub fn whole_match(line: Line, holdout: Holdout, offers: [Offer], tolerance: Tolerance) -> Job? {
+  claim if result is some(job) {
+    job.suits(line, holdout.stretch, offers, tolerance) and job.fit.stretch == holdout.stretch
+  } else {
+    every offer in offers { is_no_better(offer.scrap, line, holdout, tolerance) }
+  }
+
   var best: Job? = none, least_cost = 0.0
   for Offer { id, scrap } in offers {
     if scrap.steps() != holdout.stretch.steps() or holdout.refused.has(scrap.kind) { continue }
@@ -159,6 +165,13 @@ pub fn whole_match(line: Line, holdout: Holdout, offers: [Offer], tolerance: Tol
   }
 
   best
+}
+
+pub spec fn is_no_better(scrap: Scrap, line: Line, holdout: Holdout, tolerance: Tolerance) -> Bool {
+  holdout.refused.has(scrap.kind)
+    or scrap.steps() != holdout.stretch.steps()
+    or holdout.stretch.to > line.steps()
+    or best_fit(scrap, line, holdout.stretch, tolerance) is none
 }
 
 fn leave_bare(before: Routes) -> Route {

@@ -5,7 +5,7 @@ import ./fit { Tolerance }
 import ./geometry { Bounds, Pose }
 import ./holdout { Holdout, after_rejection }
 import ./layout
-import ./planner { Job, Offer, fits_nowhere, names_each_once }
+import ./planner { Job, Offer, fits_nowhere, is_no_better, names_each_once }
 import ./river { Drift }
 import ./tip { Tip }
 import ./yard { Object, Place, Yard, only_moved, only_restocked, same_other_lines }
@@ -41,11 +41,16 @@ pub type Works {
   // Whatever is still to be lifted was matched at the setting that's chosen now.
   claim every job in @plan { job.fit.tolerance == @tolerance }
   claim if @crane.duty is :fetching(job) { job.fit.tolerance == @tolerance }
+  // What holds out is on a line that's still there, and nothing has been lifted for any of it.
+  claim every holdout in @holdouts {
+    @yard.lines.has(holdout.stretch.line)
+      and every _, object in @yard.objects { not object.covers(holdout.stretch) }
+  }
 
 pub fn Works.new(seed: Int, take yard: Yard = Yard()) -> Works {
   proved require yard.is_crane_empty()
 
-  claim has_same_wall(yard, result.yard)
+  claim has_same_wall(yard, result.yard) and result.holdouts.is_empty()
   claim every used in yard.used { result.yard.used.has(used) }
 
   var works = Works { yard, tip: Tip(seed) }
@@ -60,7 +65,7 @@ pub fn Works.replace_yard(edit self, take yard: Yard) {
 
   claim @tolerance == old @tolerance and has_same_wall(yard, @yard)
   claim every used in yard.used { @yard.used.has(used) }
-  claim @yard.is_crane_empty()
+  claim @yard.is_crane_empty() and @holdouts.is_empty()
 
   spec given = yard
   var crane = copy @crane
@@ -102,6 +107,27 @@ pub fn Works.advance(edit self, seconds: F64) {
     }
   }
 
+  // While a stretch holds out, it gets one whole piece of a kind that wasn't rejected, or nothing.
+  claim every holdout in old @holdouts {
+    every _, object in @yard.objects {
+      if @now < holdout.until
+          and object.fit() is some(fit)
+          and fit.stretch.overlaps(holdout.stretch) {
+        fit.stretch == holdout.stretch and not holdout.refused.has(object.scrap.kind)
+      }
+    }
+  }
+
+  // It holds out until then, or until its time is up, and no longer.
+  claim identical(@now, old @now + seconds)
+  claim every holdout in @holdouts { @now < holdout.until and is_among(holdout, old @holdouts) }
+  claim every holdout in old @holdouts {
+    if @now < holdout.until {
+      is_among(holdout, @holdouts)
+        or any _, object in @yard.objects { object.covers(holdout.stretch) }
+    }
+  }
+
   @now += seconds
   @tip.restock(edit @yard, @now, @unmatched, @holdouts, @tolerance)
   @end_waits()
@@ -121,6 +147,10 @@ pub fn Works.advance(edit self, seconds: F64) {
   }
 }
 
+spec fn is_among(holdout: Holdout, holdouts: [Holdout]) -> Bool {
+  any other in holdouts { identical(other, holdout) }
+}
+
 // Left alone, an object keeps its shape, and goes only from the river to the crane to the
 // sculpture, or else out of sight.
 spec fn may_become(before: Object, after: Object?) -> Bool {
@@ -134,6 +164,7 @@ spec fn may_become(before: Object, after: Object?) -> Bool {
 
 pub fn Works.set_tolerance(edit self, tolerance: Tolerance) {
   claim @tolerance == tolerance and identical(@yard, old @yard)
+  claim identical(@holdouts, old @holdouts) and identical(@now, old @now)
 
   // What was planned at the old setting has to go first.
   @plan = []
@@ -144,6 +175,7 @@ pub fn Works.set_tolerance(edit self, tolerance: Tolerance) {
 
 pub fn Works.set_reach(edit self, reach: Bounds) {
   claim @tolerance == old @tolerance and identical(@yard, old @yard)
+  claim identical(@holdouts, old @holdouts) and identical(@now, old @now)
 
   @reach = reach
   @replan()
@@ -171,12 +203,26 @@ pub fn Works.redraw(edit self, lines: [Line]) {
     id => (old @yard).lines.get(id) is some(line) and not lines.has(line),
   )
 
+  // A wait ends only with its line.
+  claim identical(@now, old @now)
+    and every holdout in @holdouts { is_among(holdout, old @holdouts) }
+  claim every holdout in old @holdouts {
+    if (old @yard).lines.get(holdout.stretch.line) is some(line) and lines.has(line) {
+      is_among(holdout, @holdouts)
+    }
+  }
+
   before = copy @yard.lines
   for id, line in before {
     invariant only_dropped(old @yard, @yard, other => not @yard.lines.has(other))
     invariant every other: Int {
       stays = before.get(other) is some(drawn) and (_rest.has(other) or lines.has(drawn))
       identical(@yard.lines.get(other), if stays { before.get(other) } else { none })
+    }
+
+    invariant every holdout in @holdouts { is_among(holdout, old @holdouts) }
+    invariant every holdout in old @holdouts {
+      if @yard.lines.has(holdout.stretch.line) { is_among(holdout, @holdouts) }
     }
 
     if not lines.has(line) { @rub_out(id) }
@@ -220,6 +266,13 @@ pub fn Works.reject(edit self, id: Int) {
     identical(self, old self)
   }
 
+  claim identical(@now, old @now)
+  claim if (old @yard).objects.get(id) is some(object)
+      and object.place is :sculpture(fit)
+      and after_rejection(old @holdouts, fit.stretch, object.scrap.kind, @now) returns waiting {
+    identical(@holdouts, waiting)
+  }
+
   some(Object { scrap, place: :sculpture(fit) }) = copy @yard.objects.get(id) else return
   @yard.send_back(id, fit.pose, @now)
   @holdouts = after_rejection(@holdouts, fit.stretch, scrap.kind, @now)
@@ -240,6 +293,8 @@ fn Works.rub_out(edit self, line: Int) {
   claim @tolerance == old @tolerance and identical(@yard.used, old @yard.used)
   claim not @yard.lines.has(line) and same_other_lines(old @yard, @yard, line)
   claim only_dropped(old @yard, @yard, other => other == line)
+  claim identical(@now, old @now)
+  claim identical(@holdouts, (old @holdouts).filter(holdout => holdout.stretch.line != line))
 
   if copy @crane.duty is :carrying(job, _) and job.fit.stretch.line == line {
     @yard.send_back(job.id, @pose_of(@object(job.id)), @now)
@@ -287,7 +342,14 @@ fn Works.pick_up(edit self, job: Job) {
 // An empty magnet follows the new plan at once, and a busy one finishes its weld first.
 pub fn Works.replan(edit self) {
   claim identical(@yard, old @yard) and @tolerance == old @tolerance
-  claim if @crane.duty is :waiting { has_no_match(@yard, @reach, @now, @tolerance) }
+  claim identical(@holdouts, old @holdouts) and identical(@now, old @now)
+  claim if @crane.duty is :waiting { has_no_match(@yard, @holdouts, @reach, @now, @tolerance) }
+
+  // It goes for other chalk only if there's nothing that a stretch is holding out for.
+  claim if @crane.duty is :fetching(job)
+      and not @holdouts.any(it => it.stretch == job.fit.stretch) {
+    has_nothing_better(@yard, @holdouts, @reach, @now, @tolerance)
+  }
 
   @make_plan()
   match (copy @crane.duty, copy @plan.first()) {
@@ -304,17 +366,59 @@ spec fn is_in_reach(object: Object, reach: Bounds, now: F64) -> Bool {
     and reach.left <= drift.x_at(now) <= reach.right - drift.lane.speed
 }
 
-// Nothing in reach fits any part of any gap.
-spec fn has_no_match(yard: Yard, reach: Bounds, now: F64, tolerance: Tolerance) -> Bool {
+// Nothing in reach fits any part of any gap, unless a stretch that's holding out refuses it.
+spec fn has_no_match(
+  yard: Yard,
+  holdouts: [Holdout],
+  reach: Bounds,
+  now: F64,
+  tolerance: Tolerance,
+) -> Bool {
+  has_nothing_better(yard, holdouts, reach, now, tolerance)
+    and has_no_other_match(yard, holdouts, reach, now, tolerance)
+}
+
+// Nothing in reach would do for a stretch that's holding out.
+spec fn has_nothing_better(
+  yard: Yard,
+  holdouts: [Holdout],
+  reach: Bounds,
+  now: F64,
+  tolerance: Tolerance,
+) -> Bool {
   every _, object in yard.objects {
     if is_in_reach(object, reach, now) {
-      every gap in yard.gaps() {
-        if yard.lines.get(gap.line) is some(line) {
-          fits_nowhere(object.scrap, line, gap, gap.to, tolerance)
+      every holdout in holdouts {
+        if yard.lines.get(holdout.stretch.line) is some(line) {
+          is_no_better(object.scrap, line, holdout, tolerance)
         }
       }
     }
   }
+}
+
+// Nothing in reach fits any part of any gap that's clear of what's holding out.
+spec fn has_no_other_match(
+  yard: Yard,
+  holdouts: [Holdout],
+  reach: Bounds,
+  now: F64,
+  tolerance: Tolerance,
+) -> Bool {
+  every _, object in yard.objects {
+    if is_in_reach(object, reach, now) {
+      every part: Stretch {
+        if is_open(part, yard, holdouts) and yard.lines.get(part.line) is some(line) {
+          fits_nowhere(object.scrap, line, part, part.to, tolerance)
+        }
+      }
+    }
+  }
+}
+
+spec fn is_open(part: Stretch, yard: Yard, holdouts: [Holdout]) -> Bool {
+  (any gap in yard.gaps() { part.is_within(gap) })
+    and every holdout in holdouts { not part.overlaps(holdout.stretch) }
 }
 
 // The magnet aims for where the object will have floated to.
@@ -329,27 +433,18 @@ fn Works.fetch(edit self, job: Job) {
 
 fn Works.make_plan(edit self) {
   claim identical(self, Works { ..old self, plan: @plan, unmatched: @unmatched })
-  claim if @plan.is_empty() { has_no_match(@yard, @reach, @now, @tolerance) }
+  claim if @plan.is_empty() { has_no_match(@yard, @holdouts, @reach, @now, @tolerance) }
+  claim @starts_with_holdout() or has_nothing_better(@yard, @holdouts, @reach, @now, @tolerance)
 
-  var offers = @offers()
-  (@plan, @unmatched) = ([], [])
-  for holdout in @holdouts {
-    invariant every job in @plan {
-      every offer in offers { offer.id != job.id }
-    }
-
-    if planner.whole_match(@line_of(holdout.stretch), holdout, offers, @tolerance) is some(job) {
-      offers.retain(offer => offer.id != job.id)
-      @plan.push(job)
-    } else {
-      @unmatched.push(holdout.stretch)
-    }
-  }
-
+  @plan_for_holdouts()
+  var offers = @offers().filter(offer => not @plan.any(job => job.id == offer.id))
   for gap in @gaps_by_urgency().flat_map(in_parts) {
     invariant every job in @plan {
       every offer in offers { offer.id != job.id }
     }
+
+    invariant @starts_with_holdout()
+      or has_nothing_better(@yard, @holdouts, @reach, @now, @tolerance)
 
     if @plan.size >= jobs_ahead { break }
     jobs = planner.divide(@line_of(gap), gap, offers, @tolerance)
@@ -364,12 +459,47 @@ fn Works.make_plan(edit self) {
   if @plan.is_empty() and @any_match() is some(job) { @plan.push(job) }
 }
 
+// Begins a new plan with the stretches that are holding out, so that they get first pick.
+fn Works.plan_for_holdouts(edit self) {
+  claim identical(self, Works { ..old self, plan: @plan, unmatched: @unmatched })
+  claim @starts_with_holdout() or has_nothing_better(@yard, @holdouts, @reach, @now, @tolerance)
+
+  var offers = @offers()
+  spec in_reach = offers
+  (@plan, @unmatched) = ([], [])
+  for i, holdout in @holdouts {
+    invariant every job in @plan {
+      every offer in offers { offer.id != job.id }
+    }
+
+    invariant if not @plan.is_empty() {
+      @starts_with_holdout()
+    } else {
+      identical(offers, in_reach) and every tried in @holdouts[..i] {
+        @yard.lines.get(tried.stretch.line) is some(line)
+          and every offer in in_reach { is_no_better(offer.scrap, line, tried, @tolerance) }
+      }
+    }
+
+    if planner.whole_match(@line_of(holdout.stretch), holdout, offers, @tolerance) is some(job) {
+      offers.retain(offer => offer.id != job.id)
+      @plan.push(job)
+    } else {
+      @unmatched.push(holdout.stretch)
+    }
+  }
+}
+
+spec fn Works.starts_with_holdout(self) -> Bool {
+  @plan.first() is some(job) and any holdout in @holdouts { holdout.stretch == job.fit.stretch }
+}
+
 // This looks at whole gaps, since the only match may lie across two of a long one's parts.
 fn Works.any_match(self) -> Job? {
   claim if result is some(job) {
     job.fit.tolerance == @tolerance
   } else {
-    has_no_match(@yard, @reach, @now, @tolerance)
+    has_no_other_match(@yard, @holdouts, @reach, @now, @tolerance)
   }
 
   (offers, gaps) = (@offers(), @gaps_by_urgency())
@@ -410,6 +540,12 @@ fn Works.offers(self) -> List<Offer> {
 // The gaps, apart from what's holding out. After the latest, short ones come first, since the
 // fewest objects suit them.
 fn Works.gaps_by_urgency(self) -> List<Stretch> {
+  claim every part: Stretch {
+    if is_open(part, @yard, @holdouts) {
+      any gap in result { part.is_within(gap) }
+    }
+  }
+
   held = @holdouts.map(holdout => holdout.stretch)
   @yard.gaps()
     .flat_map(gap => gap.without(held))
