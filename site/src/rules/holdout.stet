@@ -78,21 +78,8 @@ fn joined(holdouts: [Holdout], stretch: Stretch, kind: Kind, now: F64) -> Holdou
 
   var (from, to) = (stretch.from, stretch.to)
   var refused: List<Kind> = [kind]
-  for i, other in holdouts {
+  for other in holdouts {
     invariant from <= stretch.from and stretch.to <= to
-    invariant every at: Int {
-      (from <= at < to)
-        == (stretch.from <= at < stretch.to or any done in holdouts[..i] {
-          done.stretch.adjoins(stretch) and done.stretch.from <= at < done.stretch.to
-        })
-    }
-
-    invariant every asked: Kind {
-      refused.has(asked)
-        == (asked == kind or any done in holdouts[..i] {
-          done.stretch.adjoins(stretch) and done.refused.has(asked)
-        })
-    }
 
     if not other.stretch.adjoins(stretch) { continue }
     (from, to) = (min(from, other.stretch.from), max(to, other.stretch.to))

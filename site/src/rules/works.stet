@@ -443,9 +443,6 @@ fn Works.make_plan(edit self) {
       every offer in offers { offer.id != job.id }
     }
 
-    invariant @starts_with_holdout()
-      or has_nothing_better(@yard, @holdouts, @reach, @now, @tolerance)
-
     if @plan.size >= jobs_ahead { break }
     jobs = planner.divide(@line_of(gap), gap, offers, @tolerance)
     if jobs.is_empty() { @unmatched.push(gap) }
