@@ -330,6 +330,12 @@ fn Works.wash_away(edit self) {
 }
 
 fn Works.pick_up(edit self, job: Job) {
+  claim every holdout in old @holdouts {
+    every _, object in @yard.objects {
+      if object.fit() is some(fit) { holdout.allows(object.scrap.kind, fit.stretch) }
+    }
+  }
+
   object = copy @object(job.id)
   afloat = @pose_of(object)
   is_allowed = @holdouts.all(holdout => holdout.allows(object.scrap.kind, job.fit.stretch))
