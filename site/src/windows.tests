@@ -1,5 +1,8 @@
+import json
 import test_tabs { BrowserTab, css, becomes_true, open_tab, role, wait }
 import ./driver { chalk_ends, draw, is_at, stage }
+import ./rules/keepsake { Keepsake }
+import ./rules/samples { welded_row }
 
 with test_tabs
 
@@ -197,4 +200,20 @@ test "two windows show the same opening fish, which is still nobody's work" {
   first.press("x")
   expect_crane_in([first, second], 0)
   expect first.stored(:local, "sculpture") is none
+}
+
+test "a weld that the old crane made before it heard of the move is refused, but not a rejection" {
+  second = test_tabs.open_blank_tab()
+  var line = welded_row([11, 28])
+  late_piece = line.pieces.pop() else panic("the row is empty")
+  second.store(:local, "sculpture", json.encode(Keepsake { lines: [line] }))
+  second.visit("/")
+  first = open_window()
+  second.press("p")
+
+  is_weld = each(true, false)
+  line.pieces = if is_weld { line.pieces + [late_piece] } else { [] }
+  second.store(:local, "sculpture", json.encode(Keepsake { lines: [line] }))
+  wait(1s)
+  expect says_paused(second) and [first, second].all(tab => count_pieces(tab) == Int(is_weld))
 }
