@@ -36,6 +36,9 @@ pub var title = @kept.value.title
 pub var is_paused = false
 pub var is_hurrying = false
 
+// What was saved when the crane last came to this window.
+var handed_over: Keepsake? = none
+
 var is_upright = is_window_upright()
 
 live is_opening_fish = not @is_own_work and not @history.can_undo()
@@ -91,16 +94,27 @@ task keep_crane_in_sight {
 }
 
 // A window without the crane has nothing new to save, and could only write over the crane's work.
-task save {
+task keep_saved {
   run while windows.has_crane
   restart on @pieces, @works.yard.lines, @title, @is_opening_fish
 
+  save()
+}
+
+fn save() {
   keepsake = Keepsake(@works.yard, title: @title)
   if @is_opening_fish { @fish.set(keepsake) } else { @kept.set(keepsake) }
 }
 
 // Without this, a tab that was left open would save its old sculpture over a newer one.
 fn follow_other_tab() {
+  // Another crane can weld its load in the moment before it hears that it has been relieved. That's
+  // refused just once, so that two windows can't go on refusing each other.
+  if windows.has_crane and @handed_over is some(given) and @kept.value.only_adds_pieces_to(given) {
+    @handed_over = none
+    return save()
+  }
+
   before = drawing()
   @works.replace_yard(@kept.value.rebuild())
   @title = @kept.value.title
@@ -111,7 +125,8 @@ fn follow_other_tab() {
 }
 
 fn follow_other_fish() {
-  if @is_opening_fish and @fish.found is some(saved) { @works.replace_yard(saved.rebuild()) }
+  if windows.has_crane or not @is_opening_fish { return }
+  if @fish.found is some(saved) { @works.replace_yard(saved.rebuild()) }
 }
 
 fn follow_other_setting() { @works.set_tolerance(@setting.value) }
@@ -121,6 +136,7 @@ pub fn receive_crane() {
   @kept.read_again()
   @fish.read_again()
   @setting.read_again()
+  @handed_over = @kept.value
   @works.replan()
 }
 

@@ -32,9 +32,8 @@ task watch_for_use {
 
 fn take_crane() {
   @holder.read_again()
-  if @has_crane { return }
-  studio.receive_crane()
-  @holder.set(@this_window)
+  if not @has_crane { studio.receive_crane() }
+  if not @has_crane or @holder.has_failed { @holder.set(@this_window) }
 }
 
 // Without this, the others would go on waiting for a window that has closed.

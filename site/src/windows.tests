@@ -217,3 +217,20 @@ test "a weld that the old crane made before it heard of the move is refused, but
   wait(1s)
   expect says_paused(second) and [first, second].all(tab => count_pieces(tab) == Int(is_weld))
 }
+
+test "two windows that both think they have the crane don't trade saves for ever" {
+  (first, second) = (open_window(), open_window())
+  if each(false, true) {
+    second.press_in(css(".sculpture .object:first-child"), "enter")
+  }
+
+  // The second isn't told of this move, since it can't be saved.
+  first.set_storage_full(true)
+  first.press("x")
+  first.set_storage_full(false)
+  wait(5s)
+
+  first.press("x")
+  wait(2s)
+  expect_crane_in([first, second], 0)
+}

@@ -33,6 +33,19 @@ pub fn Keepsake.new(yard: Yard, title: Str = "") -> Keepsake {
   Keepsake { lines, title, used: yard.used.keys().sorted() }
 }
 
+// Whether more has been welded since the earlier one, and nothing has been drawn, rejected or
+// named.
+pub fn Keepsake.only_adds_pieces_to(self, earlier: Keepsake) -> Bool {
+  if @title != earlier.title or @lines.size != earlier.lines.size { return false }
+  for i, was in earlier.lines {
+    if @lines[i].points != was.points or not was.pieces.all(piece => @lines[i].pieces.has(piece)) {
+      return false
+    }
+  }
+
+  @lines != earlier.lines
+}
+
 // Each piece is fitted and welded afresh, so a damaged save can't break the yard's rules. Whatever
 // doesn't fit, or names an object that's welded already, goes back to being chalk.
 pub fn Keepsake.rebuild(self) -> Yard {

@@ -81,3 +81,21 @@ test "an object that's first named for chalk that's taken is still welded where 
   kept = Keepsake { lines: [kept_level_line([first, KeptPiece { ..free, from: 1 }, free])] }
   expect Keepsake(kept.rebuild()).lines[0].pieces == [first, free]
 }
+
+test "a weld is told apart from anything that a person does" {
+  (first, second) = (KeptPiece { seed: 11, from: 10 }, KeptPiece { seed: 28, from: 0 })
+  earlier = Keepsake { lines: [kept_level_line([first])] }
+  welded = Keepsake { lines: [kept_level_line([second, first])], used: [11, 28] }
+  expect welded.only_adds_pieces_to(earlier) and not earlier.only_adds_pieces_to(earlier)
+
+  var moved = copy welded
+  moved.lines[0].points[0].1 += 1.0
+  changed = each(
+    moved,
+    Keepsake { ..welded, title: "Eel" },
+    Keepsake { lines: welded.lines + [kept_level_line([])] },
+    Keepsake { lines: [kept_level_line([second])] },
+    Keepsake {},
+  )
+  expect not changed.only_adds_pieces_to(earlier)
+}
