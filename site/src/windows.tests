@@ -234,3 +234,9 @@ test "two windows that both think they have the crane don't trade saves for ever
   wait(2s)
   expect_crane_in([first, second], 0)
 }
+
+test "only the crane's window numbers a plan" {
+  (first, second) = two_windows_on_a_cat()
+  first.click("Loose")
+  expect [first, second].map(tab => tab.count(css(".job"))) == [5, 0]
+}

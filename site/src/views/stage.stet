@@ -1,6 +1,7 @@
 // The scene, with its layers from back to front.
 import ../hand
 import ../studio
+import ../windows
 import ./gantry { Gantry }
 import ./help { WallNotes }
 import ./plan { Plan }
@@ -16,7 +17,7 @@ pub view Stage() {
     <svg class="moving" viewBox={svg.view_box(studio.frame)} aria-hidden="true">
       <Heat/>
       <River/>
-      <Plan/>
+      if windows.has_crane { <Plan/> }
       <Gantry/>
       if hand.cursor is some(at) {
         <path class="cursor" d="M-15 0h10m10 0h10M0-15v10m0 10v10" transform={svg.moved_to(at)}/>
