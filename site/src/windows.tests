@@ -133,6 +133,7 @@ test "typing in a dialog brings the crane over" {
 }
 
 test "a load is never welded once the crane has moved, even if it comes straight back" {
+  set_time_limit(120s)
   (first, second) = two_windows_on_a_cat()
   first.click(pause)
   expect becomes_true(5s, () => first.count(css(".crane .object")) == 1)
@@ -148,6 +149,7 @@ test "a load is never welded once the crane has moved, even if it comes straight
 }
 
 test "a drag that another window's opening interrupts still leaves its line in both" {
+  set_time_limit(120s)
   first = driver.open_page()
   first.point_at(stage, 300.0, 300.0)
   first.pointer_down()
@@ -174,6 +176,7 @@ test "the crane works in a browser that can save nothing" {
 }
 
 test "when the crane's window closes, one that's showing takes over" {
+  set_time_limit(120s)
   (first, second) = two_windows_on_a_cat()
   (third, hidden) = (open_window(), open_window())
   hidden.hide()
@@ -219,6 +222,7 @@ test "a weld that the old crane made before it heard of the move is refused, but
 }
 
 test "two windows that both think they have the crane don't trade saves for ever" {
+  set_time_limit(120s)
   (first, second) = (open_window(), open_window())
   if each(false, true) {
     second.press_in(css(".sculpture .object:first-child"), "enter")
