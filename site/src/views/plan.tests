@@ -41,14 +41,27 @@ test "triple speed is three times as fast" {
 test "dots stay as chalk when the river runs out of nuts, until more arrive" {
   set_time_limit(120s)
   tab = open_page()
-  for i in 0..14 { draw(tab, [(F64(400 + i * 40), 500.0)]) }
   tab.click("Triple speed")
-  expect becomes_true(20s, () => tab.has_text(css(".activity"), "No match yet"))
-  left = 14 - welded(tab).size
+
+  // Two rivers in five have enough nuts for a row of dots, so this may take more than one.
+  var dots = 0
+  for row in 0..6 {
+    for i in 0..14 { draw(tab, [(F64(400 + i * 40), F64(500 - row * 60))]) }
+    dots += 14
+    _ = becomes_true(
+      20s,
+      () => tab.has_text(css(".activity"), "No match yet")
+        or tab.has_text(css(".activity"), "All welded"),
+    )
+    if tab.has_text(css(".activity"), "No match yet") { break }
+  }
+
+  expect tab.has_text(css(".activity"), "No match yet")
+  left = dots - welded(tab).size
   expect chalk_ends(tab).size == left and tab.has_text(css(".activity"), "for {left} stretch")
 
   wait_until_built(tab)
-  expect tab.texts(css(".tally")) == ["14 pieces · 100%"]
+  expect tab.texts(css(".tally")) == ["{dots} pieces · 100%"]
 }
 
 test "a fussy crane keeps closer to the line" {
