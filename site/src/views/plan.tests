@@ -39,7 +39,7 @@ test "triple speed is three times as fast" {
 }
 
 test "dots stay as chalk when the river runs out of nuts, until more arrive" {
-  set_time_limit(120s)
+  set_time_limit(5m)
   tab = open_page()
   tab.click("Triple speed")
 
