@@ -91,8 +91,12 @@ pub fn Point.distance_to_path(self, path: [Point]) -> F64 {
 }
 
 fn Point.distance_to_segment(self, from: Point, to: Point) -> F64 {
+  @distance_to(from.toward(to, @share_along(from, to)))
+}
+
+// How far along a segment its nearest point is, from 0 to 1.
+pub fn Point.share_along(self, from: Point, to: Point) -> F64 {
   along = to - from
-  if along.dot(along) == 0.0 { return @distance_to(from) }
-  share = (self - from).dot(along) / along.dot(along)
-  @distance_to(from.toward(to, share.clamp(0.0, 1.0)))
+  if along.dot(along) == 0.0 { return 0.0 }
+  ((self - from).dot(along) / along.dot(along)).clamp(0.0, 1.0)
 }

@@ -34,3 +34,9 @@ pub fn welded_mudguard() -> KeptLine {
     pieces: [KeptPiece { seed: 519, from: 0 }],
   }
 }
+
+// These are seeds. The spark plugs are 7, 6 and 7 steps long, the can 5 and the bolt 7.
+pub const three_plugs: List<Int> = [13, 26, 57]
+pub const can = 82
+pub const bolt = 79
+pub const horseshoe = 6

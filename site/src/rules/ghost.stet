@@ -1,0 +1,123 @@
+// Where an object that's chosen by hand would go.
+import ./chalk { Line, Stretch }
+import ./fit { Fit, Tolerance, best_fit }
+import ./geometry { Point }
+import ./scrap { Scrap }
+import ./yard { Yard }
+
+// A place is counted in whole parts of a step, so that a rounding error can't break a tie.
+const parts_in_step = 1000
+
+// A place on the line with this id. It's so many parts along the step that begins at point `step`.
+pub data Aim { line: Int, step: Size, parts: Int }
+
+// The place on any line that's nearest the pointer, if that's within the radius.
+pub fn aim_at(yard: Yard, pointer: Point, radius: F64) -> Aim? {
+  var nearest: Aim? = none, least = F64.infinity()
+  for id, line in yard.lines {
+    for step in 0..line.steps() {
+      (from, to) = (line.points[step], line.points[step + 1])
+      share = pointer.share_along(from, to)
+      distance = pointer.distance_to(from.toward(to, share))
+      if distance < least {
+        parts = (share * F64(parts_in_step)).round().to_int() else panic("a share isn't a number")
+        (nearest, least) = (Aim { line: id, step, parts }, distance)
+      }
+    }
+  }
+
+  if least <= radius { nearest } else { none }
+}
+
+// How the object would be welded, or none if it doesn't fit there.
+pub fn ghost_at(yard: Yard, scrap: Scrap, aim: Aim, tolerance: Tolerance) -> Fit? {
+  claim if result is some(fit) {
+    fit.tolerance == tolerance
+      and includes(fit.stretch, aim)
+      and yard.lines.get(aim.line) is some(line)
+      and fit.is_close(scrap, line)
+  }
+
+  // No stretch that would do is passed over for a worse one, or for none.
+  claim every other: Stretch {
+    if would_do(other, yard, scrap, aim, tolerance) {
+      result is some(fit) and is_no_worse(fit.stretch, other, yard, aim)
+    }
+  }
+
+  line = try yard.lines.get(aim.line)
+  var best: Fit? = none
+  for from in max(aim.step + 1 - scrap.steps(), 0)
+      ..min(aim.step, line.steps() - scrap.steps()) + 1 {
+    stretch = Stretch { line: aim.line, from, to: from + scrap.steps() }
+    fit = best_fit(scrap, line, stretch, tolerance) else continue
+    if best is some(other)
+        and drawbacks(other.stretch, yard, aim) <= drawbacks(stretch, yard, aim) {
+      continue
+    }
+
+    best = fit
+  }
+
+  best
+}
+
+// How many pieces a stretch overlaps, and then how far its middle is from the aim.
+fn drawbacks(stretch: Stretch, yard: Yard, aim: Aim) -> (Int, Int) {
+  middle = (stretch.from + stretch.to) * (parts_in_step / 2)
+  (
+    yard.objects.count((_, object) => object.covers(stretch)),
+    (middle - aim.step * parts_in_step - aim.parts).abs(),
+  )
+}
+
+spec fn includes(stretch: Stretch, aim: Aim) -> Bool {
+  stretch.line == aim.line and stretch.from <= aim.step < stretch.to
+}
+
+spec fn would_do(
+  stretch: Stretch,
+  yard: Yard,
+  scrap: Scrap,
+  aim: Aim,
+  tolerance: Tolerance,
+) -> Bool {
+  includes(stretch, aim)
+    and yard.lines.get(aim.line) is some(line)
+    and stretch.to <= line.steps()
+    and stretch.steps() == scrap.steps()
+    and best_fit(scrap, line, stretch, tolerance) is not none
+}
+
+// The fewest pieces come first, then the nearest middle, and then the earliest.
+spec fn is_no_worse(a: Stretch, b: Stretch, yard: Yard, aim: Aim) -> Bool {
+  under_a = yard.objects.count((_, object) => object.covers(a))
+  under_b = yard.objects.count((_, object) => object.covers(b))
+  off_a = (500 * (a.from + a.to) - 1000 * aim.step - aim.parts).abs()
+  off_b = (500 * (b.from + b.to) - 1000 * aim.step - aim.parts).abs()
+  if under_a != under_b {
+    under_a < under_b
+  } else if off_a != off_b {
+    off_a < off_b
+  } else {
+    a.from <= b.from
+  }
+}
+
+// The parts of the drawing where the object would fit. Places that overlap are run together.
+pub fn places_for(yard: Yard, scrap: Scrap, tolerance: Tolerance) -> List<Stretch> {
+  var places = List<Stretch>()
+  for id, line in yard.lines {
+    for to in scrap.steps()..=line.steps() {
+      stretch = Stretch { line: id, from: to - scrap.steps(), to }
+      if best_fit(scrap, line, stretch, tolerance) is none { continue }
+      if copy places.last() is some(last) and (last.overlaps(stretch) or last.adjoins(stretch)) {
+        places[places.size - 1] = Stretch { ..last, to }
+      } else {
+        places.push(stretch)
+      }
+    }
+  }
+
+  places
+}
