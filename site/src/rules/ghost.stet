@@ -2,6 +2,7 @@
 import ./chalk { Line, Stretch }
 import ./fit { Fit, Tolerance, best_fit }
 import ./geometry { Point }
+import ./planner { Job }
 import ./scrap { Scrap }
 import ./yard { Yard }
 
@@ -102,6 +103,16 @@ spec fn is_no_worse(a: Stretch, b: Stretch, yard: Yard, aim: Aim) -> Bool {
   } else {
     a.from <= b.from
   }
+}
+
+// The ids of the pieces that are to fall for a ghost or a pick. The crane's load may be one.
+pub fn marked_by(yard: Yard, job: Job) -> List<Int> {
+  claim every id: Int {
+    result.has(id)
+      == (id != job.id and yard.objects.get(id) is some(object) and object.covers(job.fit.stretch))
+  }
+
+  yard.objects.filter((id, object) => id != job.id and object.covers(job.fit.stretch)).keys()
 }
 
 // The parts of the drawing where the object would fit. Places that overlap are run together.

@@ -86,5 +86,5 @@ fn weld_again(edit yard: Yard, line_id: Int, line: Line, piece: KeptPiece) {
   stretch = Stretch { line: line_id, from: piece.from, to: piece.from + scrap.steps() }
   fit = best_fit(scrap, line, stretch, :loose) else return
   id = yard.launch(scrap, Drift { lane: river.lanes[0], x: 0.0, since: 0.0 }) else return
-  if yard.lift(id, fit) { yard.weld(id) } else { yard.wash_away(id) }
+  if yard.lift(id, fit) { yard.weld(id, 0.0) } else { yard.wash_away(id) }
 }

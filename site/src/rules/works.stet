@@ -1,7 +1,7 @@
 // The whole works in motion. The river flows, a plan is made, and the crane carries it out.
 import ./chalk { Line, Stretch }
 import ./crane { Crane }
-import ./fit { Tolerance }
+import ./fit { Fit, Tolerance }
 import ./geometry { Bounds, Pose }
 import ./holdout { Holdout, after_rejection }
 import ./layout
@@ -18,6 +18,8 @@ pub type Works {
   pub readonly yard: Yard,
   pub readonly crane: Crane = Crane(),
   pub readonly plan: List<Job> = [],
+  // What has been picked by hand and isn't welded yet, in the order that it was picked.
+  pub readonly picks: List<Job> = [],
   // The chalk that the plan found no good match for.
   pub readonly unmatched: List<Stretch> = [],
   // The rejected stretches that are waiting for one better piece, with the newest first.
@@ -46,6 +48,36 @@ pub type Works {
     @yard.lines.has(holdout.stretch.line)
       and every _, object in @yard.objects { not object.covers(holdout.stretch) }
   }
+  // A pick is on the magnet, or else it's moored and ready to be lifted. Nothing else is moored.
+  claim names_each_once(@picks)
+  claim every pick in @picks {
+    is_ready(pick, @yard, @tolerance) or (@crane.duty is :carrying(job, _) and identical(job, pick))
+  }
+  claim every id, object in @yard.objects {
+    if object.is_moored() {
+      any pick in @picks { pick.id == id }
+    }
+  }
+  // No wait and no other moored pick is in a pick's way.
+  claim every pick in @picks {
+    every holdout in @holdouts { not holdout.stretch.overlaps(pick.fit.stretch) }
+  }
+  claim every a in @picks {
+    every b in @picks {
+      if a.id != b.id and @yard.is_moored(a.id) and @yard.is_moored(b.id) {
+        not a.fit.stretch.overlaps(b.fit.stretch)
+      }
+    }
+  }
+  // An empty magnet goes for the oldest pick, and only a pick is carried to chalk that's taken.
+  claim if @crane.duty is :fetching(job) and @picks.first() is some(pick) { identical(job, pick) }
+  claim if @crane.duty is :carrying(job, _) and not @picks.any(pick => pick.id == job.id) {
+    every id, object in @yard.objects { id == job.id or not object.covers(job.fit.stretch) }
+  }
+
+spec fn is_ready(pick: Job, yard: Yard, tolerance: Tolerance) -> Bool {
+  yard.is_moored(pick.id) and pick.fit.tolerance == tolerance and yard.suits(pick.id, pick.fit)
+}
 
 pub fn Works.new(seed: Int, take yard: Yard = Yard()) -> Works {
   proved require yard.is_crane_empty()
@@ -91,9 +123,21 @@ spec fn has_same_wall(before: Yard, after: Yard) -> Bool {
 pub fn Works.advance(edit self, seconds: F64) {
   claim @tolerance == old @tolerance
 
-  // Time takes nothing from the wall, and adds nothing to it but the crane's load.
+  // Time adds nothing to the wall but the crane's load, and takes nothing from it but the pieces
+  // under a pick, at the moment that it's welded.
   claim identical(@yard.lines, old @yard.lines)
-  claim every id, object in old @yard.objects { may_become(object, @yard.objects.get(id)) }
+  claim every id, object in old @yard.objects {
+    if object.place is :sculpture(fit)
+        and any pick in old @picks { object.covers(pick.fit.stretch) and is_welded(pick, @yard) } {
+      identical(
+        @yard.objects.get(id),
+        some(Object { ..object, place: :river(Drift.falling(fit.pose, @now)) }),
+      )
+    } else {
+      may_become(object, @yard.objects.get(id))
+    }
+  }
+
   claim every id, object in @yard.objects {
     (old @yard).objects.has(id) or object.place is not :sculpture(_)
   }
@@ -104,6 +148,32 @@ pub fn Works.advance(edit self, seconds: F64) {
   claim every id, object in @yard.objects {
     if object.place is :crane(fit) {
       identical((old @yard).objects.get(id), some(object)) or fit.tolerance == @tolerance
+    }
+  }
+
+  // A pick keeps its turn until it's welded, just where its ghost was.
+  claim identical(@picks, (old @picks).filter(pick => not is_welded(pick, @yard)))
+
+  // The oldest pick is the next thing lifted, and it's lifted as soon as the magnet gets there.
+  claim if (old @picks).first() is some(pick) and @crane.duty is :carrying(job, _) {
+    old @crane.duty is :carrying(_, _) or identical(job, pick)
+  }
+
+  claim if not (old @picks).is_empty() and not ((old @crane).progress(@now) < 1.0) {
+    match old @crane.duty {
+      :waiting => @crane.duty is :fetching(_) or @crane.duty is :carrying(_, _)
+      :welding(_) => @crane.duty is :fetching(_)
+      :fetching(_) => @crane.duty is :carrying(_, _)
+      :carrying(job, _) => is_welded(job, @yard)
+    }
+  }
+
+  // Nothing is lifted for a pick's stretch behind its back, so only what was marked can fall.
+  claim every pick in old @picks {
+    every id, object in @yard.objects {
+      if id != pick.id and object.covers(pick.fit.stretch) and (old @yard).is_moored(pick.id) {
+        (old @yard).objects.get(id) is some(was) and was.covers(pick.fit.stretch)
+      }
     }
   }
 
@@ -136,7 +206,8 @@ pub fn Works.advance(edit self, seconds: F64) {
   match copy @crane.duty {
     :fetching(job) => @pick_up(job)
     :carrying(job, _) => {
-      @yard.weld(job.id)
+      @yard.weld(job.id, @now)
+      @picks.retain(pick => pick.id != job.id)
       @crane.begin(:welding(job), @crane.magnet(@now), @now)
     }
     :welding(_) | :waiting => {
@@ -145,6 +216,10 @@ pub fn Works.advance(edit self, seconds: F64) {
       @replan()
     }
   }
+}
+
+spec fn is_welded(pick: Job, yard: Yard) -> Bool {
+  identical(yard.objects.get(pick.id)?.place, some(Place.sculpture(pick.fit)))
 }
 
 spec fn is_among(holdout: Holdout, holdouts: [Holdout]) -> Bool {
@@ -167,9 +242,23 @@ pub fn Works.set_tolerance(edit self, tolerance: Tolerance) {
   claim identical(@holdouts, old @holdouts) and identical(@now, old @now)
 
   // What was planned at the old setting has to go first.
+  @drop_plan()
+  @tolerance = tolerance
+  @replan()
+}
+
+fn Works.drop_plan(edit self) {
   @plan = []
   if @crane.duty is :fetching(_) { @crane.park(@now) }
-  @tolerance = tolerance
+}
+
+// Moors an object, for the crane to weld where the fit says. This ends any wait that it overlaps.
+pub fn Works.pick(edit self, id: Int, fit: Fit) {
+  if fit.tolerance != @tolerance or not @yard.suits(id, fit) { return }
+  @drop_plan()
+  @holdouts.retain(holdout => not holdout.stretch.overlaps(fit.stretch))
+  @picks.push(Job { id, fit })
+  @yard.moor_only(@picks.map(pick => pick.id), @now)
   @replan()
 }
 
@@ -257,25 +346,32 @@ spec fn only_dropped(before: Yard, after: Yard, is_gone: fn(Int) -> Bool) -> Boo
 }
 
 // Drops a welded piece in the river. Its stretch holds out for a better one, and is then refitted.
+// A piece that a pick has marked starts no wait.
 pub fn Works.reject(edit self, id: Int) {
   claim @tolerance == old @tolerance and identical(@yard.used, old @yard.used)
   claim if (old @yard).objects.get(id)?.place is some(:sculpture(fit)) {
     only_moved(old @yard, @yard, id, :river(Drift.falling(fit.pose, @now)))
-      and every _, object in @yard.objects { not object.covers(fit.stretch) }
+      and every other, object in @yard.objects {
+        not object.covers(fit.stretch) or any pick in @picks { pick.id == other }
+      }
   } else {
     identical(self, old self)
   }
 
-  claim identical(@now, old @now)
+  claim identical(@now, old @now) and identical(@picks, old @picks)
   claim if (old @yard).objects.get(id) is some(object)
       and object.place is :sculpture(fit)
       and after_rejection(old @holdouts, fit.stretch, object.scrap.kind, @now) returns waiting {
-    identical(@holdouts, waiting)
+    is_marked = any pick in @picks { object.covers(pick.fit.stretch) }
+    identical(@holdouts, if is_marked { old @holdouts } else { waiting })
   }
 
   some(Object { scrap, place: :sculpture(fit) }) = copy @yard.objects.get(id) else return
   @yard.send_back(id, fit.pose, @now)
-  @holdouts = after_rejection(@holdouts, fit.stretch, scrap.kind, @now)
+  if not @picks.any(pick => pick.fit.stretch.overlaps(fit.stretch)) {
+    @holdouts = after_rejection(@holdouts, fit.stretch, scrap.kind, @now)
+  }
+
   @latest = fit.stretch
   @replan()
 }
@@ -345,20 +441,25 @@ fn Works.pick_up(edit self, job: Job) {
   @crane.begin(:carrying(job, afloat), job.fit.pose.place(object.scrap.grip()), @now)
 }
 
-// An empty magnet follows the new plan at once, and a busy one finishes its weld first.
+// An empty magnet goes at once for the oldest pick, or else follows the new plan. A busy one
+// finishes its weld first.
 pub fn Works.replan(edit self) {
   claim identical(@yard, old @yard) and @tolerance == old @tolerance
   claim identical(@holdouts, old @holdouts) and identical(@now, old @now)
-  claim if @crane.duty is :waiting { has_no_match(@yard, @holdouts, @reach, @now, @tolerance) }
+  claim identical(@picks, old @picks)
+  claim if @crane.duty is :waiting {
+    @picks.is_empty() and has_no_match(@yard, @holdouts, @reach, @now, @tolerance)
+  }
 
   // It goes for other chalk only if there's nothing that a stretch is holding out for.
   claim if @crane.duty is :fetching(job)
+      and @picks.is_empty()
       and not @holdouts.any(it => it.stretch == job.fit.stretch) {
     has_nothing_better(@yard, @holdouts, @reach, @now, @tolerance)
   }
 
   @make_plan()
-  match (copy @crane.duty, copy @plan.first()) {
+  match (copy @crane.duty, copy (if @picks.is_empty() { @plan.first() } else { @picks.first() })) {
     (:waiting | :fetching(_), some(job)) => @fetch(job)
     (:fetching(_), none) => @crane.park(@now)
     else => {}
@@ -368,6 +469,7 @@ pub fn Works.replan(edit self) {
 // An object has to be a second short of the far edge, to give the magnet time to get there.
 spec fn is_in_reach(object: Object, reach: Bounds, now: F64) -> Bool {
   object.is_fresh()
+    and not object.is_moored()
     and object.place is :river(drift)
     and reach.left <= drift.x_at(now) <= reach.right - drift.lane.speed
 }
@@ -430,6 +532,7 @@ spec fn is_open(part: Stretch, yard: Yard, holdouts: [Holdout]) -> Bool {
 // The magnet aims for where the object will have floated to.
 fn Works.fetch(edit self, job: Job) {
   proved require @crane.duty is not :carrying(_, _) and job.fit.tolerance == @tolerance
+  proved require if @picks.first() is some(pick) { identical(job, pick) }
 
   Object { scrap, place } = copy @object(job.id)
   :river(drift) = place else panic("a planned object isn't in the river")
@@ -439,7 +542,10 @@ fn Works.fetch(edit self, job: Job) {
 
 fn Works.make_plan(edit self) {
   claim identical(self, Works { ..old self, plan: @plan, unmatched: @unmatched })
-  claim if @plan.is_empty() { has_no_match(@yard, @holdouts, @reach, @now, @tolerance) }
+  claim if @plan.is_empty() and @picks.is_empty() {
+    has_no_match(@yard, @holdouts, @reach, @now, @tolerance)
+  }
+
   claim @starts_with_holdout() or has_nothing_better(@yard, @holdouts, @reach, @now, @tolerance)
 
   @plan_for_holdouts()
@@ -501,7 +607,7 @@ spec fn Works.starts_with_holdout(self) -> Bool {
 fn Works.any_match(self) -> Job? {
   claim if result is some(job) {
     job.fit.tolerance == @tolerance
-  } else {
+  } else if @picks.is_empty() {
     has_no_other_match(@yard, @holdouts, @reach, @now, @tolerance)
   }
 
@@ -532,7 +638,8 @@ fn Works.offers(self) -> List<Offer> {
   var offers = List<Offer>()
   for id, object in @yard.objects {
     :river(drift) = object.place else continue
-    if object.is_fresh() and @reach.left <= drift.x_at(@now) <= @reach.right - drift.lane.speed {
+    if not object.is_fresh() or object.is_moored() { continue }
+    if @reach.left <= drift.x_at(@now) <= @reach.right - drift.lane.speed {
       offers.push(Offer { id, scrap: object.scrap })
     }
   }
@@ -540,16 +647,16 @@ fn Works.offers(self) -> List<Offer> {
   offers
 }
 
-// The gaps, apart from what's holding out. After the latest, short ones come first, since the
-// fewest objects suit them.
+// The gaps, apart from what's holding out or picked. After the latest, short ones come first, since
+// the fewest objects suit them.
 fn Works.gaps_by_urgency(self) -> List<Stretch> {
   claim every part: Stretch {
-    if is_open(part, @yard, @holdouts) {
+    if @picks.is_empty() and is_open(part, @yard, @holdouts) {
       any gap in result { part.is_within(gap) }
     }
   }
 
-  held = @holdouts.map(holdout => holdout.stretch)
+  held = @holdouts.map(holdout => holdout.stretch) + @picks.map(pick => pick.fit.stretch)
   @yard.gaps()
     .flat_map(gap => gap.without(held))
     .sorted_by(gap => (not (@latest?.overlaps(gap) else false), gap.steps()))

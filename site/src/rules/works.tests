@@ -1,8 +1,10 @@
+import ./animals { Animal }
 import ./fit { Fit }
 import ./geometry { Point }
+import ./ghost { Aim, ghost_at, marked_by }
 import ./keepsake { Keepsake, KeptLine }
-import ./samples { level_line, welded_mudguard, welded_row }
-import ./scrap { Kind }
+import ./samples { bolt, can, level_line, three_plugs, welded_mudguard, welded_row }
+import ./scrap { Kind, Scrap }
 
 fn run(edit works: Works, seconds: Int) {
   for _ in 0..seconds * 5 { works.advance(0.2) }
@@ -169,12 +171,12 @@ fn steps_of(gaps: [Stretch]) -> List<(Int, Int)> {
 // welded.
 fn can_follow_plan(works: Works) -> Bool {
   var yard = copy works.yard
-  if works.crane.duty is :carrying(load, _) { yard.weld(load.id) }
+  if works.crane.duty is :carrying(load, _) { yard.weld(load.id, works.now) }
   for job in works.plan {
     kind = works.object(job.id).scrap.kind
     if not works.holdouts.all(holdout => holdout.allows(kind, job.fit.stretch)) { return false }
     if not yard.lift(job.id, job.fit) { return false }
-    yard.weld(job.id)
+    yard.weld(job.id, works.now)
   }
 
   true
@@ -341,4 +343,126 @@ test "the wait ends with its line, even if that's drawn again" {
   works.redraw([])
   works.redraw(lines)
   expect works.holdouts.is_empty() and not lifts(edit works, 1.0).is_empty()
+}
+
+// Floats an object down the fastest lane.
+fn float(edit works: Works, seed: Int, x: F64 = 700.0) -> Int {
+  drift = Drift { lane: river.lanes[2], x, since: works.now }
+  works.yard.launch(Scrap(seed), drift) else panic("it's here already")
+}
+
+// Picks an object for the middle of a step, which is on the newest line unless another is named.
+fn pick_at(edit works: Works, id: Int, step: Size, line: Int? = none) -> Job {
+  aim = Aim { line: line else works.yard.lines.keys()[works.yard.lines.size - 1], step, parts: 500 }
+  fit = ghost_at(works.yard, works.object(id).scrap, aim, works.tolerance) else panic("no ghost")
+  works.pick(id, fit)
+  Job { id, fit }
+}
+
+fn pick_new(edit works: Works, seed: Int, step: Size) -> Job {
+  id = float(edit works, seed)
+  pick_at(edit works, id, step)
+}
+
+fn spans(works: Works) -> List<(Int, Int)> {
+  welded(works).map(((_, fit)) => (Int(fit.stretch.from), Int(fit.stretch.to))).sorted()
+}
+
+fn marked_seeds(works: Works, pick: Job) -> List<Int> {
+  marked_by(works.yard, pick).map(id => works.object(id).scrap.seed)
+}
+
+fn next_load(edit works: Works) -> Job {
+  for _ in 0..1000 {
+    was_carrying = works.crane.duty is :carrying(_, _)
+    works.advance(0.1)
+    if not was_carrying and works.crane.duty is :carrying(job, _) { return job }
+  }
+
+  panic("nothing was lifted")
+}
+
+fn weld_load(edit works: Works) {
+  while works.crane.duty is :carrying(_, _) { works.advance(0.1) }
+}
+
+test "a pick is the first thing lifted, and the crane then fills the rest" {
+  var works = Works(each(0..4))
+  works.redraw([level_line(20)])
+  pick = pick_new(edit works, can, 9)
+  expect works.plan.all(job => job.id != pick.id and not job.fit.stretch.overlaps(pick.fit.stretch))
+  expect next_load(edit works) == pick and finishes(edit works)
+  expect welded(works).has((pick.id, pick.fit)) and spans(works).has((7, 12))
+}
+
+test "a marked piece falls as the pick is welded, and what's uncovered doesn't hold out" {
+  var works = with_sculpture(welded_row(three_plugs), seed: each(0..4))
+  pick = pick_new(edit works, can, 7)
+  expect next_load(edit works) == pick
+  while works.crane.duty is :carrying(_, _) {
+    expect spans(works) == [(0, 7), (7, 13), (13, 20)] and marked_seeds(works, pick) == [26]
+    works.advance(0.1)
+  }
+
+  expect spans(works) == [(0, 7), (7, 12), (13, 20)] and works.holdouts.is_empty()
+  expect finishes(edit works) and spans(works) == [(0, 7), (7, 12), (12, 13), (13, 20)]
+}
+
+test "a pick that lies across two pieces drops both" {
+  var works = with_sculpture(welded_row(three_plugs))
+  pick = pick_new(edit works, bolt, 7)
+  expect marked_seeds(works, pick) == [13, 26] and next_load(edit works) == pick
+  weld_load(edit works)
+  expect spans(works) == [(4, 11), (13, 20)]
+}
+
+test "a load is welded before a pick that marks it, and then falls" {
+  var works = Works(each(0..4))
+  works.redraw([level_line(5)])
+  load = next_load(edit works)
+  pick = pick_new(edit works, can, 2)
+  expect marked_by(works.yard, pick) == [load.id]
+  expect next_load(edit works) == pick and welded(works) == [(load.id, load.fit)]
+  weld_load(edit works)
+  expect welded(works) == [(pick.id, pick.fit)]
+}
+
+test "a pick ends a wait, so it can be of the kind that was just rejected" {
+  var works = with_sculpture(welded_row([nut]))
+  (rejected, fit) = welded(works)[0]
+  works.reject(rejected)
+  works.pick(rejected, Fit { ..fit, tolerance: works.tolerance })
+  expect works.picks.is_empty() and held_steps(works) == [(0, 1)]
+
+  _ = pick_new(edit works, 21, 0)
+  expect works.holdouts.is_empty() and lifts(edit works, 2.0) == [(Kind.nut, 1)]
+}
+
+test "rejecting a marked piece starts no wait, though rejecting its neighbor does" {
+  var works = with_sculpture(welded_row(three_plugs))
+  [_, (middle, _), (last, _)] = welded(works) else panic("there should be three pieces")
+  pick = pick_new(edit works, can, 7)
+  if each(false, true) { _ = next_load(edit works) }
+  works.reject(middle)
+  expect works.holdouts.is_empty() and works.picks == [pick]
+  works.reject(last)
+  expect held_steps(works) == [(13, 20)]
+}
+
+test "picks are welded in order, even one that was about to float away, and the cat is finished" {
+  var works = Works(each(0..3))
+  works.redraw(Animal.cat.lines())
+  lines = works.yard.lines.keys()
+  (first, second) = (float(edit works, nut), float(edit works, can, x: 100.0))
+  last = float(edit works, bolt, x: 1420.0)
+  picks = [
+    pick_at(edit works, first, 0, line: lines[0]),
+    pick_at(edit works, second, 3, line: lines[3]),
+    pick_at(edit works, last, 3, line: lines[4]),
+  ]
+  for pick in picks {
+    expect works.pose_of(works.object(last)).at.x == 1420.0 and next_load(edit works) == pick
+  }
+
+  expect finishes(edit works) and picks.all(pick => welded(works).has((pick.id, pick.fit)))
 }

@@ -22,6 +22,9 @@ pub fn Object.fit(self) -> Fit? {
 // Whether it's in the river, and has never been out of it.
 pub fn Object.is_fresh(self) -> Bool { @place is :river(drift) and drift.fell_from is none }
 
+// Whether it has been picked by hand, and is waiting for the magnet.
+pub fn Object.is_moored(self) -> Bool { @place is :river(drift) and drift.moored_at is not none }
+
 pub fn Object.covers(self, stretch: Stretch) -> Bool {
   @fit() is some(fit) and fit.stretch.overlaps(stretch)
 }
@@ -47,10 +50,12 @@ pub type Yard {
       @lines.get(fit.stretch.line) is some(line) and fit.is_close(object.scrap, line)
     }
   }
-  // No chalk is given to two objects.
+  // No chalk is under two pieces. Only the crane's load can be bound for chalk that's taken.
   claim every i, a in @objects {
     every j, b in @objects {
-      if i != j and a.fit() is some(fit) { not b.covers(fit.stretch) }
+      if i != j and a.place is :sculpture(fit) and b.place is :sculpture(_) {
+        not b.covers(fit.stretch)
+      }
     }
   }
   // The crane holds one object at most.
@@ -91,7 +96,9 @@ pub spec fn only_restocked(before: Yard, after: Yard) -> Bool {
   identical(after.lines, before.lines)
     and identical(after.used, before.used)
     and (every id, object in before.objects { identical(after.objects.get(id), some(object)) })
-    and (every id, object in after.objects { before.objects.has(id) or object.place is :river(_) })
+    and (every id, object in after.objects {
+      before.objects.has(id) or (object.place is :river(_) and not object.is_moored())
+    })
 }
 
 pub spec fn Yard.is_crane_empty(self) -> Bool {
@@ -137,12 +144,44 @@ pub fn Yard.launch(edit self, scrap: Scrap, drift: Drift) -> Int? {
   id
 }
 
-pub fn Yard.can_lift(self, id: Int, fit: Fit) -> Bool {
+// Makes these the only objects that are moored. Any others that were drift on.
+pub fn Yard.moor_only(edit self, ids: [Int], now: F64) {
+  claim every id, object in old @objects {
+    identical(@objects.get(id), some(with_mooring(object, ids.has(id), now)))
+  }
+
+  claim every id, _ in @objects { (old @objects).has(id) }
+  claim identical(@lines, old @lines) and identical(@used, old @used)
+
+  for id, edit object in @objects {
+    if object.place is :river(drift) {
+      object.place = :river(if ids.has(id) { drift.moored(now) } else { drift.cast_off(now) })
+    }
+  }
+}
+
+pub spec fn with_mooring(object: Object, is_moored: Bool, now: F64) -> Object {
+  :river(drift) = object.place else return object
+  Object {
+    ..object,
+    place: :river(if is_moored { drift.moored(now) } else { drift.cast_off(now) }),
+  }
+}
+
+pub fn Yard.is_moored(self, id: Int) -> Bool { @objects.get(id)?.is_moored() else false }
+
+// Whether an object is afloat, has never been used, and is close enough to the fit's stretch.
+pub fn Yard.suits(self, id: Int, fit: Fit) -> Bool {
   object = @objects.get(id) else return false
   line = @lines.get(fit.stretch.line) else return false
-  object.is_fresh()
-    and fit.is_close(object.scrap, line)
-    and not @objects.any((_, other) => other.place is :crane(_) or other.covers(fit.stretch))
+  object.is_fresh() and fit.is_close(object.scrap, line)
+}
+
+// Only a moored object may be lifted for chalk that has pieces on it.
+pub fn Yard.can_lift(self, id: Int, fit: Fit) -> Bool {
+  @suits(id, fit)
+    and not @objects.any((_, other) => other.place is :crane(_))
+    and (@is_moored(id) or not @objects.any((_, other) => other.covers(fit.stretch)))
 }
 
 // Moves an object from the river to the crane, which is to put it where the fit says.
@@ -169,18 +208,38 @@ pub fn Yard.lift(edit self, id: Int, fit: Fit) -> Bool {
   true
 }
 
-// Moves an object from the crane to the sculpture.
-pub fn Yard.weld(edit self, id: Int) {
+// Moves an object from the crane to the sculpture. The pieces in its way fall in the river, and
+// nothing else moves.
+pub fn Yard.weld(edit self, id: Int, now: F64) {
   claim if (old @objects).get(id)?.place is some(:crane(fit)) {
-    only_moved(old self, self, id, :sculpture(fit))
+    every other, object in old @objects {
+      identical(@objects.get(other), some(after_weld(object, fit, now)))
+    }
   } else {
     identical(self, old self)
   }
 
-  claim identical(@used, old @used)
+  claim every other, _ in @objects { (old @objects).has(other) }
+  claim identical(@lines, old @lines) and identical(@used, old @used)
 
-  if edit @objects.get(id) is some(object) and object.place is :crane(fit) {
-    object.place = :sculpture(fit)
+  some(:crane(fit)) = copy @objects.get(id)?.place else return
+  for other, edit object in @objects {
+    if other == id {
+      object.place = :sculpture(fit)
+    } else if object.place is :sculpture(piece) and piece.stretch.overlaps(fit.stretch) {
+      object.place = :river(Drift.falling(piece.pose, now))
+    }
+  }
+}
+
+spec fn after_weld(object: Object, load: Fit, now: F64) -> Object {
+  match object.place {
+    :crane(_) => Object { ..object, place: :sculpture(load) }
+    :sculpture(fit) if object.covers(load.stretch) => Object {
+      ..object,
+      place: :river(Drift.falling(fit.pose, now)),
+    }
+    else => object
   }
 }
 

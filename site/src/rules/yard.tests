@@ -18,11 +18,11 @@ test "an object goes from the river to the crane to the sculpture, and back just
   var yard = Yard()
   (line, id) = (yard.draw(level_line(12)), launch_bar(edit yard, 4))
   fit = fit_at(line, 3, 7)
-  yard.weld(id)
+  yard.weld(id, 0.0)
   expect spans(yard) == [(0, 12)]
 
   expect yard.lift(id, fit)
-  yard.weld(id)
+  yard.weld(id, 0.0)
   yard.wash_away(id)
   expect yard.objects.get(id)?.place == Place.sculpture(fit)
   expect spans(yard) == [(0, 3), (7, 12)]
@@ -39,7 +39,7 @@ test "nothing is lifted while the crane is full, or for chalk that's taken or do
   (first, second) = (launch_bar(edit yard, 4, seed: 1), launch_bar(edit yard, 4, seed: 2))
   expect yard.lift(first, fit_at(line, 0, 4))
   expect not yard.lift(second, fit_at(line, 4, 8))
-  yard.weld(first)
+  yard.weld(first, 0.0)
   expect not yard.lift(second, fit_at(line, 3, 7))
   expect not yard.lift(second, fit_at(line, 4, 9))
   expect not yard.lift(second, Fit { ..fit_at(line, 4, 8), pose: fit_at(line, 5, 9).pose })
@@ -52,7 +52,7 @@ test "rubbing out a line drops its pieces, and no others" {
   for line in lines {
     id = launch_bar(edit yard, 12, seed: line)
     expect yard.lift(id, fit_at(line, 0, 12))
-    yard.weld(id)
+    yard.weld(id, 0.0)
   }
 
   yard.rub_out(lines[0], 1.0)
@@ -70,4 +70,26 @@ test "an object can't come back under a new id, even after it has floated away" 
   yard.send_back(id, fit.pose, 1.0)
   yard.wash_away(id)
   expect yard.objects.is_empty() and yard.launch(bar(4), afloat) is none
+}
+
+test "a moored object can be lifted for chalk that's taken, whose pieces fall as it's welded" {
+  var yard = Yard()
+  line = yard.draw(level_line(12))
+  for from in [0, 4, 8] {
+    piece = launch_bar(edit yard, 4, seed: from)
+    expect yard.lift(piece, fit_at(line, from, from + 4))
+    yard.weld(piece, 0.0)
+  }
+
+  (id, fit) = (launch_bar(edit yard, 5, seed: 1), fit_at(line, 3, 8))
+  yard.moor_only([id], 0.0)
+  yard.moor_only([], 0.0)
+  expect not yard.lift(id, fit)
+
+  yard.moor_only([id], 0.0)
+  expect yard.lift(id, fit) and spans(yard).is_empty()
+  yard.weld(id, 1.0)
+  expect yard.objects.values().map(object => object.place is :river(_))
+    == [true, true, false, false]
+  expect spans(yard) == [(0, 3)] and not yard.objects.any((_, object) => object.is_fresh())
 }
