@@ -8,7 +8,7 @@ import ./layout
 import ./planner { Job, Offer, fits_nowhere, is_no_better, names_each_once }
 import ./river { Drift }
 import ./tip { Tip }
-import ./yard { Object, Place, Yard, only_moved, only_restocked, same_other_lines }
+import ./yard { Object, Place, Yard, only_moved, only_restocked, same_other_lines, with_mooring }
 
 // The river keeps changing, so the plan only looks this far ahead, and is remade after each weld.
 const jobs_ahead = 5
@@ -80,7 +80,7 @@ spec fn is_ready(pick: Job, yard: Yard, tolerance: Tolerance) -> Bool {
 }
 
 pub fn Works.new(seed: Int, take yard: Yard = Yard()) -> Works {
-  proved require yard.is_crane_empty()
+  proved require yard.is_crane_empty() and yard.has_no_moorings()
 
   claim has_same_wall(yard, result.yard) and result.holdouts.is_empty()
   claim every used in yard.used { result.yard.used.has(used) }
@@ -91,20 +91,22 @@ pub fn Works.new(seed: Int, take yard: Yard = Yard()) -> Works {
 }
 
 // Goes on with another sculpture. The river and the magnet stay where they are, and the settings
-// are kept, but the crane's load and its plan are gone, and nothing holds out.
+// are kept, but the crane's load, its plan and the picks are gone, and nothing holds out.
 pub fn Works.replace_yard(edit self, take yard: Yard) {
-  proved require yard.is_crane_empty()
+  proved require yard.is_crane_empty() and yard.has_no_moorings()
 
   claim @tolerance == old @tolerance and has_same_wall(yard, @yard)
   claim every used in yard.used { @yard.used.has(used) }
-  claim @yard.is_crane_empty() and @holdouts.is_empty()
+  claim @yard.is_crane_empty() and @holdouts.is_empty() and @picks.is_empty()
 
   spec given = yard
   var crane = copy @crane
   for _, object in @yard.objects {
     invariant only_restocked(given, yard)
 
-    if object.is_fresh() and object.place is :river(drift) { _ = yard.launch(object.scrap, drift) }
+    if object.is_fresh() and object.place is :river(drift) {
+      _ = yard.launch(object.scrap, drift.cast_off(@now))
+    }
   }
 
   crane.park(@now)
@@ -237,14 +239,35 @@ spec fn may_become(before: Object, after: Object?) -> Bool {
   }
 }
 
+// A pick that's still moored is cancelled if it isn't close enough at the new setting.
 pub fn Works.set_tolerance(edit self, tolerance: Tolerance) {
-  claim @tolerance == tolerance and identical(@yard, old @yard)
+  claim @tolerance == tolerance and only_moored(old @yard, @yard, @picks, @now)
   claim identical(@holdouts, old @holdouts) and identical(@now, old @now)
+  claim identical(@picks, (old @picks).filter_map(pick => at_setting(pick, old @yard, tolerance)))
 
   // What was planned at the old setting has to go first.
   @drop_plan()
   @tolerance = tolerance
+  @picks = @picks.filter_map(pick => at_setting(pick, @yard, tolerance))
+  @yard.moor_only(@picks.map(pick => pick.id), @now)
   @replan()
+}
+
+fn at_setting(pick: Job, yard: Yard, tolerance: Tolerance) -> Job? {
+  if not yard.is_moored(pick.id) { return pick }
+  fit = Fit { ..pick.fit, tolerance }
+  if yard.suits(pick.id, fit) { Job { id: pick.id, fit } } else { none }
+}
+
+// Nothing has changed, except that just the picks are moored. The wall is as it was.
+spec fn only_moored(before: Yard, after: Yard, picks: [Job], now: F64) -> Bool {
+  identical(after.lines, before.lines)
+    and identical(after.used, before.used)
+    and (every id, _ in after.objects { before.objects.has(id) })
+    and every id, object in before.objects {
+      is_picked = any pick in picks { pick.id == id }
+      identical(after.objects.get(id), some(with_mooring(object, is_picked, now)))
+    }
 }
 
 fn Works.drop_plan(edit self) {
@@ -252,12 +275,51 @@ fn Works.drop_plan(edit self) {
   if @crane.duty is :fetching(_) { @crane.park(@now) }
 }
 
-// Moors an object, for the crane to weld where the fit says. This ends any wait that it overlaps.
+// Moors an object, for the crane to weld where the fit says. This ends any wait that it overlaps,
+// and cancels any moored pick that it overlaps or that has the same object.
 pub fn Works.pick(edit self, id: Int, fit: Fit) {
+  claim @tolerance == old @tolerance and identical(@now, old @now)
+  claim if fit.tolerance == @tolerance and (old @yard).suits(id, fit) {
+    staying = (old @picks).filter(
+      pick => not (old @yard).is_moored(pick.id)
+        or (pick.id != id and not pick.fit.stretch.overlaps(fit.stretch))
+    )
+    identical(@picks, staying + [Job { id, fit }])
+      and identical(
+        @holdouts,
+        (old @holdouts).filter(holdout => not holdout.stretch.overlaps(fit.stretch)),
+      )
+      and only_moored(old @yard, @yard, @picks, @now)
+  } else {
+    identical(self, old self)
+  }
+
   if fit.tolerance != @tolerance or not @yard.suits(id, fit) { return }
   @drop_plan()
   @holdouts.retain(holdout => not holdout.stretch.overlaps(fit.stretch))
+  @picks = @picks.filter(
+    pick => not @yard.is_moored(pick.id)
+      or (pick.id != id and not pick.fit.stretch.overlaps(fit.stretch))
+  )
   @picks.push(Job { id, fit })
+  @yard.moor_only(@picks.map(pick => pick.id), @now)
+  @replan()
+}
+
+// Lets a moored object drift on. It's too late for that once it has been lifted.
+pub fn Works.cancel_pick(edit self, id: Int) {
+  claim @tolerance == old @tolerance and identical(@now, old @now)
+  claim identical(@holdouts, old @holdouts)
+  claim if (old @yard).is_moored(id) {
+    identical(@picks, (old @picks).filter(pick => pick.id != id))
+      and only_moored(old @yard, @yard, @picks, @now)
+  } else {
+    identical(self, old self)
+  }
+
+  if not @yard.is_moored(id) { return }
+  @drop_plan()
+  @picks.retain(pick => pick.id != id)
   @yard.moor_only(@picks.map(pick => pick.id), @now)
   @replan()
 }
@@ -285,10 +347,20 @@ pub fn Works.redraw(edit self, lines: [Line]) {
     if lines.has(line) { identical(@yard.lines.get(id), some(line)) }
   }
 
+  // The picks for the other lines are cancelled, and the rest keep their turn.
+  claim identical(
+    @picks,
+    (old @picks).filter(
+      pick => (old @yard).lines.get(pick.fit.stretch.line) is some(line) and lines.has(line)
+    ),
+  )
+
   // The pieces of the other lines fall, and no other object moves or appears.
   claim only_dropped(
     old @yard,
     @yard,
+    old @picks,
+    @now,
     id => (old @yard).lines.get(id) is some(line) and not lines.has(line),
   )
 
@@ -303,7 +375,8 @@ pub fn Works.redraw(edit self, lines: [Line]) {
 
   before = copy @yard.lines
   for id, line in before {
-    invariant only_dropped(old @yard, @yard, other => not @yard.lines.has(other))
+    invariant only_dropped(old @yard, @yard, old @picks, @now, other => not @yard.lines.has(other))
+    invariant identical(@picks, (old @picks).filter(pick => @yard.lines.has(pick.fit.stretch.line)))
     invariant every other: Int {
       stays = before.get(other) is some(drawn) and (_rest.has(other) or lines.has(drawn))
       identical(@yard.lines.get(other), if stays { before.get(other) } else { none })
@@ -333,12 +406,21 @@ pub fn Works.redraw(edit self, lines: [Line]) {
 // A float that isn't a number doesn't equal itself.
 spec fn is_same(a: Line, b: Line) -> Bool { a == b or identical(a, b) }
 
-// Whatever was for a line that's gone has fallen in the river, and the rest is as it was.
-spec fn only_dropped(before: Yard, after: Yard, is_gone: fn(Int) -> Bool) -> Bool {
+// Whatever was for a line that's gone has fallen in the river or been cast off, and the rest is as
+// it was.
+spec fn only_dropped(
+  before: Yard,
+  after: Yard,
+  picks: [Job],
+  time: F64,
+  is_gone: fn(Int) -> Bool,
+) -> Bool {
   (every id, _ in after.objects { before.objects.has(id) }) and every id, object in before.objects {
     after.objects.get(id) is some(now)
       and if object.fit() is some(fit) and is_gone(fit.stretch.line) {
         identical(now.scrap, object.scrap) and now.place is :river(_) and not now.is_fresh()
+      } else if any pick in picks { pick.id == id and is_gone(pick.fit.stretch.line) } {
+        identical(now, with_mooring(object, false, time))
       } else {
         identical(now, object)
       }
@@ -388,16 +470,20 @@ pub fn Works.pose_of(self, object: Object) -> Pose {
 fn Works.rub_out(edit self, line: Int) {
   claim @tolerance == old @tolerance and identical(@yard.used, old @yard.used)
   claim not @yard.lines.has(line) and same_other_lines(old @yard, @yard, line)
-  claim only_dropped(old @yard, @yard, other => other == line)
+  claim only_dropped(old @yard, @yard, old @picks, @now, other => other == line)
+  claim identical(@picks, (old @picks).filter(pick => pick.fit.stretch.line != line))
   claim identical(@now, old @now)
   claim identical(@holdouts, (old @holdouts).filter(holdout => holdout.stretch.line != line))
 
+  if @crane.duty is :fetching(job) and job.fit.stretch.line == line { @drop_plan() }
   if copy @crane.duty is :carrying(job, _) and job.fit.stretch.line == line {
     @yard.send_back(job.id, @pose_of(@object(job.id)), @now)
     @crane.park(@now)
   }
 
   @holdouts.retain(holdout => holdout.stretch.line != line)
+  @picks.retain(pick => pick.fit.stretch.line != line)
+  @yard.moor_only(@picks.map(pick => pick.id), @now)
   @yard.rub_out(line, @now)
 }
 

@@ -105,6 +105,10 @@ pub spec fn Yard.is_crane_empty(self) -> Bool {
   every _, object in @objects { object.place is not :crane(_) }
 }
 
+pub spec fn Yard.has_no_moorings(self) -> Bool {
+  every _, object in @objects { not object.is_moored() }
+}
+
 // Whether the object with this seed is here, or has been used.
 pub fn Yard.knows(self, seed: Int) -> Bool {
   @used.has(seed) or @objects.any((_, object) => object.scrap.seed == seed)
