@@ -7,6 +7,7 @@
   --font-heading: Rockwell, "Roboto Slab", "DejaVu Serif", Georgia, serif;
   --crane: #e9b42c;
   --chalk: #f1efe6;
+  --picked: #b6f06a;
 }
 
 /* The page is as wide as it can be while the whole scene still fits in the window. */
@@ -47,6 +48,7 @@ h1 em { color: var(--crane); font-style: normal }
 }
 
 .stage.aiming { cursor: pointer }
+.stage.choosing { cursor: grabbing }
 .stage:not(:focus-visible) { outline: none }
 
 .cursor { stroke: var(--crane); stroke-width: 3; stroke-linecap: round }

@@ -1,7 +1,10 @@
-// Turns what the pointer and the keys do on the wall into lines and rejections.
+// Turns what the pointer and the keys do on the wall into lines, rejections and picks.
 import ./rules/chalk { Line }
 import ./rules/geometry { Point }
+import ./rules/ghost { Aim, aim_at, ghost_at, object_at }
 import ./rules/layout
+import ./rules/planner { Job }
+import ./rules/scrap { Kind, Scrap }
 import ./rules/sculpture
 import ./studio
 
@@ -13,14 +16,21 @@ table Device | radius: F64 | wobble: F64 {
 
 pub type Tool = chalk | sponge
 
-// Only the first pointer to come down draws, so that a resting palm doesn't join in.
-data Gesture { pointer: Int, trail: List<Point> }
+// Only the first pointer to come down draws, so that a resting palm doesn't join in. A gesture that
+// has an object from the river only chooses a place for that.
+data Gesture { pointer: Int, trail: List<Point>, object: Int? }
 
 pub var tool = Tool.chalk
 var device = Device.mouse
 var gesture: Gesture? = none
 var hover: Point? = none
 var recent_tap: Point? = none
+
+// An object that's tapped stays chosen until the next tap.
+var tapped_object: Int? = none
+
+// What was just tapped onto a place where it doesn't fit.
+pub var misfit: Kind? = none
 
 // The arrow keys move a cursor in place of the pointer. Its line runs straight between corners.
 pub var cursor: Point? = none
@@ -29,24 +39,64 @@ var corners: List<Point> = []
 live keyed_trail: List<Point> = if @cursor is some(at) { @corners + [at] } else { [] }
 live aim: Point? = if @keyed_trail is [at, ..] and is_tap(@keyed_trail) { at } else { @hover }
 
+// The object that's being chosen, where it's being offered, and how it would be welded there.
+pub live chosen: Int? = if @gesture?.object is some(id) { id } else { @tapped_object }
+
+pub live chosen_scrap: Scrap? = if @chosen is some(id) {
+  studio.works.yard.objects.get(id)?.scrap
+} else {
+  none
+}
+
+pub live offered_at: Point? = if @gesture is some(gesture) { landing(gesture.trail) } else { @aim }
+
+pub live place: Aim? = if @chosen is not none and @offered_at is some(at) {
+  place_at(at)
+} else {
+  none
+}
+
+pub live ghost: Job? = if @chosen is some(id) and @place is some(place) {
+  ghost_of(id, place)
+} else {
+  none
+}
+
+// The tool does nothing while an object is being chosen.
+live tool_in_use: Tool? = if @chosen is none { @tool } else { none }
+
 // The line that's being drawn.
-pub live trail: List<Point> = if @tool == :chalk {
+pub live trail: List<Point> = if @tool_in_use == Tool.chalk {
   on_wall(@gesture?.trail else @keyed_trail)
 } else {
   []
 }
 
 // The piece that a click would reject, and the line that it would rub out.
-pub live aimed_piece: Int? = if @tool == :chalk and @aim is some(at) {
+pub live aimed_piece: Int? = if @tool_in_use == Tool.chalk and @aim is some(at) {
   sculpture.piece_at(studio.pieces, at, @device.radius)
 } else {
   none
 }
 
-pub live aimed_line: Line? = if @tool == :sponge and @aim is some(at) {
+pub live aimed_line: Line? = if @tool_in_use == Tool.sponge and @aim is some(at) {
   sculpture.line_at(studio.works.yard, at, @device.radius)
 } else {
   none
+}
+
+// The object that a click would choose, or cast off.
+pub live aimed_object: Int? = if @aim is some(at) { afloat_at(at) } else { none }
+
+fn afloat_at(at: Point) -> Int? {
+  object_at(studio.works.yard, studio.works.now, at, @device.radius)
+}
+
+fn place_at(at: Point) -> Aim? { aim_at(studio.works.yard, at, @device.radius) }
+
+fn ghost_of(id: Int, place: Aim) -> Job? {
+  object = try studio.works.yard.objects.get(id)
+  Job { id, fit: try ghost_at(studio.works.yard, object.scrap, place, studio.works.tolerance) }
 }
 
 pub fn pick_up(tool: Tool) {
@@ -73,10 +123,17 @@ fn is_tap(path: [Point]) -> Bool {
   path.all(point => point.distance_to(path[0]) <= @device.wobble)
 }
 
+fn landing(path: [Point]) -> Point {
+  if is_tap(path) { path[0] } else { path[path.size - 1] }
+}
+
 pub fn press(event: PointerEvent) {
-  if event.button != 0 or @gesture is not none or position(event).y > layout.waterline { return }
+  if event.button != 0 or @gesture is not none { return }
   @device = if event.touch { :finger } else { :mouse }
-  @gesture = Gesture { pointer: event.id, trail: [position(event)] }
+  at = position(event)
+  object: Int? = if afloat_at(at) is some(id) { id } else { @tapped_object }
+  if object is none and at.y > layout.waterline { return }
+  @gesture = Gesture { pointer: event.id, trail: [at], object }
   (@cursor, @corners) = (none, [])
 }
 
@@ -95,7 +152,11 @@ pub fn release(event: PointerEvent) {
   finished = copy @gesture else return
   if finished.pointer != event.id { return }
   @gesture = none
-  use_tool(finished.trail)
+  if finished.object is some(id) and not is_tap(finished.trail) {
+    let_go(id, landing(finished.trail))
+  } else {
+    use_tool(finished.trail)
+  }
 }
 
 pub fn press_key(event: KeyEvent) {
@@ -158,7 +219,15 @@ action remember_tap(at: Point) {
 fn tap(at: Point) {
   if @recent_tap is some(recent) and recent.distance_to(at) <= @device.wobble { return }
   remember_tap(at)
-  if @tool == :sponge {
+  @misfit = none
+  if afloat_at(at) is some(id) {
+    tap_object(id)
+  } else if copy @tapped_object is some(id) {
+    kind = @chosen_scrap?.kind
+    is_misfit = place_at(at) is some(place) and ghost_of(id, place) is none
+    let_go(id, at)
+    if is_misfit { remember_misfit(kind) }
+  } else if @tool == :sponge {
     wipe([at])
   } else if sculpture.piece_at(studio.pieces, at, @device.radius) is some(id) {
     studio.reject(id)
@@ -167,9 +236,33 @@ fn tap(at: Point) {
   }
 }
 
+fn tap_object(id: Int) {
+  @tapped_object = if @tapped_object == id or studio.works.yard.is_moored(id) { none } else { id }
+  studio.cancel_pick(id)
+}
+
+fn let_go(id: Int, at: Point) {
+  (@tapped_object, @misfit) = (none, none)
+  if place_at(at) is some(place) and ghost_of(id, place) is some(job) { studio.pick(job) }
+}
+
+// A finger can't hover, so it would otherwise get no word of why its tap did nothing.
+action remember_misfit(kind: Kind?) {
+  restart if running
+
+  @misfit = kind
+  await sleep(3s)
+  @misfit = none
+}
+
+// Stops choosing, but leaves alone a line that's being drawn.
+pub fn put_down() {
+  if @chosen is not none { (@gesture, @tapped_object) = (none, none) }
+}
+
 pub fn leave() { @hover = none }
 
-pub fn cancel() { (@gesture, @corners) = (none, []) }
+pub fn cancel() { (@gesture, @corners, @tapped_object) = (none, [], none) }
 
 // A button that's let go in another window may never be reported.
 task cancel_on_blur {

@@ -3,11 +3,13 @@ import storage
 import extra/undo
 import widgets/dialog
 import widgets/toasts
+import ./hand
 import ./rules/animals { Animal }
 import ./rules/chalk { Line }
 import ./rules/fit { Tolerance }
 import ./rules/keepsake { Keepsake }
 import ./rules/layout
+import ./rules/planner { Job }
 import ./rules/sculpture
 import ./rules/works { Works }
 import ./windows
@@ -62,7 +64,7 @@ fn opening_works(seed: Int, saved: Keepsake?, tolerance: Tolerance) -> Works {
 }
 
 task run_the_works {
-  run while windows.has_crane and not @is_paused
+  run while windows.has_crane and not @is_paused and hand.chosen is none
 
   var last_frame = await Window.next_frame()
   loop {
@@ -106,6 +108,12 @@ fn save() {
   if @is_opening_fish { @fish.set(keepsake) } else { @kept.set(keepsake) }
 }
 
+// Every object gets a new id, so whatever was being chosen is put down.
+fn take_in(keepsake: Keepsake) {
+  hand.put_down()
+  @works.replace_yard(keepsake.rebuild())
+}
+
 // Without this, a tab that was left open would save its old sculpture over a newer one.
 fn follow_other_tab() {
   // Another crane can weld its load in the moment before it hears that it has been relieved. That's
@@ -116,7 +124,7 @@ fn follow_other_tab() {
   }
 
   before = drawing()
-  @works.replace_yard(@kept.value.rebuild())
+  take_in(@kept.value)
   @title = @kept.value.title
   @is_own_work = true
 
@@ -126,7 +134,7 @@ fn follow_other_tab() {
 
 fn follow_other_fish() {
   if windows.has_crane or not @is_opening_fish { return }
-  if @fish.found is some(saved) { @works.replace_yard(saved.rebuild()) }
+  if @fish.found is some(saved) { take_in(saved) }
 }
 
 fn follow_other_setting() { @works.set_tolerance(@setting.value) }
@@ -140,9 +148,10 @@ pub fn receive_crane() {
   @works.replan()
 }
 
-// Only what's welded stays, so the load goes. So does the pause, since pieces may now arrive.
+// Only what's welded stays, so the load and the picks go. So does the pause, since pieces may now
+// arrive.
 pub fn give_up_crane() {
-  @works.replace_yard(Keepsake(@works.yard).rebuild())
+  take_in(Keepsake(@works.yard))
   @is_paused = false
 }
 
@@ -182,6 +191,13 @@ pub fn reject(id: Int) {
   @works.reject(id)
   @is_own_work = true
 }
+
+pub fn pick(ghost: Job) {
+  @works.pick(ghost.id, ghost.fit)
+  @is_own_work = true
+}
+
+pub fn cancel_pick(id: Int) { @works.cancel_pick(id) }
 
 type Direction = back | forward
 

@@ -1,4 +1,5 @@
 import ./animals { Animal }
+import ./geometry { Pose }
 import ./keepsake { Keepsake }
 import ./river { Drift }
 import ./sculpture
@@ -79,4 +80,22 @@ test "a step lights up just when pointing at it would show a ghost" (
       expect lights == Int(ghost is not none)
     }
   }
+}
+
+test "the pointer takes what's moored, then what's afloat, and never what has fallen" {
+  var yard = Yard()
+  lane = river.lanes[1]
+  (afloat, fallen) =
+    (Drift { lane, x: 700.0, since: 0.0 }, Drift.falling(Pose { at: Point(600.0, 200.0) }, -0.8))
+  [some(under), some(over), some(_)] = [
+    yard.launch(Scrap(can), afloat),
+    yard.launch(Scrap(bolt), Drift { ..afloat, x: 740.0 }),
+    yard.launch(Scrap(9), fallen),
+  ] else panic("one was refused")
+  expect object_at(yard, 0.0, Point(705.0, 646.0), 16.0) == under
+  yard.moor_only([over], 0.0)
+  expect object_at(yard, 0.0, Point(705.0, 646.0), 16.0) == over
+  expect object_at(yard, 0.0, Point(690.0, 646.0), 16.0) == under
+  expect object_at(yard, 0.0, Point(600.0, 670.0), 16.0) is none
+  expect object_at(yard, 0.0, Point(700.0, 700.0), 16.0) is none
 }

@@ -4,6 +4,7 @@ import ../studio
 import ../windows
 import ./gantry { Gantry }
 import ./help { WallNotes }
+import ./picks { Lights, Picks }
 import ./plan { Plan }
 import ./scenery { Scenery }
 import ./svg
@@ -18,6 +19,7 @@ pub view Stage() {
       <Heat/>
       <River/>
       if windows.has_crane { <Plan/> }
+      <Picks/>
       <Gantry/>
       if hand.cursor is some(at) {
         <path class="cursor" d="M-15 0h10m10 0h10M0-15v10m0 10v10" transform={svg.moved_to(at)}/>
@@ -32,7 +34,10 @@ pub view Stage() {
 view Backdrop() {
   <svg
     class="stage"
-    class.aiming={hand.aimed_piece is not none or hand.aimed_line is not none}
+    class.aiming={
+      hand.aimed_piece is not none or hand.aimed_line is not none or hand.aimed_object is not none
+    }
+    class.choosing={hand.chosen is not none}
     viewBox={svg.view_box(studio.frame)}
     role="group"
     aria-label="A wall to draw on, above a river of scrap"
@@ -48,6 +53,7 @@ view Backdrop() {
   >
     <Scenery/>
     <WallNotes/>
+    <Lights/>
     <Chalk/>
     <Sculpture/>
   </svg>

@@ -10,6 +10,13 @@ fn noun(id: Int) -> Text {
 
 fn activity() -> Text {
   if not windows.has_crane { return "The crane is working in another window." }
+  if hand.chosen is some(id) { return choosing(noun(id)) }
+  if hand.misfit is some(kind) { return misfit(kind.noun) }
+  if hand.aimed_object is some(id) {
+    if studio.works.yard.is_moored(id) { return "Click to let this {noun(id)} drift on." }
+    return "Drag this {noun(id)} to a line, or click it."
+  }
+
   if hand.tool == :sponge { return "Click a line to rub it out, metal and all." }
   if hand.aimed_piece is some(id) { return "Click to send this {noun(id)} back." }
   if studio.is_paused { return "The river and the crane are paused." }
@@ -19,6 +26,13 @@ fn activity() -> Text {
     :waiting => standing()
   }
 }
+
+fn choosing(name: Str) -> Text {
+  if hand.ghost is not none { return "This {name} would go here." }
+  if hand.place is not none { misfit(name) } else { "Choose a line for this {name}." }
+}
+
+fn misfit(name: Str) -> Text { "This {name} doesn't fit here." }
 
 fn standing() -> Text {
   if studio.works.yard.lines.is_empty() { return "The wall is bare. Draw an animal on it." }

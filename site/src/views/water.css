@@ -1,5 +1,8 @@
 .ripples { fill: none; stroke: #9fe0dc30; stroke-width: 2; stroke-linecap: round }
 
+.glow { fill: none; stroke: var(--picked); stroke-opacity: 0.25; stroke-width: 36; stroke-linecap: round; stroke-linejoin: round }
+.chosen .glow, .moored .glow { stroke-opacity: 0.6 }
+
 .spent { opacity: 0.45; animation: sink 2s }
 
 .splash {

@@ -1,4 +1,5 @@
 // The river, and all that floats in it.
+import ../hand
 import ../rules/geometry { Point }
 import ../rules/layout
 import ../rules/river { Drift }
@@ -13,7 +14,17 @@ pub view River() {
   <g class="river" aria-hidden="true">
     for i, lane in river.lanes key i { <Ripples lane={lane}/> }
     for id, object in studio.works.yard.objects key id {
-      if object.place is :river(drift) { <Floater id={id} scrap={object.scrap} drift={drift}/> }
+      if object.place is :river(drift) and not object.is_moored() {
+        <Floater id={id} scrap={object.scrap} drift={drift}/>
+      }
+    }
+
+    // The rest float by underneath what's moored.
+    for pick in studio.works.picks {
+      object = studio.works.yard.objects.get(pick.id) else continue
+      if object.place is :river(drift) {
+        <Floater id={pick.id} scrap={object.scrap} drift={drift}/>
+      }
     }
   </g>
 }
@@ -32,6 +43,7 @@ view Ripples(lane: river.Lane) {
 
 view Floater(id: Int, scrap: Scrap, drift: Drift) {
   is_spent = drift.fell_from is not none
+  is_moored = drift.moored_at is not none
 
   if is_spent and drift.seconds_afloat(studio.works.now) >= 0.0 {
     <ellipse class="splash" cx={drift.x} cy={drift.lane.y} rx="70" ry="18"/>
@@ -39,10 +51,15 @@ view Floater(id: Int, scrap: Scrap, drift: Drift) {
   <g
     class="object"
     class.spent={is_spent}
+    class.moored={is_moored}
+    class.chosen={hand.chosen == id}
     data-id={id}
     data-seed={scrap.seed}
     transform={svg.transform(drift.pose(scrap.seed, studio.works.now))}
   >
+    if is_moored or hand.chosen == id or hand.aimed_object == id {
+      <path class="glow" d={svg.path(scrap.spine)}/>
+    }
     <Junk scrap={scrap}/>
   </g>
 }

@@ -1,0 +1,63 @@
+// Shows what's being chosen from the river, and what has been picked.
+import ../hand
+import ../rules/geometry { Point }
+import ../rules/ghost { marked_by, places_for }
+import ../rules/planner { Job }
+import ../rules/sculpture
+import ../rules/yard { Object }
+import ../studio
+import ./junk { Junk }
+import ./svg
+
+// The parts of the drawing where the chosen object would fit.
+pub view Lights() {
+  live places = if hand.chosen_scrap is some(scrap) {
+    places_for(studio.works.yard, scrap, studio.works.tolerance)
+  } else {
+    []
+  }
+
+  <g class="lights" aria-hidden="true">
+    for stretch in @places key stretch {
+      <path d={svg.path(sculpture.points_of(studio.works.yard, stretch))}/>
+    }
+  </g>
+}
+
+pub view Picks() {
+  <g class="picks">
+    for pick in studio.works.picks { <Ghost class="pick" job={pick}/> }
+  </g>
+  if hand.ghost is some(job) {
+    <Ghost class="trial" job={job}/>
+  } else if hand.chosen is some(id) and hand.offered_at is some(at) {
+    object = studio.works.yard.objects.get(id) else return
+    <path class="rope" d={svg.path([grip_of(object), at])}/>
+  }
+}
+
+fn grip_of(object: Object) -> Point { studio.works.pose_of(object).place(object.scrap.grip()) }
+
+// An object as it would be welded, with a rope to where it is now, and marks on what would fall.
+view Ghost(job: Job, ...g) {
+  live marked = marked_by(studio.works.yard, job)
+
+  object = studio.works.yard.objects.get(job.id) else return
+
+  <g data-id={job.id} ...>
+    for id in @marked {
+      piece = studio.works.yard.objects.get(id) else continue
+      <path
+        class="mark"
+        data-id={id}
+        d={svg.path(piece.scrap.spine)}
+        transform={svg.transform(studio.works.pose_of(piece))}
+      />
+    }
+    <path class="rope" d={svg.path([grip_of(object), job.fit.pose.place(object.scrap.grip())])}/>
+    <g class="ghost" transform={svg.transform(job.fit.pose)}>
+      <path class="aura" d={svg.path(object.scrap.spine)}/>
+      <Junk scrap={object.scrap}/>
+    </g>
+  </g>
+}

@@ -1,0 +1,256 @@
+import json
+import test_tabs { BrowserTab, becomes_true, css, open_blank_tab, open_tab, wait }
+import ../driver {
+  Seen, chalk_ends, draw, is_at, open_page, places_of, pose_of, see, stage, welded,
+}
+import ../rules/geometry { Pose }
+import ../rules/keepsake { Keepsake, KeptLine }
+import ../rules/samples { three_plugs, welded_mudguard, welded_row }
+import ../rules/scrap { Kind, Scrap }
+
+with test_tabs
+
+// The objects in the river that are wanted, and are well inside the picture.
+fn afloat(tab: BrowserTab, is_wanted: fn(Scrap) -> Bool) -> List<Seen> {
+  view = driver.numbers_in(tab.attribute(stage, "viewBox") else panic("the stage has no view"))
+  var found = List<Seen>()
+  for i in 1..=tab.count(css(".river > g")) {
+    selector = ".river > g:nth-of-type({i})"
+    seed = tab.attribute(css(selector), "data-seed")?.to_int() else panic("an object has no seed")
+    if is_wanted(Scrap(seed)) { found.push(see(tab, selector)) }
+  }
+
+  found.filter(it => view[0] + 30.0 < it.pose.at.x < view[0] + view[2] - 30.0)
+}
+
+// Pauses once such an object floats by, with some seconds to spare, and then puts these lines on
+// the wall.
+fn pause_for(tab: BrowserTab, lines: List<KeptLine>, is_wanted: fn(Scrap) -> Bool) -> Seen {
+  for _ in 0..40 {
+    if afloat(tab, is_wanted).first_where(it => it.pose.at.x < 1000.0) is some(found) {
+      tab.click("Pause")
+      tab.store(:local, "sculpture", json.encode(Keepsake { lines }))
+      wait(200ms)
+      return see(tab, ".river .object[data-seed='{found.scrap.seed}']")
+    }
+
+    wait(25s)
+  }
+
+  panic("none floated by")
+}
+
+fn is_can_of_five(scrap: Scrap) -> Bool { scrap.kind == :can and scrap.steps() == 5 }
+
+// The pieces are on 0 to 7, 7 to 13 and 13 to 20, of a line that runs right from (100, 200).
+fn open_with_row_and_can() -> (BrowserTab, Seen) {
+  tab = open_page()
+  (tab, pause_for(tab, [welded_row(three_plugs)], is_can_of_five))
+}
+
+fn point_along(tab: BrowserTab, steps: F64) { tab.point_at(stage, 100.0 + steps * 8.0, 200.0) }
+
+fn hold_at(tab: BrowserTab, object: Seen, steps: F64) {
+  driver.point_at(tab, object)
+  tab.pointer_down()
+  point_along(tab, steps)
+}
+
+fn drag_to(tab: BrowserTab, object: Seen, steps: F64) {
+  hold_at(tab, object, steps)
+  tab.pointer_up()
+}
+
+fn click(tab: BrowserTab) {
+  tab.pointer_down()
+  tab.pointer_up()
+}
+
+// The steps of that line that a straight object covers, in the pose that a ghost shows.
+fn ghost_span(tab: BrowserTab, within: Str, object: Seen) -> (F64, F64) {
+  ends = Seen { ..object, pose: pose_of(tab, "{within} .ghost") }.spine().map(it => it.x).sorted()
+  (((ends[0] - 100.0) / 8.0).round(), ((ends[ends.size - 1] - 100.0) / 8.0).round())
+}
+
+fn seeds(tab: BrowserTab) -> List<Int> { welded(tab).map(piece => piece.scrap.seed) }
+fn status(tab: BrowserTab) -> Text { tab.texts(css(".activity"))[0] }
+
+fn pose_now(tab: BrowserTab, object: Seen) -> Pose {
+  pose_of(tab, ".object[data-id='{object.id}']")
+}
+
+fn marked_seeds(tab: BrowserTab) -> List<Int> {
+  welded(tab).filter(it => tab.count(css(".mark[data-id='{it.id}']")) > 0).map(it => it.scrap.seed)
+}
+
+fn wait_for_lift(tab: BrowserTab) -> Seen {
+  expect becomes_true(5s, () => tab.count(css(".crane .object")) == 1)
+  see(tab, ".crane .object")
+}
+
+test "a can that's dragged to a bare line is lifted first, and welded where its ghost was" {
+  set_time_limit(120s)
+  tab = open_page()
+  can = pause_for(tab, [], is_can_of_five)
+  draw(tab, [(100.0, 200.0), (260.0, 200.0)])
+  tab.click(each("Chalk", "Sponge"))
+  hold_at(tab, can, 9.5)
+  expect ghost_span(tab, ".trial", can) == (7.0, 12.0) and status(tab) == "This can would go here."
+  expect tab.count(css(".lights path")) == 1 and tab.count(css(".trail, .doomed")) == 0
+  expect pose_now(tab, can) == can.pose
+  ghost = pose_of(tab, ".trial .ghost")
+
+  tab.pointer_up()
+  expect pose_of(tab, ".pick .ghost") == ghost and tab.count(css(".trial, .lights path")) == 0
+  expect chalk_ends(tab).size == 1 and places_of(tab, can.id) == [1, 0, 0]
+  tab.click("Pause")
+  expect wait_for_lift(tab).id == can.id and places_of(tab, can.id) == [0, 1, 0]
+  driver.wait_until_built(tab)
+  expect pose_now(tab, can) == ghost and places_of(tab, can.id) == [0, 0, 1]
+  expect tab.count(css(".pick")) == 0
+}
+
+test "a marked piece stays while the can is on the magnet, and falls as it's welded" {
+  set_time_limit(120s)
+  (tab, can) = open_with_row_and_can()
+  hold_at(tab, can, 7.5)
+  expect ghost_span(tab, ".trial", can) == (7.0, 12.0) and marked_seeds(tab) == [26]
+  expect tab.count(css(".aimed")) == 0
+  tab.pointer_up()
+  tab.click("Pause")
+  expect wait_for_lift(tab).id == can.id and seeds(tab) == three_plugs and marked_seeds(tab) == [26]
+
+  expect becomes_true(5s, () => tab.count(css(".crane .object")) == 0)
+  expect seeds(tab) == [13, can.scrap.seed, 57] and tab.count(css(".spent[data-seed='26']")) == 1
+  driver.wait_until_built(tab)
+  expect welded(tab).map(piece => piece.scrap.steps()) == [7, 5, 1, 7]
+}
+
+test "a bolt that has to lie across two pieces marks both" {
+  set_time_limit(120s)
+  tab = open_page()
+  bolt = pause_for(tab, [welded_row(three_plugs)], it => it.kind == :bolt and it.steps() == 7)
+  drag_to(tab, bolt, 7.5)
+  expect ghost_span(tab, ".pick", bolt) == (4.0, 11.0) and marked_seeds(tab) == [13, 26]
+}
+
+test "a click on a moored can cancels its pick, and it drifts on" {
+  set_time_limit(120s)
+  (tab, can) = open_with_row_and_can()
+  drag_to(tab, can, 7.5)
+  driver.point_at(tab, can)
+  expect status(tab) == "Click to let this can drift on."
+  for _ in 0..each(1, 2) { click(tab) }
+  expect tab.count(css(".pick, .moored, .chosen")) == 0 and pose_now(tab, can) == can.pose
+  tab.click("Pause")
+  wait(1s)
+  expect pose_now(tab, can).at.x > can.pose.at.x + 20.0
+  wait(5s)
+  expect seeds(tab) == three_plugs
+}
+
+test "a moored can that's dragged keeps its pick, unless it's let go on another ghost" {
+  set_time_limit(120s)
+  (tab, can) = open_with_row_and_can()
+  drag_to(tab, can, 7.5)
+  drag_to(tab, can, 60.0)
+  expect ghost_span(tab, ".pick", can) == (7.0, 12.0)
+  drag_to(tab, can, 2.5)
+  expect ghost_span(tab, ".pick", can) == (0.0, 5.0) and marked_seeds(tab) == [13]
+}
+
+fn still_life(tab: BrowserTab) -> List<Text?> {
+  [".ripples:first-child", ".river > g:last-of-type", ".magnet"].map(
+    it => tab.attribute(css(it), "transform")
+  )
+}
+
+test "holding a horseshoe where it doesn't fit stops the clock, and changes nothing" {
+  set_time_limit(120s)
+  tab = open_page()
+  tab.click("Loose")
+  _ = pause_for(tab, [welded_row(three_plugs), welded_mudguard()], it => it.kind == :horseshoe)
+  tab.press_in("Reject the mudguard", "enter")
+  tab.click("Pause")
+  wait(5s)
+  horseshoe = afloat(tab, it => it.kind == :horseshoe)[0]
+  (before, chalk) = (still_life(tab), chalk_ends(tab))
+
+  hold_at(tab, horseshoe, 9.5)
+  expect status(tab) == "This horseshoe doesn't fit here." and tab.count(css(".trial")) == 0
+  wait(20s)
+  tab.pointer_up()
+  expect still_life(tab) == before and chalk_ends(tab) == chalk and seeds(tab) == three_plugs
+  tab.hover("Pause")
+  wait(9.6s)
+  expect status(tab) == "Holding out for a better piece…"
+  wait(1.2s)
+  expect status(tab) != "Holding out for a better piece…"
+}
+
+test "a rejected nut can't be chosen, but another nut for the eye is welded without a wait" {
+  set_time_limit(120s)
+  tab = open_page()
+  nut = pause_for(tab, [welded_row([9])], it => it.kind == :nut)
+  point_along(tab, 0.5)
+  click(tab)
+  drag_to(tab, nut, 0.5)
+  tab.click("Pause")
+  wait(3s)
+  expect seeds(tab) == [nut.scrap.seed]
+
+  tab.click("Pause")
+  rejected = see(tab, ".spent")
+  hold_at(tab, rejected, 0.5)
+  expect tab.count(css(".spent.chosen, .trial[data-id='{rejected.id}']")) == 0
+}
+
+test "an object that's clicked waits for a click on a line, and a double click rejects nothing" {
+  set_time_limit(120s)
+  (tab, can) = open_with_row_and_can()
+  tab.click("Pause")
+  driver.point_at(tab, can)
+  expect status(tab) == "Drag this can to a line, or click it."
+  clicks = each(1, 2)
+  for _ in 0..clicks { click(tab) }
+  wait(5s)
+  expect pose_now(tab, can) == can.pose and status(tab) == "Choose a line for this can."
+
+  point_along(tab, 7.5)
+  expect ghost_span(tab, ".trial", can) == (7.0, 12.0)
+  for _ in 0..clicks { click(tab) }
+  expect ghost_span(tab, ".pick", can) == (7.0, 12.0) and seeds(tab) == three_plugs
+}
+
+type Ending = escape | on_bare_wall | on_itself | other_tool
+
+test "a choice that's given up changes nothing, and the river runs again" {
+  set_time_limit(120s)
+  (tab, can) = open_with_row_and_can()
+  saved = tab.stored(:local, "sculpture")
+  for ending in Ending.all {
+    for is_dragged in [false, true] {
+      driver.point_at(tab, can)
+      tab.pointer_down()
+      if not is_dragged { tab.pointer_up() }
+      point_along(tab, 7.5)
+      wait(600ms)
+      expect tab.count(css(".trial")) == 1
+      match ending {
+        :escape => tab.press("escape")
+        :on_bare_wall => tab.point_at(stage, 700.0, 400.0)
+        :on_itself => driver.point_at(tab, can)
+        :other_tool => tab.press("c")
+      }
+
+      if is_dragged { tab.pointer_up() } else if ending is :on_bare_wall | :on_itself { click(tab) }
+      wait(600ms)
+      expect (ending, tab.count(css(".chosen, .trial, .pick, .lights path"))) == (ending, 0)
+      expect tab.stored(:local, "sculpture") == saved
+    }
+  }
+
+  tab.click("Pause")
+  wait(1s)
+  expect pose_now(tab, can) != can.pose
+}
