@@ -53,14 +53,14 @@ h1 em { color: var(--crane); font-style: normal }
 
 .cursor { stroke: var(--crane); stroke-width: 3; stroke-linecap: round }
 
-/* The keys are explained only while someone is using them. */
+/* The keys are explained only while someone is using them, and in the sky, clear of the cursor. */
 .keys {
   display: none;
   position: absolute;
-  inset: auto 0 0;
+  inset: 0 0 auto;
   margin: 0;
   padding: 6px 12px;
-  border-radius: 0 0 10px 10px;
+  border-radius: 10px 10px 0 0;
   background: #14110fd9;
   color: var(--chalk);
   text-align: center;

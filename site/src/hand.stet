@@ -167,7 +167,7 @@ pub fn press_key(event: KeyEvent) {
     "ArrowRight" => move_cursor(Point(stride, 0.0))
     "ArrowUp" => move_cursor(Point(0.0, -stride))
     "ArrowDown" => move_cursor(Point(0.0, stride))
-    " " => @corners = @keyed_trail
+    " " => add_corner()
     "Enter" => if not event.repeat { finish_keyed_trail() }
     else => return
   }
@@ -176,8 +176,16 @@ pub fn press_key(event: KeyEvent) {
 }
 
 fn move_cursor(offset: Point) {
-  @cursor = studio.wall.nearest_to((@cursor else studio.wall.center()) + offset)
+  to = (@cursor else studio.wall.center()) + offset
+
+  // It can go down into the river, unless it's drawing a line.
+  can_leave_wall = @corners.is_empty() and to.y > studio.wall.bottom
+  @cursor = (if can_leave_wall { studio.frame } else { studio.wall }).nearest_to(to)
   (@device, @hover) = (:mouse, none)
+}
+
+fn add_corner() {
+  if @chosen is none and @cursor is some(at) and at.y <= layout.waterline { @corners.push(at) }
 }
 
 fn finish_keyed_trail() {
@@ -253,6 +261,11 @@ action remember_misfit(kind: Kind?) {
   @misfit = kind
   await sleep(3s)
   @misfit = none
+}
+
+// Enter and Space reject the piece that has the focus.
+pub fn press_piece(id: Int) {
+  if @chosen is none { studio.reject(id) }
 }
 
 // Stops choosing, but leaves alone a line that's being drawn.

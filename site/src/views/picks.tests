@@ -3,10 +3,12 @@ import test_tabs { BrowserTab, becomes_true, css, open_blank_tab, open_tab, wait
 import ../driver {
   Seen, chalk_ends, draw, is_at, open_page, places_of, pose_of, see, stage, welded,
 }
-import ../rules/geometry { Pose }
+import ../rules/animals { Animal }
+import ../rules/geometry { Point, Pose }
 import ../rules/keepsake { Keepsake, KeptLine }
 import ../rules/samples { three_plugs, welded_mudguard, welded_row }
-import ../rules/scrap { Kind, Scrap }
+import ../rules/scrap { Scrap }
+import ../rules/works { Works }
 
 with test_tabs
 
@@ -253,4 +255,121 @@ test "a choice that's given up changes nothing, and the river runs again" {
   tab.click("Pause")
   wait(1s)
   expect pose_now(tab, can) != can.pose
+}
+
+// Steers the cursor to within half a small stride of a point.
+fn steer(tab: BrowserTab, to: Point) {
+  if tab.count(css(".cursor")) == 0 { tab.press("up") }
+  offset = to - driver.position_of(tab, ".cursor")
+  for (distance, back, forward) in [(offset.y, "up", "down"), (offset.x, "left", "right")] {
+    strides = (distance.abs() / 10.0).round().to_int() else panic("the cursor is nowhere")
+    key = if distance < 0.0 { back } else { forward }
+    for _ in 0..strides / 5 { tab.press("shift+{key}") }
+    for _ in 0..strides % 5 { tab.press(key) }
+  }
+}
+
+fn tap_or_key(tab: BrowserTab, at: Point, is_phone: Bool) {
+  if is_phone {
+    tab.finger_down(stage, at.x, at.y)
+    tab.finger_up()
+  } else {
+    steer(tab, at)
+    tab.press("enter")
+  }
+}
+
+fn open_phone() -> BrowserTab {
+  tab = open_blank_tab()
+  tab.add_touch_screen()
+  tab.resize(360, 740)
+  tab.visit("/")
+  tab.set_frame_rate(5)
+  tab
+}
+
+fn finished_cat() -> List<KeptLine> {
+  var works = Works(0)
+  works.redraw(Animal.cat.lines())
+  while not sculpture.bare_chalk(works.yard).is_empty() { works.advance(0.3) }
+  Keepsake(works.yard).lines
+}
+
+// Pauses once two nuts or two cogs of one color are in the picture.
+fn pause_for_pair(tab: BrowserTab) -> List<Seen> {
+  for _ in 0..40 {
+    small = afloat(tab, it => it.steps() == 1)
+    for one in small {
+      alike =
+        small.filter(it => (it.scrap.kind, it.scrap.finish) == (one.scrap.kind, one.scrap.finish))
+      if alike.size < 2 { continue }
+      tab.press("p")
+      return alike[..2]
+    }
+
+    wait(15s)
+  }
+
+  panic("no pair floated by")
+}
+
+test "a cat gets matching eyes with only the keyboard, or with only taps on a phone" {
+  set_time_limit(5m)
+  is_phone = each(false, true)
+  tab = if is_phone { open_phone() } else { open_page() }
+  tab.store(:local, "sculpture", json.encode(Keepsake { lines: finished_cat() }))
+  wait(200ms)
+  eyes = [Point(606.0, 206.0), Point(684.0, 206.0)]
+  others = welded(tab).filter(it => not eyes.any(eye => eye.distance_to(it.pose.at) < 1.0))
+  pair = pause_for_pair(tab)
+  if not is_phone { tab.focus(stage) }
+  for i, eye in eyes {
+    tap_or_key(tab, pair[i].pose.at, is_phone)
+    tap_or_key(tab, eye + Point(3.0, 9.0), is_phone)
+  }
+
+  tab.press("p")
+  wait(6s)
+  tab.reload()
+  expect seeds(tab).sorted() == (others + pair).map(it => it.scrap.seed).sorted()
+  expect chalk_ends(tab).is_empty()
+  tab.click("Unveil")
+  tab.click("Download picture")
+  for i, eye in eyes {
+    pose = pose_of(tab, ".sculpture .object[data-seed='{pair[i].scrap.seed}']")
+    expect is_at(pose.at, eye.x, eye.y) and tab.downloads()[0].text().contains(svg.transform(pose))
+  }
+}
+
+test "a finger that taps where its object doesn't fit is told so for a while" {
+  set_time_limit(120s)
+  tab = open_phone()
+  line = KeptLine { points: [(700.0, 300.0), (708.0, 300.0)], pieces: [] }
+  can = pause_for(tab, [line], it => it.kind == :can)
+  tap_or_key(tab, can.pose.at, true)
+  tap_or_key(tab, Point(704.0, 324.0), true)
+  expect status(tab) == "This can doesn't fit here." and chalk_ends(tab).size == 1
+  wait(3.2s)
+  expect status(tab) == "The river and the crane are paused."
+}
+
+test "the keys neither draw nor reject while choosing, and a line still keeps out of the river" {
+  set_time_limit(120s)
+  (tab, can) = open_with_row_and_can()
+  tab.focus(stage)
+  steer(tab, can.pose.at)
+  for key in [
+    "space", "enter", "shift+up", "shift+up", "shift+up", "shift+up", "shift+up", "space", "up",
+  ] {
+    tab.press(key)
+  }
+
+  tab.press_in(css(".sculpture .object:first-child"), "enter")
+  tab.press_in(stage, "shift+up")
+  tab.press("enter")
+  expect seeds(tab) == three_plugs and chalk_ends(tab).is_empty() and tab.count(css(".chosen")) == 0
+
+  tab.press("space")
+  for _ in 0..10 { tab.press("shift+down") }
+  expect driver.position_of(tab, ".cursor").y == 534.0
 }

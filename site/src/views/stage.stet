@@ -26,7 +26,7 @@ pub view Stage() {
       }
     </svg>
     <p id="wall-keys" class="keys">
-      "Arrows move, and faster with Shift. Space starts a line or adds a corner. Enter ends it, or clicks."
+      "Arrows move, and faster with Shift. Space starts a line or adds a corner. Enter ends it, or clicks, in the river too."
     </p>
   </div>
 }

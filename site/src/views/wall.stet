@@ -42,10 +42,10 @@ view WeldedPiece(piece: Piece) {
     transform={svg.transform(piece.fit.pose)}
     class.aimed={hand.aimed_piece == piece.id}
     role="button"
-    tabindex="0"
+    tabindex={if hand.chosen is none { 0 } else { -1 }}
     aria-label="Reject the {piece.scrap.kind.noun}"
-    on.keydown.enter={studio.reject(piece.id)}
-    on.keydown.space.prevent={studio.reject(piece.id)}
+    on.keydown.enter={hand.press_piece(piece.id)}
+    on.keydown.space.prevent={hand.press_piece(piece.id)}
   >
     <path class="halo" d={svg.path(piece.scrap.spine)}/>
     <Junk scrap={piece.scrap}/>
