@@ -118,7 +118,7 @@ fn take_in(keepsake: Keepsake) {
 fn follow_other_tab() {
   // Another crane can weld its load in the moment before it hears that it has been relieved. That's
   // refused just once, so that two windows can't go on refusing each other.
-  if windows.has_crane and @handed_over is some(given) and @kept.value.only_adds_pieces_to(given) {
+  if windows.has_crane and @handed_over is some(given) and @kept.value.only_welds_more_than(given) {
     @handed_over = none
     return save()
   }

@@ -2,7 +2,7 @@ import json
 import test_tabs { BrowserTab, css, becomes_true, open_tab, role, wait }
 import ./driver { chalk_ends, draw, is_at, stage }
 import ./rules/keepsake { Keepsake }
-import ./rules/samples { welded_row }
+import ./rules/samples { can, three_plugs, welded_row }
 
 with test_tabs
 
@@ -219,6 +219,21 @@ test "a weld that the old crane made before it heard of the move is refused, but
   second.store(:local, "sculpture", json.encode(Keepsake { lines: [line] }))
   wait(1s)
   expect says_paused(second) and [first, second].all(tab => count_pieces(tab) == Int(is_weld))
+}
+
+test "a pick that the old crane welded before it heard of the move is refused too" {
+  second = test_tabs.open_blank_tab()
+  var line = welded_row(three_plugs)
+  second.store(:local, "sculpture", json.encode(Keepsake { lines: [line] }))
+  second.visit("/")
+  first = open_window()
+  second.press("p")
+  before = sculpture_in(second)
+
+  line.pieces[1].seed = can
+  second.store(:local, "sculpture", json.encode(Keepsake { lines: [line] }))
+  wait(1s)
+  expect says_paused(second) and [first, second].all(tab => sculpture_in(tab) == before)
 }
 
 test "two windows that both think they have the crane don't trade saves for ever" {

@@ -34,16 +34,24 @@ pub fn Keepsake.new(yard: Yard, title: Str = "") -> Keepsake {
 }
 
 // Whether more has been welded since the earlier one, and nothing has been drawn, rejected or
-// named.
-pub fn Keepsake.only_adds_pieces_to(self, earlier: Keepsake) -> Bool {
+// named. A pick may have been welded in place of the pieces that it overlaps.
+pub fn Keepsake.only_welds_more_than(self, earlier: Keepsake) -> Bool {
   if @title != earlier.title or @lines.size != earlier.lines.size { return false }
   for i, was in earlier.lines {
-    if @lines[i].points != was.points or not was.pieces.all(piece => @lines[i].pieces.has(piece)) {
-      return false
-    }
+    now = @lines[i]
+    is_covered = was.pieces.all(
+      piece => now.pieces.has(piece) or now.pieces.any(other => other.overlaps(piece))
+    )
+    if now.points != was.points or not is_covered { return false }
   }
 
   @lines != earlier.lines
+}
+
+fn KeptPiece.overlaps(self, other: KeptPiece) -> Bool {
+  // A damaged save can have any number here.
+  ahead = @from.checked_sub(other.from) else return false
+  -Scrap(@seed).steps() < ahead < Scrap(other.seed).steps()
 }
 
 // Each piece is fitted and welded afresh, so a damaged save can't break the yard's rules. Whatever

@@ -86,7 +86,7 @@ test "a weld is told apart from anything that a person does" {
   (first, second) = (KeptPiece { seed: 11, from: 10 }, KeptPiece { seed: 28, from: 0 })
   earlier = Keepsake { lines: [kept_level_line([first])] }
   welded = Keepsake { lines: [kept_level_line([second, first])], used: [11, 28] }
-  expect welded.only_adds_pieces_to(earlier) and not earlier.only_adds_pieces_to(earlier)
+  expect welded.only_welds_more_than(earlier) and not earlier.only_welds_more_than(earlier)
 
   var moved = copy welded
   moved.lines[0].points[0].1 += 1.0
@@ -97,5 +97,12 @@ test "a weld is told apart from anything that a person does" {
     Keepsake { lines: [kept_level_line([second])] },
     Keepsake {},
   )
-  expect not changed.only_adds_pieces_to(earlier)
+  expect not changed.only_welds_more_than(earlier)
+}
+
+test "a pick that takes a piece's place is a weld, but one that only lies beside it is not" {
+  earlier = Keepsake { lines: [kept_level_line([KeptPiece { seed: 11, from: 10 }])] }
+  from = each(0..20)
+  later = Keepsake { lines: [kept_level_line([KeptPiece { seed: samples.can, from }])] }
+  expect later.only_welds_more_than(earlier) == (6 <= from <= 13)
 }

@@ -373,3 +373,37 @@ test "the keys neither draw nor reject while choosing, and a line still keeps ou
   for _ in 0..10 { tab.press("shift+down") }
   expect driver.position_of(tab, ".cursor").y == 534.0
 }
+
+test "the marked piece stays if the can is lost to a reload or to another window" {
+  set_time_limit(120s)
+  other = open_tab("/")
+  other.set_frame_rate(5)
+  (tab, can) = open_with_row_and_can()
+  drag_to(tab, can, 7.5)
+  is_lifted = each(false, true)
+  if is_lifted {
+    tab.click("Pause")
+    expect wait_for_lift(tab).id == can.id
+  }
+
+  if each(false, true) { tab.reload() } else { other.click("Chalk") }
+  expect tab.count(css(".pick, .moored, .crane .object")) == 0
+  tab.press("x")
+  wait(5s)
+  expect seeds(tab) == three_plugs and seeds(other) == three_plugs
+}
+
+test "the crane's move ends a drag, which then draws nothing, and a press that brings it back chooses" {
+  set_time_limit(120s)
+  (tab, can) = open_with_row_and_can()
+  hold_at(tab, can, 7.5)
+  _ = open_tab("/")
+  expect tab.count(css(".chosen, .trial")) == 0
+  tab.point_at(stage, 400.0, 400.0)
+  tab.pointer_up()
+  expect tab.count(css(".pick")) == 0 and chalk_ends(tab).is_empty()
+
+  _ = open_tab("/")
+  drag_to(tab, can, 7.5)
+  expect ghost_span(tab, ".pick", can) == (7.0, 12.0)
+}
