@@ -76,7 +76,7 @@ h1 em { color: var(--crane); font-style: normal }
 .hint { display: none; margin: 0; text-align: center; color: var(--crane) }
 
 @media (orientation: portrait) {
-  .page { width: min(100% - 16px, max(340px, (100dvh - 230px) * 700 / 780)) }
+  .page { width: min(100% - 16px, max(340px, (100dvh - 254px) * 700 / 780)) }
   .page > header, .page > footer { justify-content: space-between; column-gap: 6px }
   .hint { display: block }
 }

@@ -6,6 +6,9 @@
 
 .note path { fill: none; stroke: #e9b42c99; stroke-width: 2.5; stroke-linecap: round }
 
+.sign rect { fill: #14110f; stroke: var(--picked); stroke-opacity: 0.5 }
+.sign text { fill: var(--picked); text-anchor: middle }
+
 .help { width: min(720px, 100vw - 16px); max-width: none }
 .help h2 { outline: none }
 .help p { margin: 0 0 12px }

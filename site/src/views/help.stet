@@ -20,6 +20,14 @@ pub view WallNotes() {
   }
 }
 
+// This stays, since the notes on the wall are gone for anyone who has a sculpture already.
+pub view RiverSign() {
+  <g class="sign" transform="translate({layout.width / 2.0} {layout.quay_top})">
+    <rect x="-190" y="1" width="380" height="24" rx="3"/>
+    <text y="19" font-size="16">"See one you like? Drag it up to a line"</text>
+  </g>
+}
+
 view Note(x: F64, heading: Str, detail: Str) {
   <g class="note" transform="translate({x} 290) rotate(-3)">
     <text font-size="30">{heading}</text>
@@ -40,6 +48,10 @@ pub view Help(on.close) {
         <p>
           <b>"Click a piece to reject it. "</b>
           "It floats away for good. Its stretch holds out for 15 seconds for one whole piece of another kind, and then takes whatever fits. Reject its neighbors too, to make room for something longer."
+        </p>
+        <p>
+          <b>"Pick a piece yourself. "</b>
+          "Drag it from the river to a line, or tap it and then tap the line. The places where it fits light up, and pieces that are marked red will fall to make room. It's moored until the crane comes for it. Click it to cancel the pick."
         </p>
         <p>
           <b>"Nothing is ever resized. "</b>

@@ -13,11 +13,18 @@ test "the wall has notes until someone draws on it" {
   expect tab.texts(headings) == []
 }
 
+test "a sign says that the river's objects can be picked, even once the notes have gone" {
+  tab = open_tab("/")
+  tab.press_in(css(".sculpture .object:first-child"), "enter")
+  expect tab.count(css(".note")) == 0 and tab.is_visible("See one you like? Drag it up to a line")
+}
+
 test "the help lists the shortcuts" {
   tab = open_tab("/")
   tab.press("?")
   expect tab.has_text(css("dialog"), "Triple speed")
   expect tab.has_text(css("dialog"), "holds out for 15 seconds")
+  expect tab.has_text(css("dialog"), "Drag it from the river to a line")
   tab.click("Got it")
   expect tab.count(css("dialog")) == 0
 }

@@ -3,7 +3,7 @@ import ../hand
 import ../studio
 import ../windows
 import ./gantry { Gantry }
-import ./help { WallNotes }
+import ./help { RiverSign, WallNotes }
 import ./picks { Lights, Picks }
 import ./plan { Plan }
 import ./scenery { Scenery }
@@ -53,6 +53,7 @@ view Backdrop() {
   >
     <Scenery/>
     <WallNotes/>
+    <RiverSign/>
     <Lights/>
     <Chalk/>
     <Sculpture/>
