@@ -21,7 +21,9 @@ view Page() {
   >
     <header><h1>"Drawn in " <em>"River Scrap"</em></h1><DrawingTools/></header>
     <Stage/>
-    <p class="hint">"Drag to draw. Tap a piece to send it back, or tap one in the river to pick it."</p>
+    <p class="hint">
+      "Drag to draw. Tap a piece to send it back, or tap one in the river to pick it."
+    </p>
     <footer><Status/><CraneControls/></footer>
     if commands.panel == :gallery { <Gallery on.close={commands.close_panel()}/> }
     if commands.panel == :help { <Help on.close={commands.close_panel()}/> }

@@ -75,6 +75,13 @@ pub fn ghost_at(yard: Yard, scrap: Scrap, aim: Aim, tolerance: Tolerance) -> Fit
   var best: Fit? = none
   for from in max(aim.step + 1 - scrap.steps(), 0)
       ..min(aim.step, line.steps() - scrap.steps()) + 1 {
+    invariant if best is some(fit) { fit.stretch.from < from }
+    invariant every other: Stretch {
+      if other.from < from and would_do(other, yard, scrap, aim, tolerance) {
+        best is some(fit) and is_no_worse(fit.stretch, other, yard, aim)
+      }
+    }
+
     stretch = Stretch { line: aim.line, from, to: from + scrap.steps() }
     fit = best_fit(scrap, line, stretch, tolerance) else continue
     if best is some(other)

@@ -1,6 +1,6 @@
 // The whole works in motion. The river flows, a plan is made, and the crane carries it out.
 import ./chalk { Line, Stretch }
-import ./crane { Crane }
+import ./crane { Crane, Duty }
 import ./fit { Fit, Tolerance }
 import ./geometry { Bounds, Pose }
 import ./holdout { Holdout, after_rejection }
@@ -8,7 +8,9 @@ import ./layout
 import ./planner { Job, Offer, fits_nowhere, is_no_better, names_each_once }
 import ./river { Drift }
 import ./tip { Tip }
-import ./yard { Object, Place, Yard, only_moved, only_restocked, same_other_lines, with_mooring }
+import ./yard {
+  Object, Place, Yard, after_weld, only_moved, only_restocked, same_other_lines, with_mooring,
+}
 
 // The river keeps changing, so the plan only looks this far ahead, and is remade after each weld.
 const jobs_ahead = 5
@@ -82,7 +84,7 @@ spec fn is_ready(pick: Job, yard: Yard, tolerance: Tolerance) -> Bool {
 pub fn Works.new(seed: Int, take yard: Yard = Yard()) -> Works {
   proved require yard.is_crane_empty() and yard.has_no_moorings()
 
-  claim has_same_wall(yard, result.yard) and result.holdouts.is_empty()
+  claim has_same_wall(yard, result.yard) and result.holdouts.is_empty() and result.picks.is_empty()
   claim every used in yard.used { result.yard.used.has(used) }
 
   var works = Works { yard, tip: Tip(seed) }
@@ -154,7 +156,11 @@ pub fn Works.advance(edit self, seconds: F64) {
   }
 
   // A pick keeps its turn until it's welded, just where its ghost was.
-  claim identical(@picks, (old @picks).filter(pick => not is_welded(pick, @yard)))
+  claim if old @crane.duty is :carrying(job, _) and is_welded(job, @yard) {
+    identical(@picks, (old @picks).filter(pick => pick.id != job.id))
+  } else {
+    identical(@picks, old @picks)
+  }
 
   // The oldest pick is the next thing lifted, and it's lifted as soon as the magnet gets there.
   claim if (old @picks).first() is some(pick) and @crane.duty is :carrying(job, _) {
@@ -207,11 +213,7 @@ pub fn Works.advance(edit self, seconds: F64) {
 
   match copy @crane.duty {
     :fetching(job) => @pick_up(job)
-    :carrying(job, _) => {
-      @yard.weld(job.id, @now)
-      @picks.retain(pick => pick.id != job.id)
-      @crane.begin(:welding(job), @crane.magnet(@now), @now)
-    }
+    :carrying(job, _) => @weld(job)
     :welding(_) | :waiting => {
       @wash_away()
       @crane.park(@now)
@@ -254,6 +256,17 @@ pub fn Works.set_tolerance(edit self, tolerance: Tolerance) {
 }
 
 fn at_setting(pick: Job, yard: Yard, tolerance: Tolerance) -> Job? {
+  claim if yard.objects.get(pick.id) is some(object)
+      and object.is_moored()
+      and object.is_fresh()
+      and yard.lines.get(pick.fit.stretch.line) is some(line) {
+    judged = Fit { ..pick.fit, tolerance }
+    identical(
+      result,
+      if judged.is_close(object.scrap, line) { some(Job { ..pick, fit: judged }) } else { none },
+    )
+  }
+
   if not yard.is_moored(pick.id) { return pick }
   fit = Fit { ..pick.fit, tolerance }
   if yard.suits(pick.id, fit) { Job { id: pick.id, fit } } else { none }
@@ -271,6 +284,13 @@ spec fn only_moored(before: Yard, after: Yard, picks: [Job], now: F64) -> Bool {
 }
 
 fn Works.drop_plan(edit self) {
+  claim identical(self, Works { ..old self, plan: [], crane: @crane })
+  claim if old @crane.duty is :fetching(_) {
+    @crane.duty is :waiting
+  } else {
+    identical(@crane, old @crane)
+  }
+
   @plan = []
   if @crane.duty is :fetching(_) { @crane.park(@now) }
 }
@@ -301,7 +321,15 @@ pub fn Works.pick(edit self, id: Int, fit: Fit) {
     pick => not @yard.is_moored(pick.id)
       or (pick.id != id and not pick.fit.stretch.overlaps(fit.stretch))
   )
+  prove every pick in @picks {
+    @yard.is_moored(pick.id) or @yard.objects.get(pick.id)?.place is some(:crane(_))
+  }
+
   @picks.push(Job { id, fit })
+  prove every pick in @picks {
+    @yard.suits(pick.id, pick.fit) or (@crane.duty is :carrying(job, _) and identical(job, pick))
+  }
+
   @yard.moor_only(@picks.map(pick => pick.id), @now)
   @replan()
 }
@@ -327,6 +355,7 @@ pub fn Works.cancel_pick(edit self, id: Int) {
 pub fn Works.set_reach(edit self, reach: Bounds) {
   claim @tolerance == old @tolerance and identical(@yard, old @yard)
   claim identical(@holdouts, old @holdouts) and identical(@now, old @now)
+  claim identical(@picks, old @picks)
 
   @reach = reach
   @replan()
@@ -387,7 +416,11 @@ pub fn Works.redraw(edit self, lines: [Line]) {
       if @yard.lines.has(holdout.stretch.line) { is_among(holdout, @holdouts) }
     }
 
-    if not lines.has(line) { @rub_out(id) }
+    spec earlier = @yard.lines
+    if not lines.has(line) {
+      @rub_out(id)
+      proof filter_twice(old @picks, earlier, @yard.lines, id)
+    }
   }
 
   for i, line in lines {
@@ -401,6 +434,20 @@ pub fn Works.redraw(edit self, lines: [Line]) {
   }
 
   @replan()
+}
+
+// Cancelling one line's picks at a time keeps the rest in order.
+proof fn filter_twice(picks: [Job], before: Map<Int, Line>, after: Map<Int, Line>, gone: Int) {
+  require every id: Int { after.has(id) == (before.has(id) and id != gone) }
+
+  claim identical(
+    picks
+      .filter(pick => before.has(pick.fit.stretch.line))
+      .filter(pick => pick.fit.stretch.line != gone),
+    picks.filter(pick => after.has(pick.fit.stretch.line)),
+  )
+
+  if picks.size > 0 { filter_twice(picks[..picks.size - 1], before, after, gone) }
 }
 
 // A float that isn't a number doesn't equal itself.
@@ -475,16 +522,55 @@ fn Works.rub_out(edit self, line: Int) {
   claim identical(@now, old @now)
   claim identical(@holdouts, (old @holdouts).filter(holdout => holdout.stretch.line != line))
 
-  if @crane.duty is :fetching(job) and job.fit.stretch.line == line { @drop_plan() }
+  @call_off(line)
+  @holdouts.retain(holdout => holdout.stretch.line != line)
+  @yard.rub_out(line, @now)
+}
+
+// Drops the load and cancels the picks that are bound for a line.
+fn Works.call_off(edit self, line: Int) {
+  claim @tolerance == old @tolerance and identical(@now, old @now)
+  claim identical(@yard.lines, old @yard.lines) and identical(@yard.used, old @yard.used)
+  claim identical(@holdouts, old @holdouts)
+  claim identical(@picks, (old @picks).filter(pick => pick.fit.stretch.line != line))
+  claim if @crane.duty is :carrying(job, _) { job.fit.stretch.line != line }
+  claim every id, _ in @yard.objects { (old @yard).objects.has(id) }
+  claim every id, object in old @yard.objects {
+    @yard.objects.get(id) is some(now)
+      and if object.place is :crane(fit) and fit.stretch.line == line {
+        identical(now.scrap, object.scrap) and now.place is :river(_) and not now.is_fresh()
+      } else if any pick in old @picks { pick.id == id and pick.fit.stretch.line == line } {
+        identical(now, with_mooring(object, false, @now))
+      } else {
+        identical(now, object)
+      }
+  }
+
+  @drop_plan()
   if copy @crane.duty is :carrying(job, _) and job.fit.stretch.line == line {
     @yard.send_back(job.id, @pose_of(@object(job.id)), @now)
     @crane.park(@now)
   }
 
-  @holdouts.retain(holdout => holdout.stretch.line != line)
+  prove @crane.duty is :carrying(_, _) or @yard.is_crane_empty()
+  prove if @crane.duty is :carrying(job, _) {
+    @yard.objects.get(job.id) is some(load) and identical(load.place, Place.crane(job.fit))
+  }
+
   @picks.retain(pick => pick.fit.stretch.line != line)
+  prove every pick in @picks {
+    is_ready(pick, @yard, @tolerance) or (@crane.duty is :carrying(job, _) and identical(job, pick))
+  }
+
+  spec before = @yard
   @yard.moor_only(@picks.map(pick => pick.id), @now)
-  @yard.rub_out(line, @now)
+  prove every pick in @picks {
+    identical(@yard.objects.get(pick.id), before.objects.get(pick.id))
+  }
+
+  prove if @crane.duty is :carrying(job, _) {
+    @yard.objects.get(job.id) is some(load) and identical(load.place, Place.crane(job.fit))
+  }
 }
 
 fn Works.end_waits(edit self) {
@@ -512,6 +598,21 @@ fn Works.wash_away(edit self) {
 }
 
 fn Works.pick_up(edit self, job: Job) {
+  proved require identical(@crane.duty, Duty.fetching(job))
+
+  claim @tolerance == old @tolerance and identical(@now, old @now) and identical(@picks, old @picks)
+  claim every seed in old @yard.used { @yard.used.has(seed) }
+
+  // A pick is never refused.
+  claim if @crane.duty is :carrying(load, _) {
+    identical(load, job)
+      and (old @yard).suits(job.id, job.fit)
+      and only_moved(old @yard, @yard, job.id, :crane(job.fit))
+      and identical(@holdouts, (old @holdouts).filter(it => it.stretch != job.fit.stretch))
+  } else {
+    @picks.is_empty() and identical(@yard, old @yard) and identical(@holdouts, old @holdouts)
+  }
+
   claim every holdout in old @holdouts {
     every _, object in @yard.objects {
       if object.fit() is some(fit) { holdout.allows(object.scrap.kind, fit.stretch) }
@@ -527,12 +628,41 @@ fn Works.pick_up(edit self, job: Job) {
   @crane.begin(:carrying(job, afloat), job.fit.pose.place(object.scrap.grip()), @now)
 }
 
+fn Works.weld(edit self, job: Job) {
+  proved require @crane.duty is :carrying(load, _) and identical(load, job)
+
+  claim @tolerance == old @tolerance and identical(@now, old @now) and @crane.duty is :welding(_)
+  claim identical(@yard.lines, old @yard.lines) and identical(@yard.used, old @yard.used)
+  claim identical(@holdouts, old @holdouts)
+  claim identical(@picks, (old @picks).filter(pick => pick.id != job.id))
+  claim is_welded(job, @yard) and @yard.is_crane_empty()
+  claim every id, object in old @yard.objects {
+    identical(@yard.objects.get(id), some(after_weld(object, job.fit, @now)))
+  }
+
+  claim every id, object in @yard.objects {
+    (old @yard).objects.get(id) is some(was)
+      and identical(object.scrap, was.scrap)
+      and (object.fit() is none or identical(object.fit(), was.fit()))
+  }
+
+  @yard.weld(job.id, @now)
+  @picks.retain(pick => pick.id != job.id)
+  @crane.begin(:welding(job), @crane.magnet(@now), @now)
+}
+
 // An empty magnet goes at once for the oldest pick, or else follows the new plan. A busy one
 // finishes its weld first.
 pub fn Works.replan(edit self) {
   claim identical(@yard, old @yard) and @tolerance == old @tolerance
   claim identical(@holdouts, old @holdouts) and identical(@now, old @now)
   claim identical(@picks, old @picks)
+  claim if old @crane.duty is :carrying(_, _) | :welding(_) {
+    identical(@crane, old @crane)
+  } else {
+    @crane.duty is :waiting | :fetching(_)
+  }
+
   claim if @crane.duty is :waiting {
     @picks.is_empty() and has_no_match(@yard, @holdouts, @reach, @now, @tolerance)
   }

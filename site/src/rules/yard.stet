@@ -154,8 +154,17 @@ pub fn Yard.moor_only(edit self, ids: [Int], now: F64) {
     identical(@objects.get(id), some(with_mooring(object, ids.has(id), now)))
   }
 
-  claim every id, _ in @objects { (old @objects).has(id) }
+  claim every id, object in @objects {
+    (old @objects).get(id) is some(was) and identical(object.fit(), was.fit())
+  }
+
   claim identical(@lines, old @lines) and identical(@used, old @used)
+  claim if (old self).is_crane_empty() { @is_crane_empty() }
+  claim every id: Int {
+    if @is_moored(id) {
+      ids.has(id) and (old @objects).get(id)?.place is some(:river(_))
+    }
+  }
 
   for id, edit object in @objects {
     if object.place is :river(drift) {
@@ -236,7 +245,7 @@ pub fn Yard.weld(edit self, id: Int, now: F64) {
   }
 }
 
-spec fn after_weld(object: Object, load: Fit, now: F64) -> Object {
+pub spec fn after_weld(object: Object, load: Fit, now: F64) -> Object {
   match object.place {
     :crane(_) => Object { ..object, place: :sculpture(load) }
     :sculpture(fit) if object.covers(load.stretch) => Object {
@@ -298,8 +307,12 @@ pub fn Yard.rub_out(edit self, line: Int, now: F64) {
     identical(@objects.get(id), some(without_line(object, line, now)))
   }
 
-  claim every id, _ in @objects { (old @objects).has(id) }
+  claim every id, object in @objects {
+    (old @objects).get(id) is some(was) and (object.fit() is none or identical(object, was))
+  }
+
   claim identical(@used, old @used)
+  claim if (old self).is_crane_empty() { @is_crane_empty() }
 
   for _, edit object in @objects {
     if object.fit() is some(fit) and fit.stretch.line == line {
