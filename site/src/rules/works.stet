@@ -251,7 +251,16 @@ pub fn Works.set_tolerance(edit self, tolerance: Tolerance) {
   @drop_plan()
   @tolerance = tolerance
   @picks = @picks.filter_map(pick => at_setting(pick, @yard, tolerance))
+  prove every pick in @picks {
+    is_ready(pick, @yard, @tolerance) or (@crane.duty is :carrying(job, _) and identical(job, pick))
+  }
+
+  spec before = @yard
   @yard.moor_only(@picks.map(pick => pick.id), @now)
+  prove every pick in @picks {
+    identical(@yard.objects.get(pick.id), before.objects.get(pick.id))
+  }
+
   @replan()
 }
 
@@ -348,7 +357,12 @@ pub fn Works.cancel_pick(edit self, id: Int) {
   if not @yard.is_moored(id) { return }
   @drop_plan()
   @picks.retain(pick => pick.id != id)
+  spec before = @yard
   @yard.moor_only(@picks.map(pick => pick.id), @now)
+  prove every pick in @picks {
+    identical(@yard.objects.get(pick.id), before.objects.get(pick.id))
+  }
+
   @replan()
 }
 
