@@ -18,7 +18,11 @@ test "a load stays on the magnet, and arrives in its pose" (
   scrap = Scrap(seed)
   pose = Pose { at: Point(300.0, 200.0), degrees: F64(degrees), is_flipped }
   stretch = Stretch { line: 0, from: 0, to: scrap.steps() }
-  job = Job { id: 0, fit: Fit { stretch, pose, is_reversed: false, tolerance: :fair } }
+  job = Job {
+    id: 0,
+    fit: Fit { stretch, pose, is_reversed: false, tolerance: :fair, other_pose: pose },
+  }
+
   var crane = Crane()
   crane.begin(:carrying(job, Pose { at: Point(700.0, 650.0) }), pose.place(scrap.grip()), 0.0)
 

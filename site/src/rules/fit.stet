@@ -18,7 +18,30 @@ pub table Tolerance | label: Str | limit: F64 {
 pub Tolerance is Json
 
 // How an object lies along a stretch. If it's reversed, its spine runs against the line.
-pub data Fit { stretch: Stretch, pose: Pose, is_reversed: Bool, tolerance: Tolerance }
+pub data Fit {
+  stretch: Stretch,
+  pose: Pose,
+  is_reversed: Bool,
+  tolerance: Tolerance,
+  // Its best pose the other way round, which may not be close enough.
+  other_pose: Pose,
+  // Whether it faces the other way from how it was welded.
+  is_turned: Bool = false,
+}
+
+// The same object, end for end. The two poses only change places, so a second turn is exact.
+pub fn Fit.turned(self) -> Fit {
+  claim result.stretch == @stretch and result.tolerance == @tolerance
+  claim result.is_reversed != @is_reversed
+
+  Fit {
+    ..self,
+    pose: @other_pose,
+    other_pose: @pose,
+    is_reversed: not @is_reversed,
+    is_turned: not @is_turned,
+  }
+}
 
 // This is what "close enough" means.
 pub fn Fit.is_close(self, scrap: Scrap, line: Line) -> Bool {
@@ -84,7 +107,8 @@ pub fn best_fit(scrap: Scrap, line: Line, stretch: Stretch, tolerance: Tolerance
   backward = align(scrap.spine, chalk, true)
   is_reversed = backward.agreement > forward.agreement
   pose = if is_reversed { backward.pose } else { forward.pose }
-  fit = Fit { stretch, pose, is_reversed, tolerance }
+  other_pose = if is_reversed { forward.pose } else { backward.pose }
+  fit = Fit { stretch, pose, is_reversed, tolerance, other_pose }
   if fit.is_close(scrap, line) { fit } else { none }
 }
 

@@ -9,7 +9,8 @@ import ./planner { Job, Offer, fits_nowhere, is_no_better, names_each_once }
 import ./river { Drift }
 import ./tip { Tip }
 import ./yard {
-  Object, Place, Yard, after_weld, only_moved, only_restocked, same_other_lines, with_mooring,
+  Object, Place, Yard, after_weld, only_moved, only_restocked, only_turned, same_other_lines,
+  with_mooring,
 }
 
 // The river keeps changing, so the plan only looks this far ahead, and is remade after each weld.
@@ -517,6 +518,15 @@ pub fn Works.reject(edit self, id: Int) {
 
   @latest = fit.stretch
   @replan()
+}
+
+// Turns a piece end for end. The crane, its plan, the picks and the waits carry on as they were.
+pub fn Works.turn(edit self, id: Int) -> ignorable Bool {
+  claim identical(self, Works { ..old self, yard: @yard })
+  claim result == (old @yard).can_turn(id)
+  claim if result { only_turned(old @yard, @yard, id) } else { identical(self, old self) }
+
+  @yard.turn(id)
 }
 
 pub fn Works.pose_of(self, object: Object) -> Pose {

@@ -256,6 +256,33 @@ pub spec fn after_weld(object: Object, load: Fit, now: F64) -> Object {
   }
 }
 
+// Whether an object is welded, and would still be a close match end for end, at the setting that it
+// was welded at.
+pub fn Yard.can_turn(self, id: Int) -> Bool {
+  some(Object { scrap, place: :sculpture(fit) }) = @objects.get(id) else return false
+  @lines.get(fit.stretch.line) is some(line) and fit.turned().is_close(scrap, line)
+}
+
+// Turns a piece end for end, where it is.
+pub fn Yard.turn(edit self, id: Int) -> ignorable Bool {
+  claim result == (old self).can_turn(id)
+  claim if result { only_turned(old self, self, id) } else { identical(self, old self) }
+
+  if not @can_turn(id) { return false }
+  if edit @objects.get(id) is some(object) and copy object.place is :sculpture(fit) {
+    object.place = :sculpture(fit.turned())
+  }
+
+  true
+}
+
+// Nothing has changed but which way this piece faces.
+pub spec fn only_turned(before: Yard, after: Yard, id: Int) -> Bool {
+  before.objects.get(id)?.place is some(:sculpture(fit))
+    and only_moved(before, after, id, :sculpture(fit.turned()))
+    and identical(after.used, before.used)
+}
+
 // Drops an object from the crane or the sculpture into the river.
 pub fn Yard.send_back(edit self, id: Int, from: Pose, now: F64) {
   claim if (old @objects).get(id) is some(object) and object.fit() is not none {
