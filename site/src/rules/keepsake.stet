@@ -1,14 +1,15 @@
 // A sculpture as it's kept between visits.
 import json { Json }
 import ./chalk { Line, Stretch }
-import ./fit { best_fit }
+import ./fit { Fit, Tolerance, best_fit }
 import ./geometry { Point }
 import ./river { Drift }
 import ./scrap { Scrap }
 import ./sculpture
 import ./yard { Yard }
 
-pub data KeptPiece { seed: Int, from: Int }
+// A piece keeps the setting that it was welded at, since that decides whether it can be turned.
+pub data KeptPiece { seed: Int, from: Int, tolerance: Tolerance = :loose, is_turned: Bool = false }
 pub data KeptLine { points: List<(F64, F64)>, pieces: List<KeptPiece> }
 
 // `used` has the seed of every object that has been lifted, even if it has since floated away.
@@ -25,6 +26,8 @@ pub fn Keepsake.new(yard: Yard, title: Str = "") -> Keepsake {
       pieces: on_line.map(piece => KeptPiece {
         seed: piece.scrap.seed,
         from: piece.fit.stretch.from,
+        tolerance: piece.fit.tolerance,
+        is_turned: piece.fit.is_turned,
       }),
     })
   }
@@ -33,14 +36,14 @@ pub fn Keepsake.new(yard: Yard, title: Str = "") -> Keepsake {
   Keepsake { lines, title, used: yard.used.keys().sorted() }
 }
 
-// Whether more has been welded since the earlier one, and nothing has been drawn, rejected or
-// named. A pick may have been welded in place of the pieces that it overlaps.
+// Whether more has been welded since the earlier one, and nothing has been drawn, rejected, turned
+// or named. A pick may have been welded in place of the pieces that it overlaps.
 pub fn Keepsake.only_welds_more_than(self, earlier: Keepsake) -> Bool {
   if @title != earlier.title or @lines.size != earlier.lines.size { return false }
   for i, was in earlier.lines {
     now = @lines[i]
     is_covered = was.pieces.all(
-      piece => now.pieces.has(piece) or now.pieces.any(other => other.overlaps(piece))
+      piece => now.pieces.has(piece) or now.pieces.any(other => other.displaces(piece))
     )
     if now.points != was.points or not is_covered { return false }
   }
@@ -48,7 +51,9 @@ pub fn Keepsake.only_welds_more_than(self, earlier: Keepsake) -> Bool {
   @lines != earlier.lines
 }
 
-fn KeptPiece.overlaps(self, other: KeptPiece) -> Bool {
+fn KeptPiece.displaces(self, other: KeptPiece) -> Bool {
+  if @seed == other.seed { return false }
+
   // A damaged save can have any number here.
   ahead = @from.checked_sub(other.from) else return false
   -Scrap(@seed).steps() < ahead < Scrap(other.seed).steps()
@@ -92,7 +97,10 @@ fn weld_again(edit yard: Yard, line_id: Int, line: Line, piece: KeptPiece) {
   scrap = Scrap(piece.seed)
   if not (0 <= piece.from <= line.steps() - scrap.steps()) { return }
   stretch = Stretch { line: line_id, from: piece.from, to: piece.from + scrap.steps() }
-  fit = best_fit(scrap, line, stretch, :loose) else return
+  loose = best_fit(scrap, line, stretch, :loose) else return
+  as_saved = Fit { ..loose, tolerance: piece.tolerance }
+  fit = if as_saved.is_close(scrap, line) { as_saved } else { loose }
   id = yard.launch(scrap, Drift { lane: river.lanes[0], x: 0.0, since: 0.0 }) else return
   if yard.lift(id, fit) { yard.weld(id, 0.0) } else { yard.wash_away(id) }
+  if piece.is_turned { yard.turn(id) }
 }

@@ -1,7 +1,7 @@
 import ./animals { Animal }
 import ./fit { Tolerance }
 import ./geometry { Pose }
-import ./samples { level_line }
+import ./samples { level_line, open_hook, tight_hook, welded_alone }
 import ./works { Works }
 
 fn half_built(tolerance: Tolerance) -> Yard {
@@ -95,6 +95,8 @@ test "a weld is told apart from anything that a person does" {
     Keepsake { ..welded, title: "Eel" },
     Keepsake { lines: welded.lines + [kept_level_line([])] },
     Keepsake { lines: [kept_level_line([second])] },
+    Keepsake { lines: [kept_level_line([KeptPiece { ..first, is_turned: true }])] },
+    Keepsake { lines: [kept_level_line([second, KeptPiece { ..first, is_turned: true }])] },
     Keepsake {},
   )
   expect not changed.only_welds_more_than(earlier)
@@ -105,4 +107,39 @@ test "a pick that takes a piece's place is a weld, but one that only lies beside
   from = each(0..20)
   later = Keepsake { lines: [kept_level_line([KeptPiece { seed: samples.can, from }])] }
   expect later.only_welds_more_than(earlier) == (6 <= from <= 13)
+}
+
+fn turnable(yard: Yard) -> List<Bool> {
+  sculpture.pieces(yard).map(piece => yard.can_turn(piece.id))
+}
+
+test "turned pieces come back turned, and can be turned back to just how they were" {
+  built = half_built(each(Tolerance.fussy, Tolerance.fair, Tolerance.loose))
+  var yard = copy built
+  for piece in sculpture.pieces(built) { yard.turn(piece.id) }
+  var loaded = json.decode<Keepsake>(json.encode(Keepsake(yard))).rebuild()
+  expect looks(loaded) == looks(yard) and looks(loaded) != looks(built)
+  expect turnable(loaded) == turnable(built) and Keepsake(loaded) == Keepsake(yard)
+
+  for piece in sculpture.pieces(loaded) { loaded.turn(piece.id) }
+  expect looks(loaded) == looks(built) and Keepsake(loaded) == Keepsake(built)
+}
+
+test "the setting that a hook was welded at still decides whether it turns, after a reload" {
+  (seed, tolerance) = (each(open_hook, tight_hook), Tolerance.all[each(0..3)])
+  var line = welded_alone(seed)
+  line.pieces[0].tolerance = tolerance
+  yard = Keepsake(Keepsake { lines: [line] }.rebuild()).rebuild()
+  expect turnable(yard) == [seed == open_hook and tolerance == :loose]
+}
+
+test "a damaged save keeps a piece that can't be turned, or isn't as close as it says" {
+  var line = welded_alone(tight_hook)
+  line.points[5].1 += 5.0
+  sound = Keepsake { lines: [line] }.rebuild()
+  line.pieces[0] = each(
+    KeptPiece { ..line.pieces[0], is_turned: true },
+    KeptPiece { ..line.pieces[0], tolerance: :fussy },
+  )
+  expect looks(sound).size == 1 and looks(Keepsake { lines: [line] }.rebuild()) == looks(sound)
 }

@@ -27,16 +27,23 @@ pub fn welded_row(seeds: [Int]) -> KeptLine {
   KeptLine { points: level_line(from).points.map(point => (point.x, point.y)), pieces }
 }
 
-// A line that's covered by one mudguard of 20 steps, a length that no other kind has.
-pub fn welded_mudguard() -> KeptLine {
+// A line around (700, 300) that has just the shape of its one piece.
+pub fn welded_alone(seed: Int) -> KeptLine {
   KeptLine {
-    points: Scrap(519).spine.map(point => (point.x + 700.0, point.y + 300.0)),
-    pieces: [KeptPiece { seed: 519, from: 0 }],
+    points: Scrap(seed).spine.map(point => (point.x + 700.0, point.y + 300.0)),
+    pieces: [KeptPiece { seed, from: 0 }],
   }
 }
+
+// A line that's covered by one mudguard of 20 steps, a length that no other kind has.
+pub fn welded_mudguard() -> KeptLine { welded_alone(519) }
 
 // These are seeds. The spark plugs are 7, 6 and 7 steps long, the can 5 and the bolt 7.
 pub const three_plugs: List<Int> = [13, 26, 57]
 pub const can = 82
 pub const bolt = 79
 pub const horseshoe = 6
+
+// End for end, the first hook fits its own shape only at Loose, and the second not at all.
+pub const open_hook = 25
+pub const tight_hook = 124
