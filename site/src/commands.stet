@@ -4,11 +4,12 @@ import ./hand
 import ./rules/chalk { Line }
 import ./studio
 
-pub type Deed = chalk | sponge | undo | redo | clear | pause | hurry | unveil | help
+pub type Deed = chalk | sponge | turn | undo | redo | clear | pause | hurry | unveil | help
 
 pub const all: List<Command<Deed>> = [
   Command { id: :chalk, label: "Chalk", keys: "c" },
   Command { id: :sponge, label: "Sponge", keys: "s" },
+  Command { id: :turn, label: "Turn", keys: "t" },
   Command { id: :undo, label: "Undo line", keys: "mod+z" },
   Command { id: :redo, label: "Redo line", keys: "mod+shift+z" },
   Command { id: :clear, label: "Clear wall" },
@@ -44,6 +45,7 @@ pub fn run(deed: Deed) {
   match deed {
     :chalk => hand.pick_up(:chalk)
     :sponge => hand.pick_up(:sponge)
+    :turn => hand.pick_up(:turn)
     :undo => studio.undo_line()
     :redo => studio.redo_line()
     :clear => start_over([])

@@ -1,4 +1,4 @@
-// Turns what the pointer and the keys do on the wall into lines, rejections and picks.
+// Turns what the pointer and the keys do on the wall into lines, rejections, turns and picks.
 import ./rules/chalk { Line }
 import ./rules/geometry { Point }
 import ./rules/ghost { Aim, aim_at, ghost_at, object_at }
@@ -6,6 +6,7 @@ import ./rules/layout
 import ./rules/planner { Job }
 import ./rules/scrap { Kind, Scrap }
 import ./rules/sculpture
+import ./rules/turning { Outcome, Snag }
 import ./studio
 
 // A pointer is on whatever is within its radius, and a press that stays within its wobble is a tap.
@@ -14,7 +15,7 @@ table Device | radius: F64 | wobble: F64 {
   finger     | 26.0        | 14.0
 }
 
-pub type Tool = chalk | sponge
+pub type Tool = chalk | sponge | turn
 
 // Only the first pointer to come down draws, so that a resting palm doesn't join in. A gesture that
 // has an object from the river only chooses a place for that.
@@ -31,6 +32,9 @@ var tapped_object: Int? = none
 
 // What was just tapped onto a place where it doesn't fit.
 pub var misfit: Kind? = none
+
+// Why the last click with Turn turned nothing.
+pub var snag: Snag? = none
 
 // The arrow keys move a cursor in place of the pointer. Its line runs straight between corners.
 pub var cursor: Point? = none
@@ -85,11 +89,24 @@ pub live aimed_line: Line? = if @tool_in_use == Tool.sponge and @aim is some(at)
   none
 }
 
+// What a click with Turn would do, and the piece that it would turn.
+pub live aimed_turn: Outcome? = if @tool_in_use == Tool.turn and @aim is some(at) {
+  outcome_at(at)
+} else {
+  none
+}
+
+pub live piece_to_turn: Int? = if @aimed_turn is some(:turns(id)) { id } else { none }
+
 // The object that a click would choose, or cast off.
 pub live aimed_object: Int? = if @aim is some(at) { afloat_at(at) } else { none }
 
 fn afloat_at(at: Point) -> Int? {
   object_at(studio.works.yard, studio.works.now, at, @device.radius)
+}
+
+fn outcome_at(at: Point) -> Outcome {
+  turning.outcome_at(studio.works, studio.pieces, at, @device.radius)
 }
 
 fn place_at(at: Point) -> Aim? { aim_at(studio.works.yard, at, @device.radius) }
@@ -203,6 +220,7 @@ fn use_tool(path: [Point]) {
   match @tool {
     :chalk => leave_chalk(on_wall(path))
     :sponge => wipe(path[..1] + Line.along(path).points)
+    :turn => {}
   }
 }
 
@@ -224,10 +242,17 @@ action remember_tap(at: Point) {
   @recent_tap = none
 }
 
+// A finger's second tap can land well away from its first, and would turn the piece back.
+fn is_second_half(at: Point) -> Bool {
+  recent = @recent_tap else return false
+  recent.distance_to(at) <= @device.wobble
+    or (@tool == :turn and outcome_at(at) is :turns(id) and outcome_at(recent) == :turns(id))
+}
+
 fn tap(at: Point) {
-  if @recent_tap is some(recent) and recent.distance_to(at) <= @device.wobble { return }
+  if is_second_half(at) { return }
   remember_tap(at)
-  @misfit = none
+  (@misfit, @snag) = (none, none)
   if afloat_at(at) is some(id) {
     tap_object(id)
   } else if copy @tapped_object is some(id) {
@@ -237,6 +262,8 @@ fn tap(at: Point) {
     if is_misfit { remember_misfit(kind) }
   } else if @tool == :sponge {
     wipe([at])
+  } else if @tool == :turn {
+    turn(outcome_at(at))
   } else if sculpture.piece_at(studio.pieces, at, @device.radius) is some(id) {
     studio.reject(id)
   } else {
@@ -261,6 +288,21 @@ action remember_misfit(kind: Kind?) {
   @misfit = kind
   await sleep(3s)
   @misfit = none
+}
+
+fn turn(outcome: Outcome) {
+  match outcome {
+    :turns(id) => studio.turn(id)
+    :snag(snag) => remember_snag(snag)
+  }
+}
+
+action remember_snag(snag: Snag) {
+  restart if running
+
+  @snag = snag
+  await sleep(3s)
+  @snag = none
 }
 
 // Enter and Space reject the piece that has the focus.

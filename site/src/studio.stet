@@ -192,6 +192,10 @@ pub fn reject(id: Int) {
   @is_own_work = true
 }
 
+pub fn turn(id: Int) {
+  if @works.turn(id) { @is_own_work = true }
+}
+
 pub fn pick(ghost: Job) {
   @works.pick(ghost.id, ghost.fit)
   @is_own_work = true

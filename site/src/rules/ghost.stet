@@ -8,7 +8,7 @@ import ./scrap { Scrap }
 import ./yard { Yard }
 
 // The thickest metal is this far from its spine.
-const half_thickness = 12.0
+pub const half_thickness = 12.0
 
 // A place is counted in whole parts of a step, so that a rounding error can't break a tie.
 const parts_in_step = 1000

@@ -12,6 +12,7 @@ pub view DrawingTools() {
     <div class="segmented" role="group" aria-label="Tool">
       <DeedButton deed={:chalk} icon={icons.pencil} aria-pressed={hand.tool == :chalk}/>
       <DeedButton deed={:sponge} icon={icons.eraser} aria-pressed={hand.tool == :sponge}/>
+      <DeedButton deed={:turn} icon={icons.arrow_left_right} aria-pressed={hand.tool == :turn}/>
     </div>
     <div class="buttons">
       <IconButton deed={:undo} icon={icons.undo_2}/>

@@ -27,7 +27,7 @@ fn afloat(tab: BrowserTab, is_wanted: fn(Scrap) -> Bool) -> List<Seen> {
 
 // Pauses once such an object floats by, with some seconds to spare, and then puts these lines on
 // the wall.
-fn pause_for(tab: BrowserTab, lines: List<KeptLine>, is_wanted: fn(Scrap) -> Bool) -> Seen {
+pub fn pause_for(tab: BrowserTab, lines: List<KeptLine>, is_wanted: fn(Scrap) -> Bool) -> Seen {
   for _ in 0..40 {
     if afloat(tab, is_wanted).first_where(it => it.pose.at.x < 1000.0) is some(found) {
       tab.click("Pause")
@@ -42,7 +42,7 @@ fn pause_for(tab: BrowserTab, lines: List<KeptLine>, is_wanted: fn(Scrap) -> Boo
   panic("none floated by")
 }
 
-fn is_can_of_five(scrap: Scrap) -> Bool { scrap.kind == :can and scrap.steps() == 5 }
+pub fn is_can_of_five(scrap: Scrap) -> Bool { scrap.kind == :can and scrap.steps() == 5 }
 
 // The pieces are on 0 to 7, 7 to 13 and 13 to 20, of a line that runs right from (100, 200).
 fn open_with_row_and_can() -> (BrowserTab, Seen) {
@@ -58,12 +58,12 @@ fn hold_at(tab: BrowserTab, object: Seen, steps: F64) {
   point_along(tab, steps)
 }
 
-fn drag_to(tab: BrowserTab, object: Seen, steps: F64) {
+pub fn drag_to(tab: BrowserTab, object: Seen, steps: F64) {
   hold_at(tab, object, steps)
   tab.pointer_up()
 }
 
-fn click(tab: BrowserTab) {
+pub fn click(tab: BrowserTab) {
   tab.pointer_down()
   tab.pointer_up()
 }
@@ -75,13 +75,13 @@ fn ghost_span(tab: BrowserTab, within: Str, object: Seen) -> (F64, F64) {
 }
 
 fn seeds(tab: BrowserTab) -> List<Int> { welded(tab).map(piece => piece.scrap.seed) }
-fn status(tab: BrowserTab) -> Text { tab.texts(css(".activity"))[0] }
+pub fn status(tab: BrowserTab) -> Text { tab.texts(css(".activity"))[0] }
 
 fn pose_now(tab: BrowserTab, object: Seen) -> Pose {
   pose_of(tab, ".object[data-id='{object.id}']")
 }
 
-fn marked_seeds(tab: BrowserTab) -> List<Int> {
+pub fn marked_seeds(tab: BrowserTab) -> List<Int> {
   welded(tab).filter(it => tab.count(css(".mark[data-id='{it.id}']")) > 0).map(it => it.scrap.seed)
 }
 
@@ -258,7 +258,7 @@ test "a choice that's given up changes nothing, and the river runs again" {
 }
 
 // Steers the cursor to within half a small stride of a point.
-fn steer(tab: BrowserTab, to: Point) {
+pub fn steer(tab: BrowserTab, to: Point) {
   if tab.count(css(".cursor")) == 0 { tab.press("up") }
   offset = to - driver.position_of(tab, ".cursor")
   for (distance, back, forward) in [(offset.y, "up", "down"), (offset.x, "left", "right")] {
@@ -279,7 +279,7 @@ fn tap_or_key(tab: BrowserTab, at: Point, is_phone: Bool) {
   }
 }
 
-fn open_phone() -> BrowserTab {
+pub fn open_phone() -> BrowserTab {
   tab = open_blank_tab()
   tab.add_touch_screen()
   tab.resize(360, 740)
@@ -288,7 +288,7 @@ fn open_phone() -> BrowserTab {
   tab
 }
 
-fn finished_cat() -> List<KeptLine> {
+pub fn finished_cat() -> List<KeptLine> {
   var works = Works(0)
   works.redraw(Animal.cat.lines())
   while not sculpture.bare_chalk(works.yard).is_empty() { works.advance(0.3) }

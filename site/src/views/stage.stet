@@ -35,7 +35,10 @@ view Backdrop() {
   <svg
     class="stage"
     class.aiming={
-      hand.aimed_piece is not none or hand.aimed_line is not none or hand.aimed_object is not none
+      hand.aimed_piece is not none
+        or hand.piece_to_turn is not none
+        or hand.aimed_line is not none
+        or hand.aimed_object is not none
     }
     class.choosing={hand.chosen is not none}
     viewBox={svg.view_box(studio.frame)}

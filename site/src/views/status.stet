@@ -1,6 +1,7 @@
 // Says what the crane is doing, and how far it has got.
 import ../hand
 import ../rules/sculpture
+import ../rules/turning { Snag }
 import ../studio
 import ../windows
 
@@ -18,6 +19,7 @@ fn activity() -> Text {
   }
 
   if hand.tool == :sponge { return "Click a line to rub it out, metal and all." }
+  if hand.tool == :turn { return with_turn() }
   if hand.aimed_piece is some(id) { return "Click to send this {noun(id)} back." }
   if studio.is_paused { return "The river and the crane are paused." }
   match studio.works.crane.duty {
@@ -33,6 +35,23 @@ fn choosing(name: Str) -> Text {
 }
 
 fn misfit(name: Str) -> Text { "This {name} doesn't fit here." }
+
+fn with_turn() -> Text {
+  match (hand.aimed_turn, hand.snag) {
+    (some(:turns(id)), _) => "Click to turn this {noun(id)} end for end."
+    (some(:snag(:lopsided(kind))), _) => excuse(:lopsided(kind))
+    (_, some(snag)) => excuse(snag)
+    else => "Click a piece to turn it end for end."
+  }
+}
+
+fn excuse(snag: Snag) -> Text {
+  match snag {
+    :no_piece => "There's no welded piece here to turn."
+    :load => "The crane's load can't be turned."
+    :lopsided(kind) => "This {kind.noun} won't fit the other way round."
+  }
+}
 
 fn standing() -> Text {
   if studio.works.yard.lines.is_empty() { return "The wall is bare. Draw an animal on it." }

@@ -41,6 +41,7 @@ view WeldedPiece(piece: Piece) {
     data-seed={piece.scrap.seed}
     transform={svg.transform(piece.fit.pose)}
     class.aimed={hand.aimed_piece == piece.id}
+    class.turnable={hand.piece_to_turn == piece.id}
     role="button"
     tabindex={if hand.chosen is none { 0 } else { -1 }}
     aria-label="Reject the {piece.scrap.kind.noun}"

@@ -1,0 +1,134 @@
+import json
+import test_tabs { BrowserTab, becomes_true, css, open_tab, wait }
+import ../driver { Seen, chalk_ends, draw, open_page, point_at, pose_of, see, stage, welded, welds }
+import ../rules/geometry { Point }
+import ../rules/keepsake { Keepsake, KeptLine }
+import ../rules/samples { bolt, tight_hook, welded_alone, welded_row }
+import ./picks { click, drag_to, is_can_of_five, marked_seeds, pause_for, status }
+
+with test_tabs
+
+const straight_wrench = 51
+const curved_wrench = 12
+
+fn put_up(tab: BrowserTab, lines: List<KeptLine>) {
+  tab.store(:local, "sculpture", json.encode(Keepsake { lines }))
+  wait(200ms)
+}
+
+fn open_to_turn(lines: List<KeptLine>) -> BrowserTab {
+  tab = open_page()
+  put_up(tab, lines)
+  tab.click("Turn")
+  tab
+}
+
+// This waits first, so that it's never the second half of a double click.
+fn click_on(tab: BrowserTab, object: Seen) {
+  wait(1s)
+  point_at(tab, object)
+  click(tab)
+}
+
+// A bolt's head and a wrench's jaw are at the start of the spine.
+fn head(piece: Seen) -> Point { piece.spine()[0] }
+fn tail(piece: Seen) -> Point { piece.spine()[piece.scrap.steps()] }
+
+fn has_swapped_ends(after: Seen, before: Seen) -> Bool {
+  after.scrap == before.scrap
+    and head(after).distance_to(tail(before)) < 0.1
+    and tail(after).distance_to(head(before)) < 0.1
+}
+
+test "a click swaps a bolt's ends and changes nothing else, and another swaps them back" {
+  tab = open_to_turn([welded_row([11, bolt, 28])])
+  (before, blobs, saved) = (welded(tab), welds(tab), tab.stored(:local, "sculpture"))
+  expect driver.is_at(head(before[1]), 132.0, 200.0)
+  expect status(tab) == "Click a piece to turn it end for end."
+
+  point_at(tab, before[1])
+  expect status(tab) == "Click to turn this bolt end for end."
+  expect see(tab, ".turnable") == before[1] and tab.count(css(".aimed, .doomed, .mark")) == 0
+  for _ in 0..each(1, 2) { click(tab) }
+  after = welded(tab)
+  expect driver.is_at(head(after[1]), 188.0, 200.0) and has_swapped_ends(after[1], before[1])
+  expect [after[0], after[2]] == [before[0], before[2]] and welds(tab) == blobs
+  expect tab.count(css(".spent")) == 0 and tab.texts(css(".tally")) == ["3 pieces · 100%"]
+  expect tab.is_disabled("Undo line")
+
+  click_on(tab, after[1])
+  expect welded(tab) == before and tab.stored(:local, "sculpture") == saved
+}
+
+test "a curved wrench that's turned while paused still bulges upward" {
+  tab = open_to_turn([welded_alone(curved_wrench)])
+  if head(welded(tab)[0]).x > 700.0 { click_on(tab, welded(tab)[0]) }
+  before = welded(tab)[0]
+  tab.click("Pause")
+  click_on(tab, before)
+  after = welded(tab)[0]
+  expect head(before).x < 700.0 < head(after).x and has_swapped_ends(after, before)
+  expect [before, after].all(it => it.spine()[7].y < min(head(it).y, tail(it).y) - 7.0)
+}
+
+test "a hook that wouldn't fit the other way round isn't lit or turned, and the status says why" {
+  tab = open_to_turn([welded_alone(tight_hook)])
+  hook = welded(tab)[0]
+  point_at(tab, hook)
+  expect status(tab) == "This hook won't fit the other way round."
+  expect tab.count(css(".turnable, .aimed")) == 0
+  click(tab)
+  tab.hover("Pause")
+  expect welded(tab) == [hook] and status(tab) == "This hook won't fit the other way round."
+  wait(3.2s)
+  expect status(tab) == "Click a piece to turn it end for end."
+}
+
+test "Turn does nothing to the load, bare chalk or the empty wall, and a drag draws nothing" {
+  set_time_limit(120s)
+  tab = open_page()
+  put_up(tab, [welded_row([11, bolt, 28])])
+  draw(tab, [(600.0, 150.0), (1000.0, 150.0)])
+  expect becomes_true(
+    9s,
+    () => tab.count(css(".crane .object")) == 1 and pose_of(tab, ".crane .object").at.y < 480.0,
+  )
+  tab.press("p")
+  tab.press("t")
+  (before, chalk, load) = (welded(tab), chalk_ends(tab), see(tab, ".crane .object"))
+  click_on(tab, load)
+  expect status(tab) == "The crane's load can't be turned."
+  for spot in [(990.0, 150.0), (1200.0, 400.0)] {
+    wait(3.2s)
+    draw(tab, [spot])
+    expect status(tab) == "There's no welded piece here to turn."
+  }
+
+  point_at(tab, before[0])
+  expect status(tab) == "Click to turn this can end for end."
+  draw(tab, [(160.0, 200.0), (800.0, 150.0), (1200.0, 400.0)])
+  expect welded(tab) == before and chalk_ends(tab) == chalk and see(tab, ".crane .object") == load
+
+  tab.press("p")
+  driver.wait_until_built(tab)
+  expect welded(tab)[..3] == before and driver.places_of(tab, load.id) == [0, 0, 1]
+}
+
+test "a marked wrench can be turned under a can's ghost, and still falls as the can is welded" {
+  set_time_limit(120s)
+  tab = open_page()
+  tab.click("Turn")
+  can = pause_for(tab, [welded_row([straight_wrench])], is_can_of_five)
+  wrench = welded(tab)[0]
+  drag_to(tab, can, 6.5)
+  ghost = pose_of(tab, ".pick .ghost")
+  expect welded(tab) == [wrench] and marked_seeds(tab) == [straight_wrench]
+
+  click_on(tab, wrench)
+  expect has_swapped_ends(welded(tab)[0], wrench) and marked_seeds(tab) == [straight_wrench]
+  expect pose_of(tab, ".pick .ghost") == ghost
+  tab.click("Pause")
+  expect becomes_true(5s, () => driver.places_of(tab, can.id) == [0, 0, 1])
+  expect welded(tab) == [Seen { ..can, pose: ghost }]
+  expect driver.places_of(tab, wrench.id) == [1, 0, 0]
+}
