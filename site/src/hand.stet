@@ -202,6 +202,7 @@ fn move_cursor(offset: Point) {
 }
 
 fn add_corner() {
+  if @tool == :turn { return }
   if @chosen is none and @cursor is some(at) and at.y <= layout.waterline { @corners.push(at) }
 }
 
@@ -305,9 +306,15 @@ action remember_snag(snag: Snag) {
   @snag = none
 }
 
-// Enter and Space reject the piece that has the focus.
-pub fn press_piece(id: Int) {
-  if @chosen is none { studio.reject(id) }
+// Enter and Space reject the piece that has the focus, or turn it.
+pub fn press_piece(id: Int, event: KeyEvent) {
+  if @chosen is not none { return }
+  if @tool != :turn { return studio.reject(id) }
+  if event.repeat { return }
+
+  // The status is to speak of this piece, and not of one that the mouse is resting on.
+  (@hover, @snag) = (none, none)
+  turn(turning.outcome_for(studio.works, id))
 }
 
 // Stops choosing, but leaves alone a line that's being drawn.

@@ -26,7 +26,12 @@ pub view Stage() {
       }
     </svg>
     <p id="wall-keys" class="keys">
-      "Arrows move, and faster with Shift. Space starts a line or adds a corner. Enter ends it, or clicks, in the river too."
+      "Arrows move, and faster with Shift. "
+      if hand.tool == :turn {
+        "Enter turns a piece, or clicks in the river."
+      } else {
+        "Space starts a line or adds a corner. Enter ends it, or clicks, in the river too."
+      }
     </p>
   </div>
 }

@@ -71,8 +71,12 @@ pub view Status() {
   </p>
   <p class="activity">{@doing}</p>
 
-  // The crane's every move would be too much to hear, so a screen reader is only told of the end.
+  // The crane's every move would be too much to hear, so a screen reader is only told of the end,
+  // and of why nothing was turned.
   <p class="sr-only" role="status">
     if @percent == 100 { "The sculpture is finished." }
+  </p>
+  <p class="sr-only snag" aria-live="polite">
+    if hand.snag is some(snag) { "{excuse(snag)}" }
   </p>
 }

@@ -4,7 +4,7 @@ import ../driver { Seen, chalk_ends, draw, open_page, point_at, pose_of, see, st
 import ../rules/geometry { Point }
 import ../rules/keepsake { Keepsake, KeptLine }
 import ../rules/samples { bolt, tight_hook, welded_alone, welded_row }
-import ./picks { click, drag_to, is_can_of_five, marked_seeds, pause_for, status }
+import ./picks { click, drag_to, is_can_of_five, marked_seeds, pause_for, status, steer }
 
 with test_tabs
 
@@ -131,4 +131,55 @@ test "a marked wrench can be turned under a can's ghost, and still falls as the 
   expect becomes_true(5s, () => driver.places_of(tab, can.id) == [0, 0, 1])
   expect welded(tab) == [Seen { ..can, pose: ghost }]
   expect driver.places_of(tab, wrench.id) == [1, 0, 0]
+}
+
+test "a wrench that has the focus is turned by Enter or Space, and rejected with Chalk in hand" {
+  tab = open_page()
+  put_up(tab, [welded_row([straight_wrench, bolt])])
+  before = welded(tab)
+  tab.press("t")
+  tab.focus(stage)
+  tab.press("tab")
+  key = each("enter", "space")
+  tab.press(key)
+  expect has_swapped_ends(welded(tab)[0], before[0]) and welded(tab)[1] == before[1]
+  expect tab.is_focused("Turn the wrench")
+  tab.press(key)
+  expect welded(tab) == before
+
+  tab.press("c")
+  expect tab.is_focused("Reject the wrench")
+  tab.press("enter")
+  expect welded(tab) == before[1..]
+}
+
+test "a key that's held turns a piece once" {
+  tab = open_to_turn([welded_row([bolt])])
+  before = welded(tab)[0]
+  tab.focus("Turn the bolt")
+  tab.key_down("enter")
+  tab.key_repeat("enter")
+  tab.key_up("enter")
+  expect has_swapped_ends(welded(tab)[0], before)
+}
+
+test "a key that can't turn its hook says why, wherever the mouse is resting" {
+  tab = open_to_turn([welded_row([bolt]), welded_alone(tight_hook)])
+  before = welded(tab)
+  point_at(tab, before[0])
+  tab.press_in("Turn the hook", "enter")
+  expect welded(tab) == before and status(tab) == "This hook won't fit the other way round."
+  expect tab.texts(css(".snag[aria-live]")) == [status(tab)]
+}
+
+test "Enter turns the piece under the cursor, even after Space was pressed elsewhere" {
+  tab = open_to_turn([welded_alone(curved_wrench)])
+  before = welded(tab)[0]
+  tab.focus(stage)
+  steer(tab, Point(700.0, 400.0))
+  tab.press("space")
+  steer(tab, Point(700.0, 300.0))
+  expect status(tab) == "Click to turn this wrench end for end." and tab.count(css(".trail")) == 0
+  tab.press("enter")
+  expect has_swapped_ends(welded(tab)[0], before) and chalk_ends(tab).is_empty()
 }

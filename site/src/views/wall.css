@@ -6,7 +6,7 @@
 .sculpture, .object { outline: none }
 .halo { fill: none; stroke-width: 34; stroke-linecap: round; stroke-linejoin: round }
 .doomed, .aimed .halo, .object:focus-visible .halo { stroke: #ff6a4d70 }
-.turnable .halo { stroke: #ffe27a66 }
+.turnable .halo, .turning .object:focus-visible .halo { stroke: #ffe27a66 }
 
 .heat { fill: transparent; animation: cool 3.5s ease-out }
 

@@ -24,7 +24,7 @@ view ChalkLine(points: List<Point>, ...g) {
 }
 
 pub view Sculpture() {
-  <g class="sculpture" tabindex="-1">
+  <g class="sculpture" class.turning={hand.tool == :turn} tabindex="-1">
     for piece in studio.pieces { <WeldedPiece piece={piece}/> }
   </g>
   <g class="welds" aria-hidden="true">
@@ -44,9 +44,9 @@ view WeldedPiece(piece: Piece) {
     class.turnable={hand.piece_to_turn == piece.id}
     role="button"
     tabindex={if hand.chosen is none { 0 } else { -1 }}
-    aria-label="Reject the {piece.scrap.kind.noun}"
-    on.keydown.enter={hand.press_piece(piece.id)}
-    on.keydown.space.prevent={hand.press_piece(piece.id)}
+    aria-label="{if hand.tool == :turn { "Turn" } else { "Reject" }} the {piece.scrap.kind.noun}"
+    on.keydown.enter={hand.press_piece(piece.id, event)}
+    on.keydown.space.prevent={hand.press_piece(piece.id, event)}
   >
     <path class="halo" d={svg.path(piece.scrap.spine)}/>
     <Junk scrap={piece.scrap}/>
