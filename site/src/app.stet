@@ -22,7 +22,11 @@ view Page() {
     <header><h1>"Drawn in " <em>"River Scrap"</em></h1><DrawingTools/></header>
     <Stage/>
     <p class="hint">
-      "Drag to draw. Tap a piece to send it back, or tap one in the river to pick it."
+      if hand.tool == :turn {
+        "Tap a piece to turn it end for end, or tap one in the river to pick it."
+      } else {
+        "Drag to draw. Tap a piece to send it back, or tap one in the river to pick it."
+      }
     </p>
     <footer><Status/><CraneControls/></footer>
     if commands.panel == :gallery { <Gallery on.close={commands.close_panel()}/> }

@@ -7,7 +7,8 @@ import ../rules/layout
 import ../studio
 
 pub view WallNotes() {
-  if hand.trail.size > 1 { return }
+  // Turn neither draws nor rejects, so the notes would be wrong.
+  if hand.trail.size > 1 or hand.tool == :turn { return }
   if studio.works.yard.lines.is_empty() {
     <Note
       x={layout.width / 2.0}
@@ -48,6 +49,10 @@ pub view Help(on.close) {
         <p>
           <b>"Click a piece to reject it. "</b>
           "It floats away for good. Its stretch holds out for 15 seconds for one whole piece of another kind, and then takes whatever fits. Reject its neighbors too, to make room for something longer."
+        </p>
+        <p>
+          <b>"Turn a piece end for end. "</b>
+          "Choose Turn, and click a welded piece to swap its ends. Click it again to turn it back. A lopsided piece stays as it is if it wouldn't fit the other way round."
         </p>
         <p>
           <b>"Pick a piece yourself. "</b>

@@ -25,6 +25,15 @@ test "the help lists the shortcuts" {
   expect tab.has_text(css("dialog"), "Triple speed")
   expect tab.has_text(css("dialog"), "holds out for 15 seconds")
   expect tab.has_text(css("dialog"), "Drag it from the river to a line")
+  expect tab.has_text(css("dialog"), "Choose Turn, and click a welded piece")
   tab.click("Got it")
   expect tab.count(css("dialog")) == 0
+}
+
+test "nothing says to draw or reject while Turn is in hand" {
+  tab = open_tab("/")
+  tab.resize(360, 740)
+  expect tab.count(css(".note")) == 2 and tab.has_text(css(".hint"), "to send it back")
+  tab.press("t")
+  expect tab.count(css(".note")) == 0 and tab.has_text(css(".hint"), "Tap a piece to turn it")
 }
