@@ -1,10 +1,14 @@
 import json
-import test_tabs { BrowserTab, becomes_true, css, open_tab, wait }
+import test_tabs { BrowserTab, becomes_true, css, open_tab, role, wait }
+import ../commands
 import ../driver { Seen, chalk_ends, draw, open_page, point_at, pose_of, see, stage, welded, welds }
-import ../rules/geometry { Point }
+import ../rules/geometry { Point, Pose }
 import ../rules/keepsake { Keepsake, KeptLine }
 import ../rules/samples { bolt, tight_hook, welded_alone, welded_row }
-import ./picks { click, drag_to, is_can_of_five, marked_seeds, pause_for, status, steer }
+import ./picks {
+  click, drag_to, finished_cat, is_can_of_five, marked_seeds, open_phone, pause_for, status, steer,
+}
+import ./svg
 
 with test_tabs
 
@@ -182,4 +186,83 @@ test "Enter turns the piece under the cursor, even after Space was pressed elsew
   expect status(tab) == "Click to turn this wrench end for end." and tab.count(css(".trail")) == 0
   tab.press("enter")
   expect has_swapped_ends(welded(tab)[0], before) and chalk_ends(tab).is_empty()
+}
+
+test "a whisker that's turned points outward on the plinth and in the picture" {
+  set_time_limit(120s)
+  tab = open_to_turn(finished_cat())
+  nose = Point(645.0, 246.0)
+  whisker = welded(tab).first_where(
+    it => it.scrap.kind == :wrench
+      and head(it).distance_to(nose) < 70.0
+      and tail(it).distance_to(nose) > 140.0
+      and tail(it).y < 290.0
+  ) else panic("no whisker has its jaw in a cheek")
+  tab.click("Unveil")
+  materials = tab.texts(css(".materials"))
+  tab.click("Back to the river")
+
+  click_on(tab, whisker)
+  turned = see(tab, ".sculpture .object[data-id='{whisker.id}']")
+  expect head(turned).distance_to(nose) > 140.0
+  tab.click("Unveil")
+  tab.click("Download picture")
+  expect tab.texts(css(".materials")) == materials
+  for (piece, is_shown) in [(turned, true), (whisker, false)] {
+    transform = svg.transform(piece.pose)
+    expect tab.count(css(".exhibit .piece[transform='{transform}']")) == Int(is_shown)
+    expect tab.downloads()[0].text().contains(transform) == is_shown
+  }
+}
+
+test "a phone shows every button, and a double tap turns a spark plug once" {
+  set_time_limit(120s)
+  tab = open_phone()
+  put_up(tab, [welded_alone(13)])
+  expect not tab.overflows_horizontally(css("html"))
+  for name in commands.all.map(it => it.label) + ["Animals", "Fussy", "Fair", "Loose"] {
+    box = tab.bounding_box(role(:button, name))
+    expect (name, 0.0 <= box.x and box.x + box.width <= 360.0 and box.width >= 24.0) == (name, true)
+  }
+
+  tab.tap("Turn")
+  before = welded(tab)[0]
+  for x in [690.0, each(690.0, 720.0)] {
+    tab.finger_down(stage, x, 300.0)
+    tab.finger_up()
+    wait(150ms)
+  }
+
+  expect has_swapped_ends(welded(tab)[0], before)
+}
+
+fn looks(tab: BrowserTab) -> List<(Int, Pose)> { welded(tab).map(it => (it.scrap.seed, it.pose)) }
+
+test "a turn that brings the crane over shows in both windows, and outlasts a reload" {
+  set_time_limit(120s)
+  first = open_to_turn([welded_row([11, bolt, 28])])
+  second = open_tab("/")
+  second.set_frame_rate(5)
+  (before, as_welded) = (welded(first), looks(first))
+  click_on(first, before[1])
+  wait(1s)
+  expect has_swapped_ends(welded(first)[1], before[1]) and looks(second) == looks(first)
+
+  second.reload()
+  expect has_swapped_ends(welded(second)[1], before[1])
+  second.click("Fussy")
+  second.press("t")
+  second.press_in("Turn the bolt", "enter")
+  expect looks(first) == as_welded and looks(second) == as_welded
+}
+
+test "turning a piece of the opening fish makes it someone's work, which is kept" {
+  tab = open_tab("/")
+  tab.press("t")
+  before = looks(tab)
+  straight = welded(tab).first_where(it => it.scrap.kind.form == :straight) else panic("none is")
+  tab.press_in(css(".sculpture .object[data-id='{straight.id}']"), "enter")
+  turned = looks(tab)
+  tab.reload()
+  expect turned != before and looks(tab) == turned
 }
