@@ -54,6 +54,16 @@ pub fn Fit.is_close(self, scrap: Scrap, line: Line) -> Bool {
       and joins(scrap.spine, @pose, line.points[@stretch.from], line.points[@stretch.to])
   }
 
+  // Which end is at which weld follows from whether it's reversed.
+  claim if result {
+    (first, last) = (line.points[@stretch.from], line.points[@stretch.to])
+    if @is_reversed {
+      runs(scrap.spine, @pose, last, first)
+    } else {
+      runs(scrap.spine, @pose, first, last)
+    }
+  }
+
   if @stretch.to > line.steps() or @stretch.steps() != scrap.steps() { return false }
   strays = @strays(scrap, line)
   strays[0] <= weld_reach
@@ -81,6 +91,22 @@ spec fn joins(spine: [Point], pose: Pose, weld: Point, other_weld: Point) -> Boo
   (head, tail) = (pose.place(spine[0]), pose.place(spine[spine.size - 1]))
   (reaches(head, weld) and reaches(tail, other_weld))
     or (reaches(tail, weld) and reaches(head, other_weld))
+}
+
+pub spec fn swaps_ends(
+  spine: [Point],
+  before: Pose,
+  after: Pose,
+  chalk: [Point],
+  stretch: Stretch,
+) -> Bool {
+  (first, last) = (chalk[stretch.from], chalk[stretch.to])
+  (runs(spine, before, first, last) and runs(spine, after, last, first))
+    or (runs(spine, before, last, first) and runs(spine, after, first, last))
+}
+
+spec fn runs(spine: [Point], pose: Pose, from: Point, to: Point) -> Bool {
+  reaches(pose.place(spine[0]), from) and reaches(pose.place(spine[spine.size - 1]), to)
 }
 
 spec fn reaches(end: Point, weld: Point) -> Bool { end.distance_to(weld) <= weld_reach }

@@ -1,7 +1,7 @@
 // The record of every chalk line, and of where every object is. Only the functions here can change
 // it, and each has to keep the claims on Yard.
 import ./chalk { Line, Spot, Stretch, is_drawn, layers, uncovered }
-import ./fit { Fit }
+import ./fit { Fit, swaps_ends }
 import ./geometry { Pose }
 import ./river { Drift }
 import ./scrap { Scrap }
@@ -268,12 +268,43 @@ pub fn Yard.turn(edit self, id: Int) -> ignorable Bool {
   claim result == (old self).can_turn(id)
   claim if result { only_turned(old self, self, id) } else { identical(self, old self) }
 
+  // A welded piece is refused only if it would stray too far, and nothing else is ever turned.
+  claim result
+    == ((old @objects).get(id) is some(object)
+      and object.place is :sculpture(fit)
+      and @lines.get(fit.stretch.line) is some(line)
+      and fit.turned().is_close(object.scrap, line))
+
+  // It's the same object on the same stretch, with each end at the weld that the other had.
+  claim if result and (old @objects).get(id) is some(was) and was.place is :sculpture(before) {
+    @objects.get(id) is some(object)
+      and identical(object.scrap, was.scrap)
+      and object.place is :sculpture(after)
+      and (after.stretch, after.tolerance) == (before.stretch, before.tolerance)
+      and @lines.get(after.stretch.line) is some(line)
+      and swaps_ends(object.scrap.spine, before.pose, after.pose, line.points, after.stretch)
+  }
+
   if not @can_turn(id) { return false }
   if edit @objects.get(id) is some(object) and copy object.place is :sculpture(fit) {
     object.place = :sculpture(fit.turned())
   }
 
   true
+}
+
+// A piece that has been turned can always be turned back, and is then just as it was.
+pub proof fn turns_back(before: Yard, after: Yard, id: Int) {
+  require only_turned(before, after, id)
+
+  claim after.can_turn(id)
+  claim every again: Yard {
+    if only_turned(after, again, id) {
+      every any_id: Int {
+        identical(again.objects.get(any_id), before.objects.get(any_id))
+      }
+    }
+  }
 }
 
 // Nothing has changed but which way this piece faces.
