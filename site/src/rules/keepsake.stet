@@ -97,10 +97,14 @@ fn weld_again(edit yard: Yard, line_id: Int, line: Line, piece: KeptPiece) {
   scrap = Scrap(piece.seed)
   if not (0 <= piece.from <= line.steps() - scrap.steps()) { return }
   stretch = Stretch { line: line_id, from: piece.from, to: piece.from + scrap.steps() }
-  loose = best_fit(scrap, line, stretch, :loose) else return
-  as_saved = Fit { ..loose, tolerance: piece.tolerance }
-  fit = if as_saved.is_close(scrap, line) { as_saved } else { loose }
+  fit = piece.as_saved(best_fit(scrap, line, stretch, :loose) else return, scrap, line)
   id = yard.launch(scrap, Drift { lane: river.lanes[0], x: 0.0, since: 0.0 }) else return
   if yard.lift(id, fit) { yard.weld(id, 0.0) } else { yard.wash_away(id) }
-  if piece.is_turned { yard.turn(id) }
+}
+
+// If a damaged save asks for what isn't close enough, the piece stays as it was found at Loose.
+fn KeptPiece.as_saved(self, found: Fit, scrap: Scrap, line: Line) -> Fit {
+  welded = Fit { ..found, tolerance: @tolerance }
+  faced = if @is_turned { welded.turned() } else { welded }
+  if welded.is_close(scrap, line) and faced.is_close(scrap, line) { faced } else { found }
 }
