@@ -42,3 +42,49 @@ These may well be deliberate, and README.md gives all but the last. I saw each o
 - Some 800 random turns, picks, rejections, lines, undos, settings and reloads across two windows gave no panic. No object showed twice, no fallen piece came back, one window had the crane, and both showed the same sculpture.
 - A scribble of over 2,100 steps at Fussy and Triple speed ran at over 50 frames a second, and reloaded with 242 pieces in under a second.
 - A held Enter or Space rejects one piece. Shortcuts do nothing in the gallery or the Animals menu. A title with markup, an emoji and Hebrew outlasts a reload, and leaves the picture well formed. A save that's cut short opens as a first visit, and is set aside.
+
+## 2027-01-08, at 18fb834
+
+The code is the same as above, so I looked elsewhere: the dialogs and the menu, other window sizes, a pen, the accessibility tree, and frozen or restored windows. I drove the built page in headless Chromium, at 1400 by 900 unless I say otherwise. The pen and the phones were emulated. The bugs are numbered on from those above, which I didn't try again.
+
+### Bugs, worst first
+
+**5. A double click on "Keep it" destroys part of the sculpture.**
+- *Input:* Let the Snail finish, and reload. Choose Clear wall, and double-click "Keep it", with 120 ms between the clicks.
+- *Right:* Nothing changes. The person asked to keep the sculpture, and never aimed at the wall.
+- *Seen:* The piece behind the button was rejected for good, in four tries of four. With Sponge in hand, at Undo's question, the line behind it was rubbed out, and a snail went from 35 pieces to 19. With bare wall behind it, a dot was left, and the crane went to fetch a nut or a cog for it. A double click on "Scrap it", or on Heron, Elephant or Snail in the menu, also left a dot. One on "Got it" or "Back to the river" often chose an object, which stops the river. A finger's double tap on "Keep it" did no harm.
+
+**6. A screen reader's command to press a piece neither turns nor rejects it.**
+- *Input:* Open a finished cat, and choose Turn. Give the button "Turn the wrench" its default action, which is how assistive software presses a button without sending a key. I sent it through Chromium's accessibility tree, by `doDefault()` in `chrome.automation`, and had no real screen reader.
+- *Right:* The wrench is turned. It's offered as a button of that name, and the ticket's case 6 has a screen reader's user press it.
+- *Seen:* None of the 36 pieces turned, and the status said "There's no welded piece here to turn." With Chalk, none of the 36 "Reject the…" buttons did anything. The same action did work on Unveil, and a real Enter key works on a piece.
+
+**7. At some window widths the scene jumps as the tally changes, and bends the line that's being drawn.**
+- *Input:* In a window of 880 by 700, with a bare wall, draw from (300, 150) to (1100, 150). At once begin a second line at (200, 350), and move the mouse dead level for a few seconds.
+- *Right:* The second line is level, as it is at 1400 by 900.
+- *Seen:* As the tally reached "2 pieces", the scene jumped up 19 pixels. The saved line has a step of 31 units in it, from y = 350 to 381, in three tries of three. At 768 by 700 the step was 11 units. It needs a narrow band of widths, which will vary with the font. I found no jump at 14 common sizes of phone and tablet.
+
+**8. A change in another window moves the keyboard's focus to a different piece.**
+- *Input:* Open a saved cat, and Tab to a wrench in its body. In a second window, reject a whisker. Close that window, and press Enter in the first.
+- *Right:* The wrench falls, since it had the focus and hasn't changed.
+- *Seen:* The focus had moved to the next piece, a saw blade, and that was rejected for good. The page showed it as focused, but no key had moved it there.
+
+**9. A palm that the system cancels wipes out the pen's line.**
+- *Input:* Draw with a pen from (100, 200) to (300, 200), and keep it down. Touch the wall at (380, 450), and cancel that touch, as a tablet does when it recognizes a palm. Draw on, and lift the pen.
+- *Right:* The pen's line stays, as it does if the touch is lifted normally. The pen was never interrupted.
+- *Seen:* The line vanished at the cancel, the rest of the stroke drew nothing, and no line was saved.
+
+### For the owner to decide
+
+- **After "This mudguard doesn't fit here", a tap on another place rejects the piece there.** The first tap put the object down, though the status still speaks of it, and README.md says that letting go there "changes nothing". On a phone, trying a second place cost a piece for good.
+- **A tap on a small screen has to be very still.** A slip of 6 pixels on a sideways phone of 740 by 360 made it a drag, and so did 4 on an upright one that showed the whole scene. Chalk then drew on the piece, and Turn did nothing without saying why.
+- **A palm that lands before the pen is the one that draws.** It left a dot, and the pen's whole line was ignored.
+- **On a sideways phone the status is cut short,** as in "There's no welded piece …". At 320 by 568, and on a touch screen of 1024 by 600, it's below the bottom of the screen.
+- **After a rejection by keyboard, Tab starts again at the first piece,** so rejecting the neighbor too, as Help suggests, can take dozens of presses.
+
+### What held
+
+- 26 picks, made up to four at a time, were welded just at their ghosts, and just the marked pieces fell. Of ten rejections, eight got one whole piece of another kind, and two were refitted only after 15 seconds.
+- Tiny rings, a retraced line, a tight zigzag, a spiral and lines along the wall's edges were all finished at Fussy, and came back from a save in the same poses. A wall of 150 dots was finished too.
+- A frozen window, and one that was brought back by the Back button, both took up the other window's work and wrote over none of it. Full storage gave a notice. A save without Turn's fields kept every piece.
+- A line survives a release outside the window, and the opening of Help or the gallery while it's being drawn. A click that dismisses the Animals menu does nothing to the wall. The downloaded picture opens by itself, and looks right.
