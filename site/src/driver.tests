@@ -1,6 +1,8 @@
 // Works the page as a person would, and reads back what it has drawn.
+import json
 import test_tabs { BrowserTab, css, open_tab, wait }
 import ./rules/geometry { Point, Pose }
+import ./rules/keepsake { Keepsake, KeptLine }
 import ./rules/scrap { Scrap }
 
 pub const stage = css(".stage")
@@ -11,6 +13,11 @@ pub fn open_page() -> BrowserTab {
   tab.click("Clear wall")
   wait(400ms)
   tab
+}
+
+pub fn put_up(tab: BrowserTab, lines: List<KeptLine>) {
+  tab.store(:local, "sculpture", json.encode(Keepsake { lines }))
+  wait(200ms)
 }
 
 pub fn draw(tab: BrowserTab, corners: [(F64, F64)]) {

@@ -288,9 +288,9 @@ pub fn open_phone() -> BrowserTab {
   tab
 }
 
-pub fn finished_cat() -> List<KeptLine> {
+pub fn finished(animal: Animal) -> List<KeptLine> {
   var works = Works(0)
-  works.redraw(Animal.cat.lines())
+  works.redraw(animal.lines())
   while not sculpture.bare_chalk(works.yard).is_empty() { works.advance(0.3) }
   Keepsake(works.yard).lines
 }
@@ -317,7 +317,7 @@ test "a cat gets matching eyes with only the keyboard, or with only taps on a ph
   set_time_limit(5m)
   is_phone = each(false, true)
   tab = if is_phone { open_phone() } else { open_page() }
-  tab.store(:local, "sculpture", json.encode(Keepsake { lines: finished_cat() }))
+  tab.store(:local, "sculpture", json.encode(Keepsake { lines: finished(:cat) }))
   wait(200ms)
   eyes = [Point(606.0, 206.0), Point(684.0, 206.0)]
   others = welded(tab).filter(it => not eyes.any(eye => eye.distance_to(it.pose.at) < 1.0))

@@ -1,12 +1,11 @@
-import json
 import test_tabs { BrowserTab, becomes_true, css, open_tab, role, wait }
 import ../commands
-import ../driver { Seen, chalk_ends, draw, open_page, point_at, pose_of, see, stage, welded, welds }
+import ../driver { Seen, chalk_ends, draw, open_page, point_at, pose_of, put_up, see, stage, welded, welds }
 import ../rules/geometry { Point, Pose }
-import ../rules/keepsake { Keepsake, KeptLine }
+import ../rules/keepsake { KeptLine }
 import ../rules/samples { bolt, tight_hook, welded_alone, welded_row }
 import ./picks {
-  click, drag_to, finished_cat, is_can_of_five, marked_seeds, open_phone, pause_for, status, steer,
+  click, drag_to, finished, is_can_of_five, marked_seeds, open_phone, pause_for, status, steer,
 }
 import ./svg
 
@@ -14,11 +13,6 @@ with test_tabs
 
 const straight_wrench = 51
 const curved_wrench = 12
-
-fn put_up(tab: BrowserTab, lines: List<KeptLine>) {
-  tab.store(:local, "sculpture", json.encode(Keepsake { lines }))
-  wait(200ms)
-}
 
 fn open_to_turn(lines: List<KeptLine>) -> BrowserTab {
   tab = open_page()
@@ -190,7 +184,7 @@ test "Enter turns the piece under the cursor, even after Space was pressed elsew
 
 test "a whisker that's turned points outward on the plinth and in the picture" {
   set_time_limit(120s)
-  tab = open_to_turn(finished_cat())
+  tab = open_to_turn(finished(:cat))
   nose = Point(645.0, 246.0)
   whisker = welded(tab).first_where(
     it => it.scrap.kind == :wrench
