@@ -1,7 +1,9 @@
 import test_tabs { BoundingBox, BrowserTab, css, wait }
-import ./driver { chalk_ends, open_page, put_up, stage, welded }
+import ./driver { chalk_ends, open_page, put_up, saved_lines, stage, welded }
 import ./rules/geometry { Point }
-import ./views/picks { click, finished }
+import ./rules/keepsake { KeptLine, KeptPiece }
+import ./rules/samples { can }
+import ./views/picks { click, finished, open_phone }
 
 with test_tabs
 
@@ -56,4 +58,106 @@ test "a double click on Heron or on Got it leaves no dot, and chooses no object"
   tab.click("Help")
   double_click(tab, "Got it")
   expect tab.count(css("dialog, .chosen")) == 0 and chalk_ends(tab).size == 6
+}
+
+fn within_top_layer(tab: BrowserTab, pixel: Point) -> (Text, Point) {
+  top = css(if tab.count(css("dialog")) > 0 { "dialog" } else { "html" })
+  box = tab.bounding_box(top)
+  (top, pixel - Point(box.x, box.y))
+}
+
+fn click_pixel(tab: BrowserTab, pixel: Point, is_double: Bool) {
+  (top, at) = within_top_layer(tab, pixel)
+  tab.point_at(top, at.x, at.y)
+  if is_double { tab.double_click(top) } else { click(tab) }
+}
+
+fn tap_pixel(tab: BrowserTab, pixel: Point, is_double: Bool) {
+  for i in 0..=Int(is_double) {
+    (top, at) = within_top_layer(tab, pixel)
+    tab.finger_down(top, at.x + 9.0 * F64(i), at.y)
+    tab.finger_up()
+    wait(120ms)
+  }
+}
+
+// A can with its middle at this point, or just the chalk for one.
+fn line_around(at: Point, is_welded: Bool) -> KeptLine {
+  KeptLine {
+    points: List.filled_by(6, i => (at.x + F64(i * 8 - 20), at.y)),
+    pieces: if is_welded { [KeptPiece { seed: can, from: 0 }] } else { [] },
+  }
+}
+
+const popups = css("dialog, [role=menu]")
+
+// Everything that a click could change.
+fn outcome(tab: BrowserTab, earlier_downloads: Int) -> (List<KeptLine>, List<Text>, List<Int>) {
+  (
+    saved_lines(tab),
+    tab.texts(css("[aria-pressed=true], .snag")),
+    [tab.count(popups), tab.count(css(".chosen")), tab.downloads().size - earlier_downloads],
+  )
+}
+
+// The focus scrolls the last button into sight.
+fn open_popup(tab: BrowserTab, opener: Str) {
+  tab.click(opener)
+  tab.focus(css("dialog button:last-of-type, [role=menuitem]:last-of-type"))
+}
+
+test "a double click in or around any popup does just what one click does, with any tool" {
+  set_time_limit(120s)
+  is_phone = each(false, true)
+
+  // Chalk leaves its mark anywhere. An animal is asked about only if there's metal to lose.
+  (opener, tool, is_welded) = each(
+    ("Clear wall", "c", true),
+    ("Clear wall", "s", true),
+    ("Clear wall", "t", true),
+    ("Animals", "c", true),
+    ("Animals", "c", false),
+    ("Help", "c", true),
+    ("Unveil", "c", true),
+  )
+  tab = if is_phone { open_phone() } else { open_page() }
+  tab.click("Pause")
+  put_up(tab, [line_around(Point(700.0, 300.0), true)])
+  (button, scene) = (middle(tab.bounding_box(opener)), tab.bounding_box(stage))
+  around = [middle(tab.bounding_box("Fussy")), Point(scene.x + 4.0, middle(scene).y), button]
+  open_popup(tab, opener)
+  inside = tab.bounding_boxes(css("dialog button, [role=menuitem]")).map(middle)
+  tab.press("escape")
+
+  for pixel in inside + around {
+    behind = in_scene(tab, pixel)
+    is_on_wall = 380.0 < behind.x < 1020.0 and 84.0 < behind.y < 534.0
+    line = line_around(if is_on_wall { behind } else { Point(700.0, 300.0) }, is_welded)
+    outcomes = [false, true].map(is_double => {
+      put_up(tab, [line])
+      tab.press(tool)
+      if pixel != button { open_popup(tab, opener) }
+      downloads = tab.downloads().size
+      wait(600ms)
+
+      if is_phone { tap_pixel(tab, pixel, is_double) } else { click_pixel(tab, pixel, is_double) }
+      wait(600ms)
+      seen = outcome(tab, downloads)
+      tab.press("escape")
+      seen
+    })
+
+    expect (pixel, outcomes[1]) == (pixel, outcomes[0])
+  }
+}
+
+test "an Enter that's held on a dialog's button doesn't go on to the piece behind it" {
+  tab = open_page()
+  put_up(tab, [line_around(Point(700.0, 300.0), true)])
+  tab.press_in("Reject the can", "?")
+  tab.focus("Got it")
+  tab.key_down("enter")
+  tab.key_repeat("enter")
+  tab.key_up("enter")
+  expect tab.count(popups) == 0 and welded(tab).size == 1
 }

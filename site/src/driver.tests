@@ -20,6 +20,10 @@ pub fn put_up(tab: BrowserTab, lines: List<KeptLine>) {
   wait(200ms)
 }
 
+pub fn saved_lines(tab: BrowserTab) -> List<KeptLine> {
+  json.decode<Keepsake>(tab.stored(:local, "sculpture") else panic("nothing is saved")).lines
+}
+
 pub fn draw(tab: BrowserTab, corners: [(F64, F64)]) {
   for i, (x, y) in corners {
     tab.point_at(stage, x, y)
