@@ -4,6 +4,7 @@ import widgets/shortcuts
 import widgets/toasts
 import widgets/tooltips
 import ./commands
+import ./double_click
 import ./hand
 import ./views/controls { CraneControls, DrawingTools }
 import ./views/gallery { Gallery }
@@ -18,6 +19,7 @@ view Page() {
     class="page dark"
     on.keydown={if @keys.press(event, commands.all) is some(deed) { commands.run(deed) }}
     on.keydown.escape={hand.cancel()}
+    on.pointerup={double_click.remember(event)}
   >
     <header><h1>"Drawn in " <em>"River Scrap"</em></h1><DrawingTools/></header>
     <Stage/>

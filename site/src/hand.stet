@@ -1,4 +1,5 @@
 // Turns what the pointer and the keys do on the wall into lines, rejections, turns and picks.
+import ./double_click
 import ./rules/chalk { Line }
 import ./rules/geometry { Point }
 import ./rules/ghost { Aim, aim_at, ghost_at, object_at }
@@ -145,7 +146,7 @@ fn landing(path: [Point]) -> Point {
 }
 
 pub fn press(event: PointerEvent) {
-  if event.button != 0 or @gesture is not none { return }
+  if event.button != 0 or @gesture is not none or double_click.is_second_half(event) { return }
   @device = if event.touch { :finger } else { :mouse }
   at = position(event)
   object: Int? = if afloat_at(at) is some(id) { id } else { @tapped_object }
@@ -166,6 +167,9 @@ pub fn move(event: PointerEvent) {
 }
 
 pub fn release(event: PointerEvent) {
+  // Whether two taps on the scene count as one depends on what they hit, so `tap` decides that.
+  event.stop_propagation()
+
   finished = copy @gesture else return
   if finished.pointer != event.id { return }
   @gesture = none
@@ -239,7 +243,7 @@ action remember_tap(at: Point) {
   restart if running
 
   @recent_tap = at
-  await sleep(500ms)
+  await sleep(double_click.longest_gap)
   @recent_tap = none
 }
 
@@ -308,9 +312,8 @@ action remember_snag(snag: Snag) {
 
 // Enter and Space reject the piece that has the focus, or turn it.
 pub fn press_piece(id: Int, event: KeyEvent) {
-  if @chosen is not none { return }
+  if @chosen is not none or event.repeat { return }
   if @tool != :turn { return studio.reject(id) }
-  if event.repeat { return }
 
   // The status is to speak of this piece, and not of one that the mouse is resting on.
   (@hover, @snag) = (none, none)

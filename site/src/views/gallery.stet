@@ -2,6 +2,7 @@
 import browser
 import icons { Icon }
 import widgets/dialog
+import ../double_click
 import ../rules/exhibit { Mount }
 import ../rules/geometry { Bounds, Point }
 import ../rules/layout
@@ -14,10 +15,20 @@ const materials_per_row = 5
 
 live shown_title = exhibit.caption(studio.title)
 
-fn download() {
+// This runs on for a moment, so that a double click gets one file.
+action download() {
+  skip if running
+
   picture = document.query_selector(".exhibit") else return
   text = XMLSerializer().serialize_to_string(picture)
   Files.download(File([text], "{@shown_title}.svg", type: "image/svg+xml"))
+  await sleep(double_click.longest_gap)
+}
+
+// It's then another picture, which can be downloaded at once.
+fn retitle(title: Str) {
+  studio.set_title(title)
+  download.stop()
 }
 
 pub view Gallery(on.close) {
@@ -30,7 +41,7 @@ pub view Gallery(on.close) {
           maxlength="36"
           placeholder="Untitled"
           value={studio.title}
-          on.input={studio.set_title(value)}
+          on.input={retitle(value)}
         />
       </label>
       <button on.click={on.close()}>"Back to the river"</button>
