@@ -1,6 +1,8 @@
 import test_tabs { BrowserTab, becomes_true, css, open_tab, role, wait }
 import ../commands
-import ../driver { Seen, chalk_ends, draw, open_page, point_at, pose_of, put_up, see, stage, welded, welds }
+import ../driver {
+  Seen, chalk_ends, draw, open_page, point_at, pose_of, put_up, see, stage, welded, welds,
+}
 import ../rules/geometry { Point, Pose }
 import ../rules/keepsake { KeptLine }
 import ../rules/samples { bolt, tight_hook, welded_alone, welded_row }
@@ -259,4 +261,38 @@ test "turning a piece of the opening fish makes it someone's work, which is kept
   turned = looks(tab)
   tab.reload()
   expect turned != before and looks(tab) == turned
+}
+
+fn straight_wrench_in(tab: BrowserTab) -> Seen {
+  welded(tab).first_where(
+    it => it.scrap.kind == :wrench and it.scrap.spine.all(point => point.y.abs() < 1.0)
+  ) else panic("no wrench is straight")
+}
+
+fn tool_in_hand(tab: BrowserTab) -> List<Text> { tab.texts(css("header [aria-pressed=true]")) }
+
+test "Turn stays in hand when a question is declined, and Chalk comes when the wall is cleared" {
+  set_time_limit(120s)
+  tab = open_to_turn(finished(:cat))
+  (wrench, tally) = (straight_wrench_in(tab), tab.texts(css(".tally")))
+  tab.click("Clear wall")
+  tab.click("Keep it")
+  expect tool_in_hand(tab) == ["Turn"]
+  tab.click("Animals")
+  tab.click("Heron")
+  tab.press("escape")
+  expect tool_in_hand(tab) == ["Turn"]
+
+  click_on(tab, wrench)
+  expect has_swapped_ends(see(tab, ".sculpture .object[data-id='{wrench.id}']"), wrench)
+  expect tab.texts(css(".tally")) == tally
+
+  tab.click("Clear wall")
+  tab.click("Scrap it")
+  expect welded(tab).is_empty() and chalk_ends(tab).is_empty() and tool_in_hand(tab) == ["Chalk"]
+
+  tab.click("Turn")
+  tab.click("Animals")
+  tab.click("Heron")
+  expect chalk_ends(tab).size == 6 and tool_in_hand(tab) == ["Chalk"]
 }
