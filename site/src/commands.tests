@@ -2,6 +2,7 @@ import test_tabs { BrowserTab, css, wait }
 import ./driver {
   chalk_ends, draw, is_at, open_page, open_with_sculpture, places_of, stage, welded,
 }
+import ./views/picks { afloat, click }
 
 with test_tabs
 
@@ -73,19 +74,58 @@ test "Undo asks before it takes back a whole animal that someone has worked on" 
   expect chalk_ends(tab).size == 12
 }
 
-test "no command scraps someone's sculpture unless they say so" {
-  // Both the step before and the step after have a bare wall.
+// Both the step before and the step after have a bare wall, so Undo and Redo would both ask.
+fn open_between_bare_walls() -> BrowserTab {
   tab = open_with_own_cat()
   tab.click("Clear wall")
   tab.click("Scrap it")
   tab.click("Undo line")
   reject_one_later(tab)
+  tab
+}
+
+test "no command scraps someone's sculpture unless they say so" {
+  tab = open_between_bare_walls()
   before = driver.ids(welded(tab))
 
   for command in all {
     tab.click(command.label)
     if tab.count(css("dialog")) > 0 { tab.press("escape") }
     expect (command.id, driver.ids(welded(tab))) == (command.id, before)
+  }
+}
+
+// What's saved, what's in hand, and what can be done next.
+fn state_of(tab: BrowserTab) -> (Text?, List<Text>, List<Int>) {
+  (
+    tab.stored(:local, "sculpture"),
+    tab.texts(css("[aria-pressed=true], .activity, .tally")),
+    [".chosen", ".lights path", ".trail", "button:disabled"].map(it => tab.count(css(it))),
+  )
+}
+
+test "declining any question changes nothing, whatever is in hand" {
+  set_time_limit(120s)
+  tab = open_between_bare_walls()
+  tab.click("Pause")
+  (tool, is_choosing) = each(("Chalk", true), ("Sponge", false), ("Turn", false), ("Turn", true))
+  tab.click(tool)
+  if is_choosing {
+    driver.point_at(tab, afloat(tab, _ => true)[0])
+    click(tab)
+  }
+
+  tab.hover("Fair")
+  before = state_of(tab)
+  expect tab.count(css(".chosen")) == Int(is_choosing)
+  for path in ["Clear wall", "Undo line", "Redo line", "Animals, Heron"] {
+    for uses_escape in [false, true] {
+      for label in path.split_text(", ") { tab.click(label) }
+      expect tab.is_visible("Scrap this sculpture?")
+      if uses_escape { tab.press("escape") } else { tab.click("Keep it") }
+      tab.hover("Fair")
+      expect (path, state_of(tab)) == (path, before)
+    }
   }
 }
 

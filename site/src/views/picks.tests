@@ -13,7 +13,7 @@ import ../rules/works { Works }
 with test_tabs
 
 // The objects in the river that are wanted, and are well inside the picture.
-fn afloat(tab: BrowserTab, is_wanted: fn(Scrap) -> Bool) -> List<Seen> {
+pub fn afloat(tab: BrowserTab, is_wanted: fn(Scrap) -> Bool) -> List<Seen> {
   view = driver.numbers_in(tab.attribute(stage, "viewBox") else panic("the stage has no view"))
   var found = List<Seen>()
   for i in 1..=tab.count(css(".river > g")) {
