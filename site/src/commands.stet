@@ -1,7 +1,6 @@
 // What the buttons and the keyboard can do.
 import widgets/shortcuts { Command }
 import ./hand
-import ./rules/chalk { Line }
 import ./studio
 
 pub type Deed = chalk | sponge | turn | undo | redo | clear | pause | hurry | unveil | help
@@ -48,15 +47,10 @@ pub fn run(deed: Deed) {
     :turn => hand.pick_up(:turn)
     :undo => studio.undo_line()
     :redo => studio.redo_line()
-    :clear => start_over([])
+    :clear => studio.start_over([])
     :pause => studio.toggle_pause()
     :hurry => studio.toggle_hurry()
     :unveil => @panel = :gallery
     :help => @panel = :help
   }
-}
-
-pub fn start_over(lines: List<Line>) {
-  hand.pick_up(:chalk)
-  studio.start_over(lines)
 }

@@ -254,6 +254,8 @@ pub action start_over(lines: List<Line>) {
     if not await agrees_to_scrap() { return }
   }
 
+  hand.pick_up(:chalk)
+
   // The wall is cleared first, so that choosing the same animal again builds it afresh.
   @history.record(drawing())
   @works.redraw([])

@@ -269,6 +269,12 @@ fn straight_wrench_in(tab: BrowserTab) -> Seen {
   ) else panic("no wrench is straight")
 }
 
+// On a line that isn't just its own shape, an end is only within 4 units of its weld, either way.
+fn is_turned_now(tab: BrowserTab, before: Seen) -> Bool {
+  now = see(tab, ".sculpture .object[data-id='{before.id}']")
+  head(now).distance_to(tail(before)) <= 8.0 and tail(now).distance_to(head(before)) <= 8.0
+}
+
 fn tool_in_hand(tab: BrowserTab) -> List<Text> { tab.texts(css("header [aria-pressed=true]")) }
 
 test "Turn stays in hand when a question is declined, and Chalk comes when the wall is cleared" {
@@ -284,7 +290,7 @@ test "Turn stays in hand when a question is declined, and Chalk comes when the w
   expect tool_in_hand(tab) == ["Turn"]
 
   click_on(tab, wrench)
-  expect has_swapped_ends(see(tab, ".sculpture .object[data-id='{wrench.id}']"), wrench)
+  expect is_turned_now(tab, wrench)
   expect tab.texts(css(".tally")) == tally
 
   tab.click("Clear wall")
