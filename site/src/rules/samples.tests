@@ -27,6 +27,11 @@ pub fn welded_row(seeds: [Int]) -> KeptLine {
   KeptLine { points: level_line(from).points.map(point => (point.x, point.y)), pieces }
 }
 
+pub fn starting_at(line: KeptLine, x: F64, y: F64) -> KeptLine {
+  (left, top) = line.points[0]
+  KeptLine { ..line, points: line.points.map(it => (it.0 - left + x, it.1 - top + y)) }
+}
+
 // A line around (700, 300) that has just the shape of its one piece.
 pub fn welded_alone(seed: Int) -> KeptLine {
   KeptLine {
