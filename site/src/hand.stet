@@ -1,19 +1,21 @@
 // Turns what the pointer and the keys do on the wall into lines, rejections, turns and picks.
 import ./double_click
 import ./rules/chalk { Line }
-import ./rules/geometry { Point }
+import ./rules/geometry { Bounds, Point }
 import ./rules/ghost { Aim, aim_at, ghost_at, object_at }
 import ./rules/layout
 import ./rules/planner { Job }
 import ./rules/scrap { Kind, Scrap }
 import ./rules/sculpture
+import ./rules/taps { Tap }
 import ./rules/turning { Outcome, Snag }
 import ./studio
 
 // A pointer is on whatever is within its radius, and a press that stays within its wobble is a tap.
-table Device | radius: F64 | wobble: F64 {
-  mouse      | 16.0        | 7.0
-  finger     | 26.0        | 14.0
+// The two halves of a double tap can land as far apart as its spread.
+table Device | radius: F64 | wobble: F64 | spread: F64 {
+  mouse      | 16.0        | 7.0         | 7.0
+  finger     | 26.0        | 14.0        | 26.0
 }
 
 pub type Tool = chalk | sponge | turn
@@ -26,7 +28,9 @@ pub var tool = Tool.chalk
 var device = Device.mouse
 var gesture: Gesture? = none
 var hover: Point? = none
-var recent_tap: Point? = none
+
+// A tap that may yet get a second half, and the part of the scene that was showing.
+var recent_tap: (Tap, Bounds)? = none
 
 // An object that's tapped stays chosen until the next tap.
 var tapped_object: Int? = none
@@ -238,20 +242,27 @@ fn wipe(points: [Point]) {
   }
 }
 
-// The second half of a double click would reject a neighbor, or leave a dot where the piece was.
+// The second half of a double tap would undo the first, or hit whatever that has uncovered.
 action remember_tap(at: Point) {
   restart if running
 
-  @recent_tap = at
+  is_for_line = @tool == :sponge or @chosen is not none
+  first = Tap { at, yard: studio.works.yard, now: studio.works.now, is_for_line }
+  @recent_tap = (first, studio.frame)
   await sleep(double_click.longest_gap)
+
+  // A press that has begun by now is still in time.
+  await until @gesture is none
   @recent_tap = none
 }
 
-// A finger's second tap can land well away from its first, and would turn the piece back.
 fn is_second_half(at: Point) -> Bool {
-  recent = @recent_tap else return false
-  recent.distance_to(at) <= @device.wobble
-    or (@tool == :turn and outcome_at(at) is :turns(id) and outcome_at(recent) == :turns(id))
+  (first, frame) = @recent_tap else return false
+
+  // If the first tap made a phone zoom in, nothing is where the second was aimed.
+  frame != studio.frame
+    or first.at.distance_to(at) <= @device.wobble
+    or first.is_repeated_at(at, @device.radius, @device.spread)
 }
 
 fn tap(at: Point) {

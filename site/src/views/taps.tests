@@ -104,8 +104,11 @@ test "a quick second tap does nothing on what the first hit, and as a slow one d
     (first, second) = (somewhere_on(thing, edit rng), somewhere_on(other, edit rng))
     is_one_tap = other == thing or first.distance_to(second) <= 14.0
     outcomes = [false, true].map(is_quick => {
+      // The page hears of a save only if it's different, and so cancels the last round's pick.
+      if is_choosing { put_up(tab, []) }
       put_up(tab, lines)
       if is_choosing { tap(tab, object.pose.at) }
+      expect tab.count(css(".chosen")) == Int(is_choosing)
       wait(600ms)
       tap(tab, first)
       wait(if is_quick { 200ms } else { 600ms })
