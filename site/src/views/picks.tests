@@ -1,12 +1,12 @@
 import json
 import test_tabs { BrowserTab, becomes_true, css, open_blank_tab, open_tab, wait }
 import ../driver {
-  Seen, chalk_ends, draw, is_at, open_page, places_of, pose_of, see, stage, welded,
+  Seen, chalk_ends, draw, is_at, open_page, places_of, pose_of, put_up, see, stage, welded,
 }
 import ../rules/animals { Animal }
 import ../rules/geometry { Point, Pose }
 import ../rules/keepsake { Keepsake, KeptLine }
-import ../rules/samples { three_plugs, welded_mudguard, welded_row }
+import ../rules/samples { starting_at, three_plugs, welded_alone, welded_mudguard, welded_row }
 import ../rules/scrap { Scrap }
 import ../rules/works { Works }
 
@@ -351,6 +351,58 @@ test "a finger that taps where its object doesn't fit is told so for a while" {
   expect status(tab) == "This can doesn't fit here." and chalk_ends(tab).size == 1
   wait(3.2s)
   expect status(tab) == "The river and the crane are paused."
+}
+
+type Way = finger | mouse | keys
+
+// This waits first, so that it's never the second half of a double tap.
+fn tap_by(tab: BrowserTab, way: Way, at: Point) {
+  wait(1s)
+  if way != :mouse { return tap_or_key(tab, at, way == :finger) }
+  tab.point_at(stage, at.x, at.y)
+  click(tab)
+}
+
+// The plugs run from (600, 450) to (760, 450), below a bare curve that's just the horseshoe's
+// shape.
+fn open_with_horseshoe(way: Way) -> (BrowserTab, Seen, Point) {
+  tab = if way == :finger { open_phone() } else { open_page() }
+  seed = pause_for(tab, [], it => it.kind == :horseshoe).scrap.seed
+  curve = KeptLine { ..welded_alone(seed), pieces: [] }
+  put_up(tab, [starting_at(welded_row(three_plugs), 600.0, 450.0), curve])
+  if way == :keys { tab.focus(stage) }
+  (x, y) = curve.points[curve.points.size / 2]
+  (tab, see(tab, ".river .object[data-seed='{seed}']"), Point(x, y))
+}
+
+fn grip(object: Seen) -> Point { object.pose.place(object.scrap.grip()) }
+
+test "a horseshoe stays chosen where it doesn't fit, and can then be picked where it does" {
+  set_time_limit(120s)
+  way = each(Way.finger, Way.mouse, Way.keys)
+  (tab, horseshoe, on_curve) = open_with_horseshoe(way)
+  tap_by(tab, way, grip(horseshoe))
+  for x in [630.0, 730.0] {
+    tap_by(tab, way, Point(x, 450.0))
+    expect status(tab) == "This horseshoe doesn't fit here." and seeds(tab) == three_plugs
+    expect tab.count(css(".chosen")) == 1 and tab.count(css(".lights path")) == 1
+  }
+
+  wait(4s)
+  expect see(tab, ".chosen") == horseshoe
+  tap_by(tab, way, on_curve)
+  expect tab.count(css(".pick[data-id='{horseshoe.id}']")) == 1 and tab.count(css(".chosen")) == 0
+  expect is_at(pose_of(tab, ".pick .ghost").at, 700.0, 300.0) and seeds(tab) == three_plugs
+}
+
+test "a horseshoe that didn't fit is put down by a tap away from any line" {
+  set_time_limit(120s)
+  (tab, horseshoe, _) = open_with_horseshoe(:finger)
+  for at in [grip(horseshoe), Point(630.0, 450.0), Point(950.0, 150.0)] { tap_by(tab, :finger, at) }
+  expect tab.count(css(".chosen")) == 0 and chalk_ends(tab).size == 1
+  expect status(tab) == "The river and the crane are paused."
+  tap_by(tab, :finger, Point(630.0, 450.0))
+  expect seeds(tab) == three_plugs[1..]
 }
 
 test "the keys neither draw nor reject while choosing, and a line still keeps out of the river" {
