@@ -1,7 +1,9 @@
 import json
+import random
 import test_tabs { BrowserTab, becomes_true, css, open_blank_tab, open_tab, wait }
 import ../driver {
-  Seen, chalk_ends, draw, is_at, open_page, places_of, pose_of, put_up, see, stage, welded,
+  Seen, chalk_ends, draw, is_at, open_page, places_of, pose_of, put_up, saved_lines, see, stage,
+  welded,
 }
 import ../rules/animals { Animal }
 import ../rules/geometry { Point, Pose }
@@ -403,6 +405,52 @@ test "a horseshoe that didn't fit is put down by a tap away from any line" {
   expect status(tab) == "The river and the crane are paused."
   tap_by(tab, :finger, Point(630.0, 450.0))
   expect seeds(tab) == three_plugs[1..]
+}
+
+test "no press draws, rejects, turns or rubs out while places are tried, and the river stays still" {
+  set_time_limit(120s)
+  (tab, horseshoe, _) = open_with_horseshoe(:finger)
+  tab.press(each("c", "s", "t"))
+  tap_by(tab, :finger, grip(horseshoe))
+  tab.press("p")
+  (lines, still) = (saved_lines(tab), still_life(tab))
+
+  // Each is within a finger's reach of the plugs. Some are quick, and some slip too far to be taps.
+  var rng = random.new(1)
+  for _ in 0..16 {
+    wait(Duration.from_ms(rng.below(1000)))
+    (x, y) = (600.0 + 120.0 * rng.float(), 425.0 + 50.0 * rng.float())
+    tab.finger_down(stage, x, y)
+    if rng.chance(0.5) { tab.finger_move(stage, x + 40.0 * rng.float(), y) }
+    tab.finger_up()
+    expect saved_lines(tab) == lines and still_life(tab) == still
+    expect see(tab, ".chosen") == horseshoe and status(tab) == "This horseshoe doesn't fit here."
+  }
+}
+
+test "the other ways of putting an object down still work after it didn't fit" {
+  set_time_limit(120s)
+  (tab, horseshoe, _) = open_with_horseshoe(:finger)
+  lines = saved_lines(tab)
+  for ending in Ending.all {
+    for at in [grip(horseshoe), Point(630.0, 450.0)] { tap_by(tab, :finger, at) }
+    expect tab.count(css(".chosen")) == 1
+    match ending {
+      :escape => tab.press("escape")
+      :on_bare_wall => tap_by(tab, :finger, Point(950.0, 150.0))
+      :on_itself => tap_by(tab, :finger, grip(horseshoe))
+      :other_tool => tab.press("c")
+    }
+
+    expect (ending, status(tab)) == (ending, "The river and the crane are paused.")
+    expect tab.count(css(".chosen")) == 0 and saved_lines(tab) == lines
+  }
+
+  tab.finger_down(stage, grip(horseshoe).x, grip(horseshoe).y)
+  expect status(tab) == "Choose a line for this horseshoe."
+  tab.finger_move(stage, 630.0, 450.0)
+  tab.finger_up()
+  expect tab.count(css(".chosen")) == 0 and saved_lines(tab) == lines
 }
 
 test "the keys neither draw nor reject while choosing, and a line still keeps out of the river" {
