@@ -5,7 +5,7 @@ import ./rules/geometry { Bounds, Point }
 import ./rules/ghost { Aim, aim_at, ghost_at, object_at }
 import ./rules/layout
 import ./rules/planner { Job }
-import ./rules/scrap { Kind, Scrap }
+import ./rules/scrap { Scrap }
 import ./rules/sculpture
 import ./rules/taps { Tap }
 import ./rules/turning { Outcome, Snag }
@@ -32,11 +32,11 @@ var hover: Point? = none
 // A tap that may yet get a second half, and the part of the scene that was showing.
 var recent_tap: (Tap, Bounds)? = none
 
-// An object that's tapped stays chosen until the next tap.
+// An object that's tapped stays chosen until it's picked or put down.
 var tapped_object: Int? = none
 
-// What was just tapped onto a place where it doesn't fit.
-pub var misfit: Kind? = none
+// Whether that was just offered to a place where it doesn't fit.
+var was_misfit = false
 
 // Why the last click with Turn turned nothing.
 pub var snag: Snag? = none
@@ -70,6 +70,8 @@ pub live ghost: Job? = if @chosen is some(id) and @place is some(place) {
 } else {
   none
 }
+
+pub live is_misfit = @ghost is none and (@place is not none or (@was_misfit and @gesture is none))
 
 // The tool does nothing while an object is being chosen.
 live tool_in_use: Tool? = if @chosen is none { @tool } else { none }
@@ -178,7 +180,7 @@ pub fn release(event: PointerEvent) {
   if finished.pointer != event.id { return }
   @gesture = none
   if finished.object is some(id) and not is_tap(finished.trail) {
-    let_go(id, landing(finished.trail))
+    offer(id, landing(finished.trail))
   } else {
     use_tool(finished.trail)
   }
@@ -268,14 +270,11 @@ fn is_second_half(at: Point) -> Bool {
 fn tap(at: Point) {
   if is_second_half(at) { return }
   remember_tap(at)
-  (@misfit, @snag) = (none, none)
+  (@was_misfit, @snag) = (false, none)
   if afloat_at(at) is some(id) {
     tap_object(id)
   } else if copy @tapped_object is some(id) {
-    kind = @chosen_scrap?.kind
-    is_misfit = place_at(at) is some(place) and ghost_of(id, place) is none
-    let_go(id, at)
-    if is_misfit { remember_misfit(kind) }
+    offer(id, at)
   } else if @tool == :sponge {
     wipe([at])
   } else if @tool == :turn {
@@ -292,18 +291,26 @@ fn tap_object(id: Int) {
   studio.cancel_pick(id)
 }
 
-fn let_go(id: Int, at: Point) {
-  (@tapped_object, @misfit) = (none, none)
-  if place_at(at) is some(place) and ghost_of(id, place) is some(job) { studio.pick(job) }
+fn offer(id: Int, at: Point) {
+  if place_at(at) is some(place) {
+    if ghost_of(id, place) is some(job) {
+      studio.pick(job)
+    } else if @tapped_object == id {
+      // It stays chosen, or the tap that tries another place would reject the piece there.
+      return remember_misfit()
+    }
+  }
+
+  @tapped_object = none
 }
 
 // A finger can't hover, so it would otherwise get no word of why its tap did nothing.
-action remember_misfit(kind: Kind?) {
+action remember_misfit() {
   restart if running
 
-  @misfit = kind
+  @was_misfit = true
   await sleep(3s)
-  @misfit = none
+  @was_misfit = false
 }
 
 fn turn(outcome: Outcome) {

@@ -352,7 +352,7 @@ test "a finger that taps where its object doesn't fit is told so for a while" {
   tap_or_key(tab, Point(704.0, 324.0), true)
   expect status(tab) == "This can doesn't fit here." and chalk_ends(tab).size == 1
   wait(3.2s)
-  expect status(tab) == "The river and the crane are paused."
+  expect status(tab) == "Choose a line for this can."
 }
 
 type Way = finger | mouse | keys

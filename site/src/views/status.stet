@@ -12,7 +12,6 @@ fn noun(id: Int) -> Text {
 fn activity() -> Text {
   if not windows.has_crane { return "The crane is working in another window." }
   if hand.chosen is some(id) { return choosing(noun(id)) }
-  if hand.misfit is some(kind) { return misfit(kind.noun) }
   if hand.aimed_object is some(id) {
     if studio.works.yard.is_moored(id) { return "Click to let this {noun(id)} drift on." }
     return "Drag this {noun(id)} to a line, or click it."
@@ -31,10 +30,8 @@ fn activity() -> Text {
 
 fn choosing(name: Str) -> Text {
   if hand.ghost is not none { return "This {name} would go here." }
-  if hand.place is not none { misfit(name) } else { "Choose a line for this {name}." }
+  if hand.is_misfit { "This {name} doesn't fit here." } else { "Choose a line for this {name}." }
 }
-
-fn misfit(name: Str) -> Text { "This {name} doesn't fit here." }
 
 fn with_turn() -> Text {
   match (hand.aimed_turn, hand.snag) {
