@@ -302,3 +302,30 @@ test "Turn stays in hand when a question is declined, and Chalk comes when the w
   tab.click("Heron")
   expect chalk_ends(tab).size == 6 and tool_in_hand(tab) == ["Chalk"]
 }
+
+// Assistive software sends a button a click, and some sends a pointer's press before that.
+fn activate(tab: BrowserTab, piece: Seen, has_pointer: Bool) {
+  button = css(".object[data-id='{piece.id}']")
+  if has_pointer {
+    tab.fire_event(button, "pointerdown")
+    tab.fire_event(button, "pointerup")
+  }
+
+  tab.fire_event(button, "click")
+}
+
+test "a screen reader's press turns a wrench once, and with Chalk in hand rejects just that" {
+  set_time_limit(120s)
+  tab = open_to_turn(finished(:cat))
+  wrench = straight_wrench_in(tab)
+  others = welded(tab).filter(it => it != wrench)
+  has_pointer = each(false, true)
+  activate(tab, wrench, has_pointer)
+  expect is_turned_now(tab, wrench) and welded(tab).filter(it => it.id != wrench.id) == others
+  expect status(tab) == "Click a piece to turn it end for end."
+
+  tab.click("Chalk")
+  wait(1s)
+  activate(tab, wrench, has_pointer)
+  expect welded(tab) == others and chalk_ends(tab).size == 1
+}
