@@ -1,11 +1,12 @@
 import test_tabs { BrowserTab, becomes_true, css, open_tab, role, wait }
 import ../commands
 import ../driver {
-  Seen, chalk_ends, draw, open_page, point_at, pose_of, put_up, see, stage, welded, welds,
+  Seen, chalk_ends, draw, open_page, point_at, pose_of, put_up, saved_lines, see, stage, welded,
+  welds,
 }
 import ../rules/geometry { Point, Pose }
 import ../rules/keepsake { KeptLine }
-import ../rules/samples { bolt, tight_hook, welded_alone, welded_row }
+import ../rules/samples { bolt, horseshoe, starting_at, tight_hook, welded_alone, welded_row }
 import ./picks {
   click, drag_to, finished, is_can_of_five, marked_seeds, open_phone, pause_for, status, steer,
 }
@@ -328,4 +329,39 @@ test "a screen reader's press turns a wrench once, and with Chalk in hand reject
   wait(1s)
   activate(tab, wrench, has_pointer)
   expect welded(tab) == others and chalk_ends(tab).size == 1
+}
+
+test "activating any piece does just what Enter does on it, whatever is in hand" {
+  set_time_limit(120s)
+
+  // The middle of the horseshoe's box isn't on its metal, but on the nut inside it.
+  lines: List<KeptLine> = [
+    welded_alone(horseshoe),
+    starting_at(welded_row([9]), 696.0, 300.0),
+    starting_at(welded_alone(tight_hook), 400.0, 300.0),
+    welded_row([straight_wrench, bolt]),
+  ]
+  tab = open_page()
+  can = pause_for(tab, lines, is_can_of_five)
+  (tool, is_choosing) = each(("c", false), ("s", false), ("t", false), ("c", true), ("t", true))
+  tab.press(tool)
+  for i in 0..5 {
+    outcomes = [none, some(false), some(true)].map(has_pointer => {
+      put_up(tab, [])
+      put_up(tab, lines)
+      if is_choosing { click_on(tab, can) }
+      wait(600ms)
+      piece = welded(tab)[i]
+      if has_pointer is some(it) {
+        activate(tab, piece, it)
+      } else {
+        tab.press_in(css(".object[data-id='{piece.id}']"), "enter")
+      }
+
+      expect tab.count(css(".chosen")) == Int(is_choosing)
+      (saved_lines(tab), tab.texts(css(".snag")), tab.count(css(".pick")))
+    })
+
+    expect (i, outcomes[1], outcomes[2]) == (i, outcomes[0], outcomes[0])
+  }
 }
