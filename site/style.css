@@ -69,7 +69,8 @@ h1 em { color: var(--crane); font-style: normal }
 
 .stage:focus-visible ~ .keys { display: block }
 
-/* The rules work out what's under the pointer, so the browser needn't. */
+/* The rules work out what's under the pointer, so the browser needn't. It also keeps a pointer's
+   click from a piece's own handler, which is for assistive software. */
 .stage * { pointer-events: none }
 
 /* An upright screen has no room for the notes on the wall, so this stands in for them. */

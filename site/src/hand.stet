@@ -152,6 +152,8 @@ fn landing(path: [Point]) -> Point {
 }
 
 pub fn press(event: PointerEvent) {
+  // Only assistive software can send a press to a piece, and its click follows.
+  if not event.target_is_self { return }
   if event.button != 0 or @gesture is not none or double_click.is_second_half(event) { return }
   @device = if event.touch { :finger } else { :mouse }
   at = position(event)
@@ -328,9 +330,9 @@ action remember_snag(snag: Snag) {
   @snag = none
 }
 
-// Enter and Space reject the piece that has the focus, or turn it.
-pub fn press_piece(id: Int, event: KeyEvent) {
-  if @chosen is not none or event.repeat { return }
+// Rejects or turns a piece that's pressed as a button, by a key or by assistive software.
+pub fn press_piece(id: Int) {
+  if @chosen is not none { return }
   if @tool != :turn { return studio.reject(id) }
 
   // The status is to speak of this piece, and not of one that the mouse is resting on.

@@ -45,8 +45,9 @@ view WeldedPiece(piece: Piece) {
     role="button"
     tabindex={if hand.chosen is none { 0 } else { -1 }}
     aria-label="{if hand.tool == :turn { "Turn" } else { "Reject" }} the {piece.scrap.kind.noun}"
-    on.keydown.enter={hand.press_piece(piece.id, event)}
-    on.keydown.space.prevent={hand.press_piece(piece.id, event)}
+    on.keydown.enter={if not event.repeat { hand.press_piece(piece.id) }}
+    on.keydown.space.prevent={if not event.repeat { hand.press_piece(piece.id) }}
+    on.click={hand.press_piece(piece.id)}
   >
     <path class="halo" d={svg.path(piece.scrap.spine)}/>
     <Junk scrap={piece.scrap}/>
