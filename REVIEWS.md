@@ -1,5 +1,7 @@
 # Reviews
 
+Bugs 1, 2, 3, 5 and 6 have since been fixed, and an object now stays chosen where it doesn't fit. Bugs 4, 7, 8 and 9 are still open.
+
 ## 2027-01-08, at 49eb6e4
 
 I drove the built page in headless Chromium with mouse, touch and key events, at 1400 by 900 and on an emulated phone of 360 by 740. I didn't try a real phone or a screen reader. Places are in the scene's units.

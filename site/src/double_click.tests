@@ -161,3 +161,15 @@ test "an Enter that's held on a dialog's button doesn't go on to the piece behin
   tab.key_up("enter")
   expect tab.count(popups) == 0 and welded(tab).size == 1
 }
+
+test "a quick tap well away from a menu counts, and so does each quick click on Undo" {
+  tab = open_page()
+  tab.click("Pause")
+  tab.click("Animals")
+  tab.click("Heron")
+  driver.draw(tab, [(200.0, 400.0)])
+  driver.draw(tab, [(300.0, 400.0)])
+  expect chalk_ends(tab).size == 8
+  tab.double_click("Undo line")
+  expect chalk_ends(tab).size == 6
+}
