@@ -1,7 +1,7 @@
 import test_tabs { becomes_true, css, open_tab, wait }
 import ./driver {
-  chalk_ends, draw, is_at, open_page, places_of, pose_of, position_of, see, stage, wait_until_built,
-  welded,
+  chalk_ends, draw, is_at, open_page, open_window, places_of, pose_of, position_of, see, stage,
+  wait_until_built, welded,
 }
 import ./rules/geometry { Point }
 
@@ -41,7 +41,7 @@ test "an object is drawn on the magnet, and then in the sculpture, and never twi
   expect becomes_true(5s, () => tab.count(css(".crane .object")) == 1)
   load = see(tab, ".crane .object")
   expect places_of(tab, load.id) == [0, 1, 0]
-  expect load.pose.place(load.scrap.grip()).distance_to(position_of(tab, ".magnet")) < 0.1
+  expect load.grip().distance_to(position_of(tab, ".magnet")) < 0.1
 
   expect becomes_true(5s, () => places_of(tab, load.id) != [0, 1, 0])
   expect places_of(tab, load.id) == [0, 0, 1]
@@ -89,7 +89,6 @@ test "a first visit shows a fish under way, which another animal can replace" {
 
 test "the page survives someone who presses things at random" {
   set_time_limit(120s)
-  tab = open_tab("/")
-  tab.set_frame_rate(5)
+  tab = open_window()
   expect tab.run_random_steps(40) succeeds
 }

@@ -1,8 +1,8 @@
 import test_tabs { BrowserTab, css, wait }
 import ./driver {
-  chalk_ends, draw, is_at, open_page, open_with_sculpture, places_of, stage, welded,
+  afloat, chalk_ends, click, draw, ids, is_at, open_page, open_with_sculpture, places_of, point_at,
+  stage, welded,
 }
-import ./views/picks { afloat, click }
 
 with test_tabs
 
@@ -86,12 +86,12 @@ fn open_between_bare_walls() -> BrowserTab {
 
 test "no command scraps someone's sculpture unless they say so" {
   tab = open_between_bare_walls()
-  before = driver.ids(welded(tab))
+  before = ids(welded(tab))
 
   for command in all {
     tab.click(command.label)
     if tab.count(css("dialog")) > 0 { tab.press("escape") }
-    expect (command.id, driver.ids(welded(tab))) == (command.id, before)
+    expect (command.id, ids(welded(tab))) == (command.id, before)
   }
 }
 
@@ -111,7 +111,7 @@ test "declining any question changes nothing, whatever is in hand" {
   (tool, is_choosing) = each(("Chalk", true), ("Sponge", false), ("Turn", false), ("Turn", true))
   tab.click(tool)
   if is_choosing {
-    driver.point_at(tab, afloat(tab, _ => true)[0])
+    point_at(tab, afloat(tab, _ => true)[0])
     click(tab)
   }
 

@@ -1,9 +1,10 @@
 import test_tabs { BoundingBox, BrowserTab, css, wait }
-import ./driver { chalk_ends, open_page, put_up, saved_lines, stage, welded }
+import ./driver {
+  chalk_ends, click, draw, open_page, open_phone, put_up, saved_lines, stage, view_box, welded,
+}
 import ./rules/geometry { Point }
 import ./rules/keepsake { KeptLine, KeptPiece }
-import ./rules/samples { can }
-import ./views/picks { click, finished, open_phone }
+import ./rules/samples { can, finished }
 
 with test_tabs
 
@@ -11,7 +12,7 @@ fn middle(box: BoundingBox) -> Point { Point(box.x + box.width / 2.0, box.y + bo
 
 // Where a pixel of the window is in the scene.
 fn in_scene(tab: BrowserTab, pixel: Point) -> Point {
-  view = driver.numbers_in(tab.attribute(stage, "viewBox") else panic("the stage has no view"))
+  view = view_box(tab)
   box = tab.bounding_box(stage)
   Point(view[0], view[1]) + (pixel - Point(box.x, box.y)) * (view[2] / box.width)
 }
@@ -167,8 +168,8 @@ test "a quick tap well away from a menu counts, and so does each quick click on 
   tab.click("Pause")
   tab.click("Animals")
   tab.click("Heron")
-  driver.draw(tab, [(200.0, 400.0)])
-  driver.draw(tab, [(300.0, 400.0)])
+  draw(tab, [(200.0, 400.0)])
+  draw(tab, [(300.0, 400.0)])
   expect chalk_ends(tab).size == 8
   tab.double_click("Undo line")
   expect chalk_ends(tab).size == 6

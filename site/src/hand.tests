@@ -1,7 +1,7 @@
 import json
 import test_tabs { BrowserTab, css, wait }
-import ./driver { chalk_ends, open_page, stage, welded }
-import ./rules/keepsake { Keepsake, KeptLine, KeptPiece }
+import ./driver { chalk_ends, draw, is_at, open_page, put_up, saved_lines, seeds, stage }
+import ./rules/keepsake { KeptLine, KeptPiece }
 
 with test_tabs
 
@@ -9,11 +9,9 @@ with test_tabs
 fn weld_two_cans(tab: BrowserTab, y: F64) {
   points = List.filled_by(9, i => (F64(500 + i * 8), y))
   pieces = [KeptPiece { seed: 11, from: 0 }, KeptPiece { seed: 28, from: 4 }]
-  tab.store(:local, "sculpture", json.encode(Keepsake { lines: [KeptLine { points, pieces }] }))
-  wait(600ms)
+  put_up(tab, [KeptLine { points, pieces }])
+  wait(400ms)
 }
-
-fn seeds(tab: BrowserTab) -> List<Int> { welded(tab).map(piece => piece.scrap.seed) }
 
 test "a click takes just what's lit up, wherever it is and however the hand slips" {
   set_time_limit(120s)
@@ -74,7 +72,7 @@ test "a line that's begun with the keys outlasts a move of the focus, but not Es
 
 // Both of these measure from the middle of the wall, in fifties.
 fn use_mouse(tab: BrowserTab, path: [(Int, Int)]) {
-  driver.draw(tab, path.map(((x, y)) => (F64(700 + x * 50), F64(309 + y * 50))))
+  draw(tab, path.map(((x, y)) => (F64(700 + x * 50), F64(309 + y * 50))))
 }
 
 fn use_keys(tab: BrowserTab, path: [(Int, Int)]) {
@@ -111,8 +109,8 @@ test "the keys do whatever the mouse does, with either tool" {
     for has_mouse in [true, false] {
       weld_two_cans(tab, 309.0)
       if has_mouse { use_mouse(tab, path) } else { use_keys(tab, path) }
-      saved = json.decode<Keepsake>(tab.stored(:local, "sculpture") else panic("nothing is saved"))
-      points = saved.lines.flat_map(line => line.points.map(((x, y)) => (x.round(), y.round())))
+      points =
+        saved_lines(tab).flat_map(line => line.points.map(((x, y)) => (x.round(), y.round())))
       outcomes.push(json.encode((seeds(tab), points)))
     }
 
@@ -123,13 +121,13 @@ test "the keys do whatever the mouse does, with either tool" {
 test "a tap or a drag in the sky leaves no chalk, and nothing to undo" {
   tab = open_page()
   tab.reload()
-  driver.draw(tab, [(700.0, 30.0)])
-  driver.draw(tab, [(200.0, 30.0), (500.0, 40.0)])
+  draw(tab, [(700.0, 30.0)])
+  draw(tab, [(200.0, 30.0), (500.0, 40.0)])
   expect chalk_ends(tab).is_empty() and tab.is_disabled("Undo line")
 
-  driver.draw(tab, [(700.0, 30.0), (700.0, 300.0)])
+  draw(tab, [(700.0, 30.0), (700.0, 300.0)])
   [(from, to)] = chalk_ends(tab) else panic("there should be one line")
-  expect driver.is_at(from, 700.0, 84.0) and driver.is_at(to, 700.0, 300.0)
+  expect is_at(from, 700.0, 84.0) and is_at(to, 700.0, 300.0)
 }
 
 // Walks the path in small steps. The wall is painted right across the scene, from 62 down to 544.

@@ -1,6 +1,8 @@
-import json
 import test_tabs { css, open_blank_tab, open_tab, wait }
-import ./driver { chalk_ends, is_at, open_page, open_with_sculpture, welded }
+import ./driver {
+  chalk_ends, is_at, open_page, open_window, open_with_sculpture, saved_sculpture, seeds, store,
+  wait_until_built, welded,
+}
 import ./rules/keepsake { KeptLine }
 
 with test_tabs
@@ -57,19 +59,18 @@ test "a save that names one can twice shows it once, and chalk in its second pla
   tab = open_blank_tab()
   tab.store(:local, "sculpture", `{"lines":[{"points":[` + points + `],"pieces":[` + twice + "]}]}")
   tab.visit("/")
-  expect welded(tab).map(piece => piece.scrap.seed) == [11]
+  expect seeds(tab) == [11]
   [(from, to)] = chalk_ends(tab) else panic("there should be one stretch")
   expect is_at(from, 532.0, 300.0) and is_at(to, 660.0, 300.0)
 }
 
 test "two tabs work on one sculpture, and neither loses the other's lines" {
   set_time_limit(120s)
-  (first, second) = (open_page(), open_tab("/"))
-  second.set_frame_rate(5)
+  (first, second) = (open_page(), open_window())
   driver.draw(first, [(200.0, 150.0), (400.0, 150.0)])
   wait(1s)
   driver.draw(second, [(600.0, 350.0), (760.0, 350.0)])
-  driver.wait_until_built(second)
+  wait_until_built(second)
   wait(2s)
   expect first.is_disabled("Undo line")
 
@@ -80,8 +81,7 @@ test "two tabs work on one sculpture, and neither loses the other's lines" {
 
 test "a line can still be undone after another tab's crane has welded to it" {
   set_time_limit(120s)
-  (first, second) = (open_page(), open_tab("/"))
-  second.set_frame_rate(5)
+  (first, second) = (open_page(), open_window())
   driver.draw(first, [(200.0, 150.0), (800.0, 150.0)])
   second.click("Chalk")
   wait(4s)
@@ -100,8 +100,7 @@ test "another tab's save ends Undo just when it has changed the chalk" {
     if tab.is_visible("Scrap it") { tab.click("Scrap it") }
     wait(3s)
 
-    var saved =
-      json.decode<Keepsake>(tab.stored(:local, "sculpture") else panic("nothing is saved"))
+    var saved = saved_sculpture(tab)
     match change {
       :title => saved.title = "Stork"
       :rejection => for edit line in saved.lines { line.pieces = [] }
@@ -110,7 +109,7 @@ test "another tab's save ends Undo just when it has changed the chalk" {
       :moved_line => saved.lines[0].points[0].1 += 1.0
     }
 
-    tab.store(:local, "sculpture", json.encode(saved))
+    store(tab, saved)
     expect tab.is_disabled("Undo line") == (change is not :title | :rejection)
   }
 }

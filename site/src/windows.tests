@@ -1,6 +1,7 @@
-import json
-import test_tabs { BrowserTab, css, becomes_true, open_tab, role, wait }
-import ./driver { chalk_ends, draw, is_at, stage }
+import test_tabs { BrowserTab, becomes_true, css, role, wait }
+import ./driver {
+  chalk_ends, draw, is_at, moving_parts, open_page, open_saved, open_window, stage, status, store,
+}
 import ./rules/keepsake { Keepsake }
 import ./rules/samples { can, three_plugs, welded_row }
 
@@ -9,13 +10,6 @@ with test_tabs
 const elsewhere = "The crane is working in another window."
 const pause = role(:button, "Pause")
 
-fn open_window() -> BrowserTab {
-  tab = open_tab("/")
-  tab.set_frame_rate(5)
-  tab
-}
-
-fn status(tab: BrowserTab) -> Text { tab.texts(css(".activity"))[0] }
 fn count_pieces(tab: BrowserTab) -> Int { tab.count(css(".sculpture .object")) }
 
 // The first has been building a cat for three seconds, and has just been paused.
@@ -44,12 +38,6 @@ fn read_all(tab: BrowserTab, objects: Str, name: Str) -> List<Text?> {
 }
 
 fn sculpture_in(tab: BrowserTab) -> List<Text?> { read_all(tab, ".sculpture .object", "data-seed") }
-
-fn moving_parts(tab: BrowserTab) -> List<Text?> {
-  [".ripples:first-child", ".river .object:last-child", ".magnet"].map(
-    part => tab.attribute(css(part), "transform")
-  )
-}
 
 fn says_paused(tab: BrowserTab) -> Bool {
   status(tab).contains("paused") or tab.attribute(pause, "aria-pressed") == "true"
@@ -150,7 +138,7 @@ test "a load is never welded once the crane has moved, even if it comes straight
 
 test "a drag that another window's opening interrupts still leaves its line in both" {
   set_time_limit(120s)
-  first = driver.open_page()
+  first = open_page()
   first.point_at(stage, 300.0, 300.0)
   first.pointer_down()
   first.point_at(stage, 500.0, 300.0)
@@ -206,32 +194,28 @@ test "two windows show the same opening fish, which is still nobody's work" {
 }
 
 test "a weld that the old crane made before it heard of the move is refused, but not a rejection" {
-  second = test_tabs.open_blank_tab()
   var line = welded_row([11, 28])
   late_piece = line.pieces.pop() else panic("the row is empty")
-  second.store(:local, "sculpture", json.encode(Keepsake { lines: [line] }))
-  second.visit("/")
+  second = open_saved([line])
   first = open_window()
   second.press("p")
 
   is_weld = each(true, false)
   line.pieces = if is_weld { line.pieces + [late_piece] } else { [] }
-  second.store(:local, "sculpture", json.encode(Keepsake { lines: [line] }))
+  store(second, Keepsake { lines: [line] })
   wait(1s)
   expect says_paused(second) and [first, second].all(tab => count_pieces(tab) == Int(is_weld))
 }
 
 test "a pick that the old crane welded before it heard of the move is refused too" {
-  second = test_tabs.open_blank_tab()
   var line = welded_row(three_plugs)
-  second.store(:local, "sculpture", json.encode(Keepsake { lines: [line] }))
-  second.visit("/")
+  second = open_saved([line])
   first = open_window()
   second.press("p")
   before = sculpture_in(second)
 
   line.pieces[1].seed = can
-  second.store(:local, "sculpture", json.encode(Keepsake { lines: [line] }))
+  store(second, Keepsake { lines: [line] })
   wait(1s)
   expect says_paused(second) and [first, second].all(tab => sculpture_in(tab) == before)
 }

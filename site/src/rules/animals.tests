@@ -1,4 +1,5 @@
 import ./layout
+import ./samples { finishes }
 import ./sculpture
 import ./works { Works }
 
@@ -13,15 +14,6 @@ test "every animal fits a phone's wall, and is built within four minutes" {
   expect sculpture.percent_welded(works.yard) == 100
 }
 
-fn finish(edit works: Works) {
-  for _ in 0..1200 {
-    if works.yard.gaps().is_empty() and works.crane.duty == :waiting { return }
-    works.advance(0.2)
-  }
-
-  panic("there's still chalk after four minutes")
-}
-
 test "when each piece of the animals is rejected once, fewer than a quarter of them are split" {
   set_time_limit(120s)
   seed = each(0..4)
@@ -29,10 +21,10 @@ test "when each piece of the animals is rejected once, fewer than a quarter of t
   for animal in Animal.all {
     var works = Works(seed)
     works.redraw(animal.lines())
-    finish(edit works)
+    expect finishes(edit works, seconds: 240.0)
     for piece in sculpture.pieces(works.yard) {
       works.reject(piece.id)
-      finish(edit works)
+      expect finishes(edit works, seconds: 240.0)
       rejected += 1
       if not sculpture.pieces(works.yard).any(it => it.fit.stretch == piece.fit.stretch) {
         split += 1

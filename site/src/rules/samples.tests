@@ -1,8 +1,10 @@
-// Objects and lines for the rules' tests.
+// Objects, lines and sculptures for the tests.
+import ./animals { Animal }
 import ./chalk { Line, Stretch }
 import ./geometry { Point }
-import ./keepsake { KeptLine, KeptPiece }
+import ./keepsake { Keepsake, KeptLine, KeptPiece }
 import ./scrap { Scrap, shaped }
+import ./works { Works }
 
 pub fn bar(steps: Int, seed: Int = 0) -> Scrap {
   spine = List.filled_by(steps + 1, i => Point(F64(i * 8 - steps * 4), 0.0))
@@ -52,3 +54,22 @@ pub const horseshoe = 6
 // End for end, the first hook fits its own shape only at Loose, and the second not at all.
 pub const open_hook = 25
 pub const tight_hook = 124
+
+// Runs the works a tick at a time until the crane has nothing left to do, or the seconds are up.
+pub fn finishes(edit works: Works, seconds: F64 = 300.0, tick: F64 = 0.2) -> Bool {
+  end = works.now + seconds
+  while not is_finished(works) and works.now < end { works.advance(tick) }
+  is_finished(works)
+}
+
+pub fn is_finished(works: Works) -> Bool {
+  works.yard.gaps().is_empty() and works.crane.duty == :waiting
+}
+
+// An animal as it's saved once it has been built. Another tick gives it other pieces.
+pub fn finished(animal: Animal, tick: F64 = 0.3) -> List<KeptLine> {
+  var works = Works(0)
+  works.redraw(animal.lines())
+  expect finishes(edit works, tick: tick)
+  Keepsake(works.yard).lines
+}

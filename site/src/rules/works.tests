@@ -3,24 +3,13 @@ import ./fit { Fit, best_fit }
 import ./geometry { Point }
 import ./ghost { Aim, ghost_at, marked_by }
 import ./keepsake { Keepsake, KeptLine }
-import ./samples { bolt, can, level_line, three_plugs, welded_mudguard, welded_row }
+import ./samples {
+  bolt, can, finishes, is_finished, level_line, three_plugs, welded_mudguard, welded_row,
+}
 import ./scrap { Kind, Scrap }
 
 fn run(edit works: Works, seconds: Int) {
   for _ in 0..seconds * 5 { works.advance(0.2) }
-}
-
-fn is_finished(works: Works) -> Bool {
-  works.yard.gaps().is_empty() and works.crane.duty == :waiting
-}
-
-fn finishes(edit works: Works) -> Bool {
-  for _ in 0..300 {
-    run(edit works, 1)
-    if is_finished(works) { return true }
-  }
-
-  false
 }
 
 fn welded(works: Works) -> List<(Int, Fit)> {

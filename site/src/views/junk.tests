@@ -1,6 +1,5 @@
-import json
 import test_tabs { BrowserTab, becomes_true, css, wait }
-import ../driver { Seen, open_page, see, stage }
+import ../driver { Seen, open_page, see, stage, store }
 import ../rules/fit { weld_reach }
 import ../rules/geometry { Bounds, heading }
 import ../rules/keepsake { Keepsake, KeptLine, KeptPiece }
@@ -19,7 +18,7 @@ fn tracing(scrap: Scrap) -> KeptLine {
 fn drawings_of(tab: BrowserTab, objects: [Scrap]) -> List<List<Shape>> {
   lines =
     objects.map(it => KeptLine { ..tracing(it), pieces: [KeptPiece { seed: it.seed, from: 0 }] })
-  tab.store(:local, "sculpture", json.encode(Keepsake { lines }))
+  store(tab, Keepsake { lines })
   tab.click("Unveil")
   tab.click("Download picture")
   drawings = read_pieces(tab.downloads()[0].text())
@@ -118,8 +117,7 @@ fn Sighting.matches(self, drawing: [Shape]) -> Bool {
 // Starts over with a new river and a line in the model's shape, and sees what the crane goes for.
 fn choice_for(tab: BrowserTab, model: Scrap) -> Seen? {
   // All nuts have one shape, and a save that hasn't changed isn't heard, so the title varies.
-  kept = Keepsake { lines: [tracing(model)], title: "{model.seed}" }
-  tab.store(:local, "sculpture", json.encode(kept))
+  store(tab, Keepsake { lines: [tracing(model)], title: "{model.seed}" })
   wait(400ms)
   if tab.count(css(".job")) == 0 { return none }
   id = tab.attribute(css(".job:first-child"), "data-id") else panic("a job has no id")

@@ -1,73 +1,23 @@
-import json
 import random
-import test_tabs { BrowserTab, becomes_true, css, open_blank_tab, open_tab, wait }
+import test_tabs { BrowserTab, becomes_true, css, open_tab, wait }
 import ../driver {
-  Seen, chalk_ends, draw, is_at, open_page, places_of, pose_of, put_up, saved_lines, see, stage,
-  welded,
+  Seen, afloat, chalk_ends, click, drag_to, draw, finger_tap, hold_at, is_at, is_can_of_five,
+  marked_seeds, moving_parts, open_page, open_phone, open_window, pause_for, places_of, point_along,
+  point_at, pose_of, position_of, put_up, saved_lines, see, seeds, stage, status, steer,
+  wait_until_built, welded,
 }
-import ../rules/animals { Animal }
 import ../rules/geometry { Point, Pose }
-import ../rules/keepsake { Keepsake, KeptLine }
-import ../rules/samples { starting_at, three_plugs, welded_alone, welded_mudguard, welded_row }
-import ../rules/scrap { Scrap }
-import ../rules/works { Works }
+import ../rules/keepsake { KeptLine }
+import ../rules/samples {
+  finished, starting_at, three_plugs, welded_alone, welded_mudguard, welded_row,
+}
 
 with test_tabs
-
-// The objects in the river that are wanted, and are well inside the picture.
-pub fn afloat(tab: BrowserTab, is_wanted: fn(Scrap) -> Bool) -> List<Seen> {
-  view = driver.numbers_in(tab.attribute(stage, "viewBox") else panic("the stage has no view"))
-  var found = List<Seen>()
-  for i in 1..=tab.count(css(".river > g")) {
-    selector = ".river > g:nth-of-type({i})"
-    seed = tab.attribute(css(selector), "data-seed")?.to_int() else panic("an object has no seed")
-    if is_wanted(Scrap(seed)) { found.push(see(tab, selector)) }
-  }
-
-  found.filter(it => view[0] + 30.0 < it.pose.at.x < view[0] + view[2] - 30.0)
-}
-
-// Pauses once such an object floats by, with some seconds to spare, and then puts these lines on
-// the wall.
-pub fn pause_for(tab: BrowserTab, lines: List<KeptLine>, is_wanted: fn(Scrap) -> Bool) -> Seen {
-  for _ in 0..40 {
-    if afloat(tab, is_wanted).first_where(it => it.pose.at.x < 1000.0) is some(found) {
-      tab.click("Pause")
-      tab.store(:local, "sculpture", json.encode(Keepsake { lines }))
-      wait(200ms)
-      return see(tab, ".river .object[data-seed='{found.scrap.seed}']")
-    }
-
-    wait(25s)
-  }
-
-  panic("none floated by")
-}
-
-pub fn is_can_of_five(scrap: Scrap) -> Bool { scrap.kind == :can and scrap.steps() == 5 }
 
 // The pieces are on 0 to 7, 7 to 13 and 13 to 20, of a line that runs right from (100, 200).
 fn open_with_row_and_can() -> (BrowserTab, Seen) {
   tab = open_page()
   (tab, pause_for(tab, [welded_row(three_plugs)], is_can_of_five))
-}
-
-fn point_along(tab: BrowserTab, steps: F64) { tab.point_at(stage, 100.0 + steps * 8.0, 200.0) }
-
-fn hold_at(tab: BrowserTab, object: Seen, steps: F64) {
-  driver.point_at(tab, object)
-  tab.pointer_down()
-  point_along(tab, steps)
-}
-
-pub fn drag_to(tab: BrowserTab, object: Seen, steps: F64) {
-  hold_at(tab, object, steps)
-  tab.pointer_up()
-}
-
-pub fn click(tab: BrowserTab) {
-  tab.pointer_down()
-  tab.pointer_up()
 }
 
 // The steps of that line that a straight object covers, in the pose that a ghost shows.
@@ -76,15 +26,8 @@ fn ghost_span(tab: BrowserTab, within: Str, object: Seen) -> (F64, F64) {
   (((ends[0] - 100.0) / 8.0).round(), ((ends[ends.size - 1] - 100.0) / 8.0).round())
 }
 
-fn seeds(tab: BrowserTab) -> List<Int> { welded(tab).map(piece => piece.scrap.seed) }
-pub fn status(tab: BrowserTab) -> Text { tab.texts(css(".activity"))[0] }
-
 fn pose_now(tab: BrowserTab, object: Seen) -> Pose {
   pose_of(tab, ".object[data-id='{object.id}']")
-}
-
-pub fn marked_seeds(tab: BrowserTab) -> List<Int> {
-  welded(tab).filter(it => tab.count(css(".mark[data-id='{it.id}']")) > 0).map(it => it.scrap.seed)
 }
 
 fn wait_for_lift(tab: BrowserTab) -> Seen {
@@ -109,7 +52,7 @@ test "a can that's dragged to a bare line is lifted first, and welded where its 
   expect chalk_ends(tab).size == 1 and places_of(tab, can.id) == [1, 0, 0]
   tab.click("Pause")
   expect wait_for_lift(tab).id == can.id and places_of(tab, can.id) == [0, 1, 0]
-  driver.wait_until_built(tab)
+  wait_until_built(tab)
   expect pose_now(tab, can) == ghost and places_of(tab, can.id) == [0, 0, 1]
   expect tab.count(css(".pick")) == 0
 }
@@ -126,7 +69,7 @@ test "a marked piece stays while the can is on the magnet, and falls as it's wel
 
   expect becomes_true(5s, () => tab.count(css(".crane .object")) == 0)
   expect seeds(tab) == [13, can.scrap.seed, 57] and tab.count(css(".spent[data-seed='26']")) == 1
-  driver.wait_until_built(tab)
+  wait_until_built(tab)
   expect welded(tab).map(piece => piece.scrap.steps()) == [7, 5, 1, 7]
 }
 
@@ -142,7 +85,7 @@ test "a click on a moored can cancels its pick, and it drifts on" {
   set_time_limit(120s)
   (tab, can) = open_with_row_and_can()
   drag_to(tab, can, 7.5)
-  driver.point_at(tab, can)
+  point_at(tab, can)
   expect status(tab) == "Click to let this can drift on."
   for _ in 0..each(1, 2) { click(tab) }
   expect tab.count(css(".pick, .moored, .chosen")) == 0 and pose_now(tab, can) == can.pose
@@ -163,12 +106,6 @@ test "a moored can that's dragged keeps its pick, unless it's let go on another 
   expect ghost_span(tab, ".pick", can) == (0.0, 5.0) and marked_seeds(tab) == [13]
 }
 
-fn still_life(tab: BrowserTab) -> List<Text?> {
-  [".ripples:first-child", ".river > g:last-of-type", ".magnet"].map(
-    it => tab.attribute(css(it), "transform")
-  )
-}
-
 test "holding a horseshoe where it doesn't fit stops the clock, and changes nothing" {
   set_time_limit(120s)
   tab = open_page()
@@ -178,13 +115,13 @@ test "holding a horseshoe where it doesn't fit stops the clock, and changes noth
   tab.click("Pause")
   wait(5s)
   horseshoe = afloat(tab, it => it.kind == :horseshoe)[0]
-  (before, chalk) = (still_life(tab), chalk_ends(tab))
+  (before, chalk) = (moving_parts(tab), chalk_ends(tab))
 
   hold_at(tab, horseshoe, 9.5)
   expect status(tab) == "This horseshoe doesn't fit here." and tab.count(css(".trial")) == 0
   wait(20s)
   tab.pointer_up()
-  expect still_life(tab) == before and chalk_ends(tab) == chalk and seeds(tab) == three_plugs
+  expect moving_parts(tab) == before and chalk_ends(tab) == chalk and seeds(tab) == three_plugs
   tab.hover("Pause")
   wait(9.6s)
   expect status(tab) == "Holding out for a better piece…"
@@ -213,7 +150,7 @@ test "an object that's clicked waits for a click on a line, and a double click r
   set_time_limit(120s)
   (tab, can) = open_with_row_and_can()
   tab.click("Pause")
-  driver.point_at(tab, can)
+  point_at(tab, can)
   expect status(tab) == "Drag this can to a line, or click it."
   clicks = each(1, 2)
   for _ in 0..clicks { click(tab) }
@@ -234,7 +171,7 @@ test "a choice that's given up changes nothing, and the river runs again" {
   saved = tab.stored(:local, "sculpture")
   for ending in Ending.all {
     for is_dragged in [false, true] {
-      driver.point_at(tab, can)
+      point_at(tab, can)
       tab.pointer_down()
       if not is_dragged { tab.pointer_up() }
       point_along(tab, 7.5)
@@ -243,7 +180,7 @@ test "a choice that's given up changes nothing, and the river runs again" {
       match ending {
         :escape => tab.press("escape")
         :on_bare_wall => tab.point_at(stage, 700.0, 400.0)
-        :on_itself => driver.point_at(tab, can)
+        :on_itself => point_at(tab, can)
         :other_tool => tab.press("c")
       }
 
@@ -259,42 +196,13 @@ test "a choice that's given up changes nothing, and the river runs again" {
   expect pose_now(tab, can) != can.pose
 }
 
-// Steers the cursor to within half a small stride of a point.
-pub fn steer(tab: BrowserTab, to: Point) {
-  if tab.count(css(".cursor")) == 0 { tab.press("up") }
-  offset = to - driver.position_of(tab, ".cursor")
-  for (distance, back, forward) in [(offset.y, "up", "down"), (offset.x, "left", "right")] {
-    strides = (distance.abs() / 10.0).round().to_int() else panic("the cursor is nowhere")
-    key = if distance < 0.0 { back } else { forward }
-    for _ in 0..strides / 5 { tab.press("shift+{key}") }
-    for _ in 0..strides % 5 { tab.press(key) }
-  }
-}
-
 fn tap_or_key(tab: BrowserTab, at: Point, is_phone: Bool) {
   if is_phone {
-    tab.finger_down(stage, at.x, at.y)
-    tab.finger_up()
+    finger_tap(tab, at)
   } else {
     steer(tab, at)
     tab.press("enter")
   }
-}
-
-pub fn open_phone() -> BrowserTab {
-  tab = open_blank_tab()
-  tab.add_touch_screen()
-  tab.resize(360, 740)
-  tab.visit("/")
-  tab.set_frame_rate(5)
-  tab
-}
-
-pub fn finished(animal: Animal) -> List<KeptLine> {
-  var works = Works(0)
-  works.redraw(animal.lines())
-  while not sculpture.bare_chalk(works.yard).is_empty() { works.advance(0.3) }
-  Keepsake(works.yard).lines
 }
 
 // Pauses once two nuts or two cogs of one color are in the picture.
@@ -319,8 +227,7 @@ test "a cat gets matching eyes with only the keyboard, or with only taps on a ph
   set_time_limit(5m)
   is_phone = each(false, true)
   tab = if is_phone { open_phone() } else { open_page() }
-  tab.store(:local, "sculpture", json.encode(Keepsake { lines: finished(:cat) }))
-  wait(200ms)
+  put_up(tab, finished(:cat))
   eyes = [Point(606.0, 206.0), Point(684.0, 206.0)]
   others = welded(tab).filter(it => not eyes.any(eye => eye.distance_to(it.pose.at) < 1.0))
   pair = pause_for_pair(tab)
@@ -377,13 +284,11 @@ fn open_with_horseshoe(way: Way) -> (BrowserTab, Seen, Point) {
   (tab, see(tab, ".river .object[data-seed='{seed}']"), Point(x, y))
 }
 
-fn grip(object: Seen) -> Point { object.pose.place(object.scrap.grip()) }
-
 test "a horseshoe stays chosen where it doesn't fit, and can then be picked where it does" {
   set_time_limit(120s)
   way = each(Way.finger, Way.mouse, Way.keys)
   (tab, horseshoe, on_curve) = open_with_horseshoe(way)
-  tap_by(tab, way, grip(horseshoe))
+  tap_by(tab, way, horseshoe.grip())
   for x in [630.0, 730.0] {
     tap_by(tab, way, Point(x, 450.0))
     expect status(tab) == "This horseshoe doesn't fit here." and seeds(tab) == three_plugs
@@ -400,7 +305,10 @@ test "a horseshoe stays chosen where it doesn't fit, and can then be picked wher
 test "a horseshoe that didn't fit is put down by a tap away from any line" {
   set_time_limit(120s)
   (tab, horseshoe, _) = open_with_horseshoe(:finger)
-  for at in [grip(horseshoe), Point(630.0, 450.0), Point(950.0, 150.0)] { tap_by(tab, :finger, at) }
+  for at in [horseshoe.grip(), Point(630.0, 450.0), Point(950.0, 150.0)] {
+    tap_by(tab, :finger, at)
+  }
+
   expect tab.count(css(".chosen")) == 0 and chalk_ends(tab).size == 1
   expect status(tab) == "The river and the crane are paused."
   tap_by(tab, :finger, Point(630.0, 450.0))
@@ -411,9 +319,9 @@ test "no press draws, rejects, turns or rubs out while places are tried, and the
   set_time_limit(120s)
   (tab, horseshoe, _) = open_with_horseshoe(:finger)
   tab.press(each("c", "s", "t"))
-  tap_by(tab, :finger, grip(horseshoe))
+  tap_by(tab, :finger, horseshoe.grip())
   tab.press("p")
-  (lines, still) = (saved_lines(tab), still_life(tab))
+  (lines, still) = (saved_lines(tab), moving_parts(tab))
 
   // Each is within a finger's reach of the plugs. Some are quick, and some slip too far to be taps.
   var rng = random.new(1)
@@ -423,7 +331,7 @@ test "no press draws, rejects, turns or rubs out while places are tried, and the
     tab.finger_down(stage, x, y)
     if rng.chance(0.5) { tab.finger_move(stage, x + 40.0 * rng.float(), y) }
     tab.finger_up()
-    expect saved_lines(tab) == lines and still_life(tab) == still
+    expect saved_lines(tab) == lines and moving_parts(tab) == still
     expect see(tab, ".chosen") == horseshoe and status(tab) == "This horseshoe doesn't fit here."
   }
 }
@@ -433,12 +341,12 @@ test "the other ways of putting an object down still work after it didn't fit" {
   (tab, horseshoe, _) = open_with_horseshoe(:finger)
   lines = saved_lines(tab)
   for ending in Ending.all {
-    for at in [grip(horseshoe), Point(630.0, 450.0)] { tap_by(tab, :finger, at) }
+    for at in [horseshoe.grip(), Point(630.0, 450.0)] { tap_by(tab, :finger, at) }
     expect tab.count(css(".chosen")) == 1
     match ending {
       :escape => tab.press("escape")
       :on_bare_wall => tap_by(tab, :finger, Point(950.0, 150.0))
-      :on_itself => tap_by(tab, :finger, grip(horseshoe))
+      :on_itself => tap_by(tab, :finger, horseshoe.grip())
       :other_tool => tab.press("c")
     }
 
@@ -446,7 +354,7 @@ test "the other ways of putting an object down still work after it didn't fit" {
     expect tab.count(css(".chosen")) == 0 and saved_lines(tab) == lines
   }
 
-  tab.finger_down(stage, grip(horseshoe).x, grip(horseshoe).y)
+  tab.finger_down(stage, horseshoe.grip().x, horseshoe.grip().y)
   expect status(tab) == "Choose a line for this horseshoe."
   tab.finger_move(stage, 630.0, 450.0)
   tab.finger_up()
@@ -471,13 +379,12 @@ test "the keys neither draw nor reject while choosing, and a line still keeps ou
 
   tab.press("space")
   for _ in 0..10 { tab.press("shift+down") }
-  expect driver.position_of(tab, ".cursor").y == 534.0
+  expect position_of(tab, ".cursor").y == 534.0
 }
 
 test "the marked piece stays if the can is lost to a reload or to another window" {
   set_time_limit(120s)
-  other = open_tab("/")
-  other.set_frame_rate(5)
+  other = open_window()
   (tab, can) = open_with_row_and_can()
   drag_to(tab, can, 7.5)
   is_lifted = each(false, true)

@@ -1,14 +1,10 @@
-import test_tabs { css, open_blank_tab, wait }
-import ../driver { chalk_ends, draw, is_at, open_page, position_of, stage }
+import test_tabs { css, wait }
+import ../driver { chalk_ends, draw, is_at, open_page, open_phone, position_of, stage }
 
 with test_tabs
 
 test "a phone shows the middle of the scene, and the crane stays in it" {
-  tab = open_blank_tab()
-  tab.add_touch_screen()
-  tab.resize(360, 740)
-  tab.visit("/")
-  tab.set_frame_rate(5)
+  tab = open_phone()
   expect not tab.overflows_horizontally(css("html"))
   expect tab.attribute(stage, "viewBox") == "350 0 700 780"
 

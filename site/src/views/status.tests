@@ -1,16 +1,12 @@
-import json
-import test_tabs { BrowserTab, css, open_blank_tab, open_tab, wait }
-import ../driver
-import ../rules/keepsake { Keepsake }
+import test_tabs { BrowserTab, css, open_tab, wait }
+import ../driver { open_saved, wait_until_built }
 import ../rules/samples { welded_mudguard }
 
 with test_tabs
 
 // The whole sculpture is one mudguard, which no other kind can replace.
 fn open_with_mudguard() -> BrowserTab {
-  tab = open_blank_tab()
-  tab.store(:local, "sculpture", json.encode(Keepsake { lines: [welded_mudguard()] }))
-  tab.visit("/")
+  tab = open_saved([welded_mudguard()])
   tab.set_frame_rate(5)
   wait(1s)
   tab
@@ -41,7 +37,7 @@ test "a stretch holds out for 15 seconds, not counting a pause, and is then refi
   expect is_holding_out(tab)
   wait(1s)
   expect is_refitting(tab)
-  driver.wait_until_built(tab)
+  wait_until_built(tab)
 }
 
 test "at triple speed, a stretch holds out for 5 seconds" {

@@ -1,29 +1,21 @@
 import random { Rng }
 import test_tabs { BrowserTab, css, wait }
-import ../driver { chalk_ends, put_up, saved_lines, stage, welded }
-import ../rules/animals { Animal }
+import ../driver {
+  chalk_ends, finger_tap, is_can_of_five, open_phone, pause_for, put_up, saved_lines, seeds, stage,
+  welded,
+}
 import ../rules/geometry { Point }
-import ../rules/keepsake { Keepsake, KeptLine }
-import ../rules/samples { can, starting_at, welded_row }
+import ../rules/keepsake { KeptLine }
+import ../rules/samples { can, finished, starting_at, welded_row }
 import ../rules/scrap { Scrap }
-import ../rules/sculpture
-import ../rules/works { Works }
-import ./picks { is_can_of_five, open_phone, pause_for }
 
 with test_tabs
 
-fn tap(tab: BrowserTab, at: Point) {
-  tab.finger_down(stage, at.x, at.y)
-  tab.finger_up()
-}
-
 fn tap_twice(tab: BrowserTab, first: Point, second: Point) {
-  tap(tab, first)
+  finger_tap(tab, first)
   wait(200ms)
-  tap(tab, second)
+  finger_tap(tab, second)
 }
-
-fn seeds(tab: BrowserTab) -> List<Int> { welded(tab).map(piece => piece.scrap.seed) }
 
 // The wrench runs from 500 to its weld with the can at 596. The last piece's middle is at 752.
 const wrench_and_others: List<Int> = [51, can, 11, 13, 57]
@@ -107,12 +99,12 @@ test "a quick second tap does nothing on what the first hit, and as a slow one d
       // The page hears of a save only if it's different, and so cancels the last round's pick.
       if is_choosing { put_up(tab, []) }
       put_up(tab, lines)
-      if is_choosing { tap(tab, object.pose.at) }
+      if is_choosing { finger_tap(tab, object.pose.at) }
       expect tab.count(css(".chosen")) == Int(is_choosing)
       wait(600ms)
-      tap(tab, first)
+      finger_tap(tab, first)
       wait(if is_quick { 200ms } else { 600ms })
-      if is_quick or not is_one_tap { tap(tab, second) }
+      if is_quick or not is_one_tap { finger_tap(tab, second) }
       wait(600ms)
       outcome(tab)
     })
@@ -124,10 +116,7 @@ test "a quick second tap does nothing on what the first hit, and as a slow one d
 
 test "a double tap turns a whisker once, even where turning it uncovers the cheek" {
   set_time_limit(120s)
-  var works = Works(0)
-  works.redraw(Animal.cat.lines())
-  while not sculpture.bare_chalk(works.yard).is_empty() { works.advance(0.25) }
-  tab = open_phone_with(Keepsake(works.yard).lines)
+  tab = open_phone_with(finished(:cat, tick: 0.25))
   tab.press("t")
   before = welded(tab)
   tap_twice(tab, Point(718.85, 261.08), Point(770.0, 272.0))
@@ -145,7 +134,7 @@ test "a double tap on an object chooses it, puts it down or casts it off, and no
     wait(1s)
   }
 
-  tap(tab, Point(548.0, 300.0))
+  finger_tap(tab, Point(548.0, 300.0))
   expect tab.count(css(".moored")) == 1
   tap_twice(tab, left, right)
   expect tab.count(css(".moored, .chosen")) == 0
@@ -159,22 +148,22 @@ test "a double tap on the bare wall leaves one dot, even if it strays to within 
 
 test "a second tap that begins within half a second does nothing, though it ends later" {
   tab = open_phone_with([wrench_row()])
-  tap(tab, Point(576.0, 300.0))
+  finger_tap(tab, Point(576.0, 300.0))
   wait(450ms)
   tab.finger_down(stage, 576.0, 300.0)
   wait(100ms)
   tab.finger_up()
   expect seeds(tab) == wrench_and_others[1..]
-  tap(tab, Point(576.0, 300.0))
+  finger_tap(tab, Point(576.0, 300.0))
   expect seeds(tab) == wrench_and_others[2..]
 }
 
 test "a double tap rubs out one line, even if the phone then zooms in and puts another under it" {
   tab = open_phone_with([welded_row([26, 79, 28]), wrench_row()])
   tab.press("s")
-  tap(tab, Point(200.0, 200.0))
+  finger_tap(tab, Point(200.0, 200.0))
   expect tab.attribute(stage, "viewBox") == "350 0 700 780"
   wait(200ms)
-  tap(tab, Point(510.0, 300.0))
+  finger_tap(tab, Point(510.0, 300.0))
   expect seeds(tab) == wrench_and_others
 }

@@ -1,14 +1,14 @@
 import test_tabs { BrowserTab, becomes_true, css, open_tab, role, wait }
 import ../commands
 import ../driver {
-  Seen, chalk_ends, draw, open_page, point_at, pose_of, put_up, saved_lines, see, stage, welded,
-  welds,
+  Seen, chalk_ends, click, drag_to, draw, finger_tap, is_at, is_can_of_five, marked_seeds,
+  open_page, open_phone, open_window, pause_for, places_of, point_at, pose_of, put_up, saved_lines,
+  see, stage, status, steer, wait_until_built, welded, welds,
 }
 import ../rules/geometry { Point, Pose }
 import ../rules/keepsake { KeptLine }
-import ../rules/samples { bolt, horseshoe, starting_at, tight_hook, welded_alone, welded_row }
-import ./picks {
-  click, drag_to, finished, is_can_of_five, marked_seeds, open_phone, pause_for, status, steer,
+import ../rules/samples {
+  bolt, finished, horseshoe, starting_at, tight_hook, welded_alone, welded_row,
 }
 import ./svg
 
@@ -44,7 +44,7 @@ fn has_swapped_ends(after: Seen, before: Seen) -> Bool {
 test "a click swaps a bolt's ends and changes nothing else, and another swaps them back" {
   tab = open_to_turn([welded_row([11, bolt, 28])])
   (before, blobs, saved) = (welded(tab), welds(tab), tab.stored(:local, "sculpture"))
-  expect driver.is_at(head(before[1]), 132.0, 200.0)
+  expect is_at(head(before[1]), 132.0, 200.0)
   expect status(tab) == "Click a piece to turn it end for end."
 
   point_at(tab, before[1])
@@ -52,7 +52,7 @@ test "a click swaps a bolt's ends and changes nothing else, and another swaps th
   expect see(tab, ".turnable") == before[1] and tab.count(css(".aimed, .doomed, .mark")) == 0
   for _ in 0..each(1, 2) { click(tab) }
   after = welded(tab)
-  expect driver.is_at(head(after[1]), 188.0, 200.0) and has_swapped_ends(after[1], before[1])
+  expect is_at(head(after[1]), 188.0, 200.0) and has_swapped_ends(after[1], before[1])
   expect [after[0], after[2]] == [before[0], before[2]] and welds(tab) == blobs
   expect tab.count(css(".spent")) == 0 and tab.texts(css(".tally")) == ["3 pieces · 100%"]
   expect tab.is_disabled("Undo line")
@@ -111,8 +111,8 @@ test "Turn does nothing to the load, bare chalk or the empty wall, and a drag dr
   expect welded(tab) == before and chalk_ends(tab) == chalk and see(tab, ".crane .object") == load
 
   tab.press("p")
-  driver.wait_until_built(tab)
-  expect welded(tab)[..3] == before and driver.places_of(tab, load.id) == [0, 0, 1]
+  wait_until_built(tab)
+  expect welded(tab)[..3] == before and places_of(tab, load.id) == [0, 0, 1]
 }
 
 test "a marked wrench can be turned under a can's ghost, and still falls as the can is welded" {
@@ -129,9 +129,9 @@ test "a marked wrench can be turned under a can's ghost, and still falls as the 
   expect has_swapped_ends(welded(tab)[0], wrench) and marked_seeds(tab) == [straight_wrench]
   expect pose_of(tab, ".pick .ghost") == ghost
   tab.click("Pause")
-  expect becomes_true(5s, () => driver.places_of(tab, can.id) == [0, 0, 1])
+  expect becomes_true(5s, () => places_of(tab, can.id) == [0, 0, 1])
   expect welded(tab) == [Seen { ..can, pose: ghost }]
-  expect driver.places_of(tab, wrench.id) == [1, 0, 0]
+  expect places_of(tab, wrench.id) == [1, 0, 0]
 }
 
 test "a wrench that has the focus is turned by Enter or Space, and rejected with Chalk in hand" {
@@ -225,8 +225,7 @@ test "a phone shows every button, and a double tap turns a spark plug once" {
   tab.tap("Turn")
   before = welded(tab)[0]
   for x in [690.0, each(690.0, 720.0)] {
-    tab.finger_down(stage, x, 300.0)
-    tab.finger_up()
+    finger_tap(tab, Point(x, 300.0))
     wait(150ms)
   }
 
@@ -238,8 +237,7 @@ fn looks(tab: BrowserTab) -> List<(Int, Pose)> { welded(tab).map(it => (it.scrap
 test "a turn that brings the crane over shows in both windows, and outlasts a reload" {
   set_time_limit(120s)
   first = open_to_turn([welded_row([11, bolt, 28])])
-  second = open_tab("/")
-  second.set_frame_rate(5)
+  second = open_window()
   (before, as_welded) = (welded(first), looks(first))
   click_on(first, before[1])
   wait(1s)

@@ -1,7 +1,7 @@
-import test_tabs { css, wait }
+import test_tabs { css }
 import ../driver {
-  chalk_ends, draw, ids, open_page, open_with_sculpture, places_of, point_at, stage,
-  wait_until_built, welded,
+  chalk_ends, click, draw, ids, is_at, open_page, open_with_sculpture, places_of, point_at, stage,
+  wait_until_built, welded, welds,
 }
 
 with test_tabs
@@ -15,8 +15,7 @@ test "a click sends a piece back to the river, and others take its place" {
 
   point_at(tab, rejected)
   expect tab.texts(css(".activity")) == ["Click to send this {rejected.scrap.kind.noun} back."]
-  tab.pointer_down()
-  tab.pointer_up()
+  click(tab)
   expect places_of(tab, rejected.id) == [1, 0, 0]
   expect tab.texts(css(".tally"))
     == ["{before.size - 1} pieces · {100 - 2 * rejected.scrap.steps()}%"]
@@ -66,7 +65,7 @@ test "a tap on the bare wall makes an eye" {
   wait_until_built(tab)
   [eye] = welded(tab) else panic("there should be one piece")
   expect eye.scrap.kind is :nut | :cog
-  expect driver.is_at(eye.pose.at, 700.0, 200.0)
+  expect is_at(eye.pose.at, 700.0, 200.0)
   expect tab.count(css(".welds circle")) == 0
 }
 
@@ -81,7 +80,7 @@ test "a finger needn't be as exact as a mouse" {
 
 test "a weld covers each end of every piece that's longer than a nut" {
   tab = test_tabs.open_tab("/")
-  blobs = driver.welds(tab)
+  blobs = welds(tab)
   for piece in welded(tab).filter(it => it.scrap.steps() > 1) {
     for end in [piece.spine()[0], piece.spine()[piece.scrap.steps()]] {
       expect blobs.any(blob => blob.distance_to(end) < 4.1)
