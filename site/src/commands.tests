@@ -1,8 +1,5 @@
 import test_tabs { BrowserTab, css, wait }
-import ./driver {
-  afloat, chalk_ends, click, draw, ids, is_at, open_page, open_with_sculpture, places_of, point_at,
-  stage, welded,
-}
+import ./driver { afloat, chalk_ends, click, draw, ids, is_at, open_page, open_with_sculpture, places_of, point_at, stage, welded }
 
 with test_tabs
 

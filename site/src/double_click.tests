@@ -1,7 +1,5 @@
 import test_tabs { BoundingBox, BrowserTab, css, wait }
-import ./driver {
-  chalk_ends, click, draw, open_page, open_phone, put_up, saved_lines, stage, view_box, welded,
-}
+import ./driver { chalk_ends, click, draw, open_page, open_phone, put_up, saved_lines, stage, view_box, welded }
 import ./rules/geometry { Point }
 import ./rules/keepsake { KeptLine, KeptPiece }
 import ./rules/samples { can, finished }

@@ -1,15 +1,13 @@
 import json
 import test_tabs { BrowserTab, css, wait }
 import ./driver { chalk_ends, draw, is_at, open_page, put_up, saved_lines, seeds, stage }
-import ./rules/keepsake { KeptLine, KeptPiece }
+import ./rules/samples { starting_at, two_cans, welded_row }
 
 with test_tabs
 
 // Leaves just two cans on the wall, from 500 to 532 and from there to 564.
 fn weld_two_cans(tab: BrowserTab, y: F64) {
-  points = List.filled_by(9, i => (F64(500 + i * 8), y))
-  pieces = [KeptPiece { seed: 11, from: 0 }, KeptPiece { seed: 28, from: 4 }]
-  put_up(tab, [KeptLine { points, pieces }])
+  put_up(tab, [starting_at(welded_row(two_cans), 500.0, y)])
   wait(400ms)
 }
 
@@ -28,7 +26,7 @@ test "a click takes just what's lit up, wherever it is and however the hand slip
     tab.point_at(stage, x, y + offset)
     tab.pointer_down()
     tab.point_at(stage, x + 5.0, y + offset)
-    spared = [11, 28].filter(seed => tab.count(css(".doomed, .aimed[data-seed='{seed}']")) == 0)
+    spared = two_cans.filter(seed => tab.count(css(".doomed, .aimed[data-seed='{seed}']")) == 0)
     tab.pointer_up()
     expect seeds(tab) == spared
     outcomes.add(spared)
@@ -58,7 +56,7 @@ test "the cursor names the piece that it's on, and Enter does nothing while it's
   expect tab.texts(css(".activity")) == ["Click to send this can back."]
   tab.point_at(stage, 900.0, 200.0)
   tab.press("enter")
-  expect tab.count(css(".cursor")) == 0 and seeds(tab) == [11, 28] and chalk_ends(tab).is_empty()
+  expect tab.count(css(".cursor")) == 0 and seeds(tab) == two_cans and chalk_ends(tab).is_empty()
 }
 
 test "a line that's begun with the keys outlasts a move of the focus, but not Escape" {

@@ -4,6 +4,7 @@ import ./driver {
   wait_until_built, welded,
 }
 import ./rules/keepsake { KeptLine }
+import ./rules/samples { short_can }
 
 with test_tabs
 
@@ -55,11 +56,11 @@ test "a save that can't be read is like a first visit" {
 
 test "a save that names one can twice shows it once, and chalk in its second place" {
   points = List.filled_by(21, i => "[{500 + i * 8},300]").join(",")
-  twice = `{"seed":11,"from":0},{"seed":11,"from":10}`
+  twice = [0, 10].map(from => "\{\"seed\":{short_can},\"from\":{from}}").join(",")
   tab = open_blank_tab()
   tab.store(:local, "sculpture", `{"lines":[{"points":[` + points + `],"pieces":[` + twice + "]}]}")
   tab.visit("/")
-  expect seeds(tab) == [11]
+  expect seeds(tab) == [short_can]
   [(from, to)] = chalk_ends(tab) else panic("there should be one stretch")
   expect is_at(from, 532.0, 300.0) and is_at(to, 660.0, 300.0)
 }

@@ -1,9 +1,7 @@
 import test_tabs { BrowserTab, becomes_true, css, role, wait }
-import ./driver {
-  chalk_ends, draw, is_at, moving_parts, open_page, open_saved, open_window, stage, status, store,
-}
+import ./driver { chalk_ends, draw, is_at, moving_parts, open_page, open_saved, open_window, stage, status, store }
 import ./rules/keepsake { Keepsake }
-import ./rules/samples { can, three_plugs, welded_row }
+import ./rules/samples { can, three_plugs, two_cans, welded_row }
 
 with test_tabs
 
@@ -194,7 +192,7 @@ test "two windows show the same opening fish, which is still nobody's work" {
 }
 
 test "a weld that the old crane made before it heard of the move is refused, but not a rejection" {
-  var line = welded_row([11, 28])
+  var line = welded_row(two_cans)
   late_piece = line.pieces.pop() else panic("the row is empty")
   second = open_saved([line])
   first = open_window()

@@ -2,8 +2,8 @@ import ./animals { Animal }
 import ./geometry { Pose }
 import ./keepsake { Keepsake }
 import ./river { Drift }
+import ./samples { bolt, can, horseshoe, level_line, nut, three_plugs, welded_row }
 import ./sculpture
-import ./samples { bolt, can, horseshoe, level_line, three_plugs, welded_row }
 
 fn bare_line() -> Yard {
   var yard = Yard()
@@ -90,7 +90,7 @@ test "the pointer takes what's moored, then what's afloat, and never what has fa
   [some(under), some(over), some(_)] = [
     yard.launch(Scrap(can), afloat),
     yard.launch(Scrap(bolt), Drift { ..afloat, x: 740.0 }),
-    yard.launch(Scrap(9), fallen),
+    yard.launch(Scrap(nut), fallen),
   ] else panic("one was refused")
   expect object_at(yard, 0.0, Point(705.0, 646.0), 16.0) == under
   yard.moor_only([over], 0.0)

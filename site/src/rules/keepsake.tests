@@ -1,7 +1,9 @@
 import ./animals { Animal }
 import ./fit { Tolerance }
 import ./geometry { Pose }
-import ./samples { level_line, open_hook, tight_hook, welded_alone }
+import ./samples {
+  can, level_line, open_hook, other_short_can, short_can, tight_hook, two_cans, welded_alone,
+}
 import ./works { Works }
 
 fn half_built(tolerance: Tolerance) -> Yard {
@@ -62,13 +64,13 @@ test "a damaged save loses only what's damaged" {
   expect kept.rebuild().objects.size == looks(yard).size
 }
 
-// Seeds 11 and 28 are cans of four steps, which fit anywhere on this line.
+// The short cans fit anywhere on this line.
 fn kept_level_line(pieces: [KeptPiece]) -> KeptLine {
   KeptLine { points: level_line(20).points.map(point => (point.x, point.y)), pieces }
 }
 
 test "an object that a save names twice is welded once" {
-  (first, again) = (KeptPiece { seed: 11, from: 0 }, KeptPiece { seed: 11, from: 10 })
+  (first, again) = (KeptPiece { seed: short_can, from: 0 }, KeptPiece { seed: short_can, from: 10 })
   on_one_line = Keepsake { lines: [kept_level_line([first, again])] }
   on_two_lines = Keepsake { lines: [kept_level_line([first]), kept_level_line([again])] }
   yard = each(on_one_line, on_two_lines).rebuild()
@@ -77,15 +79,17 @@ test "an object that a save names twice is welded once" {
 }
 
 test "an object that's first named for chalk that's taken is still welded where it's free" {
-  (first, free) = (KeptPiece { seed: 11, from: 0 }, KeptPiece { seed: 28, from: 10 })
+  (first, free) =
+    (KeptPiece { seed: short_can, from: 0 }, KeptPiece { seed: other_short_can, from: 10 })
   kept = Keepsake { lines: [kept_level_line([first, KeptPiece { ..free, from: 1 }, free])] }
   expect Keepsake(kept.rebuild()).lines[0].pieces == [first, free]
 }
 
 test "a weld is told apart from anything that a person does" {
-  (first, second) = (KeptPiece { seed: 11, from: 10 }, KeptPiece { seed: 28, from: 0 })
+  (first, second) =
+    (KeptPiece { seed: short_can, from: 10 }, KeptPiece { seed: other_short_can, from: 0 })
   earlier = Keepsake { lines: [kept_level_line([first])] }
-  welded = Keepsake { lines: [kept_level_line([second, first])], used: [11, 28] }
+  welded = Keepsake { lines: [kept_level_line([second, first])], used: two_cans }
   expect welded.only_welds_more_than(earlier) and not earlier.only_welds_more_than(earlier)
 
   var moved = copy welded
@@ -103,9 +107,9 @@ test "a weld is told apart from anything that a person does" {
 }
 
 test "a pick that takes a piece's place is a weld, but one that only lies beside it is not" {
-  earlier = Keepsake { lines: [kept_level_line([KeptPiece { seed: 11, from: 10 }])] }
+  earlier = Keepsake { lines: [kept_level_line([KeptPiece { seed: short_can, from: 10 }])] }
   from = each(0..20)
-  later = Keepsake { lines: [kept_level_line([KeptPiece { seed: samples.can, from }])] }
+  later = Keepsake { lines: [kept_level_line([KeptPiece { seed: can, from }])] }
   expect later.only_welds_more_than(earlier) == (6 <= from <= 13)
 }
 

@@ -6,6 +6,33 @@ import ./keepsake { Keepsake, KeptLine, KeptPiece }
 import ./scrap { Scrap, shaped }
 import ./works { Works }
 
+// These are seeds. The objects in this first group are straight, and their lengths are in steps.
+pub const nut = 9                       // 1
+pub const other_nut = 21                // 1
+pub const short_can = 11                // 4
+pub const other_short_can = 28          // 4
+pub const can = 82                      // 5
+pub const other_can = 89                // 5
+pub const first_plug = 13               // 7
+pub const middle_plug = 26              // 6
+pub const last_plug = 57                // 7
+pub const bolt = 79                     // 7
+pub const straight_wrench = 51          // 12
+pub const other_straight_wrench = 1816  // 12
+
+pub const two_cans: List<Int> = [short_can, other_short_can]
+pub const three_plugs: List<Int> = [first_plug, middle_plug, last_plug]
+
+// The short wrench is 9 steps long, and all but straight.
+pub const short_wrench = 103
+pub const curved_wrench = 12
+pub const horseshoe = 6
+const longest_mudguard = 519
+
+// End for end, the first hook fits its own shape only at Loose, and the second not at all.
+pub const open_hook = 25
+pub const tight_hook = 124
+
 pub fn bar(steps: Int, seed: Int = 0) -> Scrap {
   spine = List.filled_by(steps + 1, i => Point(F64(i * 8 - steps * 4), 0.0))
   shaped(spine, seed: seed)
@@ -43,17 +70,7 @@ pub fn welded_alone(seed: Int) -> KeptLine {
 }
 
 // A line that's covered by one mudguard of 20 steps, a length that no other kind has.
-pub fn welded_mudguard() -> KeptLine { welded_alone(519) }
-
-// These are seeds. The spark plugs are 7, 6 and 7 steps long, the can 5 and the bolt 7.
-pub const three_plugs: List<Int> = [13, 26, 57]
-pub const can = 82
-pub const bolt = 79
-pub const horseshoe = 6
-
-// End for end, the first hook fits its own shape only at Loose, and the second not at all.
-pub const open_hook = 25
-pub const tight_hook = 124
+pub fn welded_mudguard() -> KeptLine { welded_alone(longest_mudguard) }
 
 // Runs the works a tick at a time until the crane has nothing left to do, or the seconds are up.
 pub fn finishes(edit works: Works, seconds: F64 = 300.0, tick: F64 = 0.2) -> Bool {

@@ -1,11 +1,11 @@
 import ./ghost { Aim, ghost_at }
 import ./keepsake { Keepsake }
 import ./river { Drift }
-import ./samples { can, welded_row }
+import ./samples { can, straight_wrench, welded_row }
 import ./scrap { Scrap }
 
 test "the load hides the piece that's behind its metal, and no more" {
-  var yard = Keepsake { lines: [welded_row([51])] }.rebuild()
+  var yard = Keepsake { lines: [welded_row([straight_wrench])] }.rebuild()
   wrench = sculpture.pieces(yard)[0]
   afloat = Drift { lane: river.lanes[0], x: 700.0, since: 0.0 }
   id = yard.launch(Scrap(can), afloat) else panic("it's here already")

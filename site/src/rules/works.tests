@@ -4,7 +4,8 @@ import ./geometry { Point }
 import ./ghost { Aim, ghost_at, marked_by }
 import ./keepsake { Keepsake, KeptLine }
 import ./samples {
-  bolt, can, finishes, is_finished, level_line, three_plugs, welded_mudguard, welded_row,
+  bolt, can, finishes, first_plug, is_finished, level_line, middle_plug, nut, other_can, other_nut,
+  short_wrench, straight_wrench, three_plugs, two_cans, welded_mudguard, welded_row,
 }
 import ./scrap { Kind, Scrap }
 
@@ -230,11 +231,6 @@ test "the only match is used, even where the planner looks at a long line in par
   expect works.crane.duty is :fetching(job) and job.fit.stretch.from == 60
 }
 
-// These are seeds. The cans are 4 steps long, and the wrenches are 12 and 9.
-const nut = 9
-const two_cans = [11, 28]
-const two_wrenches = [51, 103]
-
 fn with_sculpture(line: KeptLine, seed: Int = 0) -> Works {
   Works(seed, yard: Keepsake { lines: [line] }.rebuild())
 }
@@ -289,7 +285,7 @@ test "two neighboring cans are replaced by one piece of 8 steps" {
 }
 
 test "neighbors that are longer than any object are refitted without a wait" {
-  var works = with_sculpture(welded_row(two_wrenches), seed: each(0..4))
+  var works = with_sculpture(welded_row([straight_wrench, short_wrench]), seed: each(0..4))
   expect welded(works).size == 2
   reject_all(edit works)
   expect works.holdouts.is_empty() and not lifts(edit works, 1.0).is_empty()
@@ -389,7 +385,8 @@ test "a marked piece falls as the pick is welded, and what's uncovered doesn't h
   pick = pick_new(edit works, can, 7)
   expect next_load(edit works) == pick
   while works.crane.duty is :carrying(_, _) {
-    expect spans(works) == [(0, 7), (7, 13), (13, 20)] and marked_seeds(works, pick) == [26]
+    expect spans(works) == [(0, 7), (7, 13), (13, 20)]
+      and marked_seeds(works, pick) == [middle_plug]
     works.advance(0.1)
   }
 
@@ -400,7 +397,7 @@ test "a marked piece falls as the pick is welded, and what's uncovered doesn't h
 test "a pick that lies across two pieces drops both" {
   var works = with_sculpture(welded_row(three_plugs))
   pick = pick_new(edit works, bolt, 7)
-  expect marked_seeds(works, pick) == [13, 26] and next_load(edit works) == pick
+  expect marked_seeds(works, pick) == [first_plug, middle_plug] and next_load(edit works) == pick
   weld_load(edit works)
   expect spans(works) == [(4, 11), (13, 20)]
 }
@@ -423,7 +420,7 @@ test "a pick ends a wait, so it can be of the kind that was just rejected" {
   works.pick(rejected, Fit { ..fit, tolerance: works.tolerance })
   expect works.picks.is_empty() and held_steps(works) == [(0, 1)]
 
-  _ = pick_new(edit works, 21, 0)
+  _ = pick_new(edit works, other_nut, 0)
   expect works.holdouts.is_empty() and lifts(edit works, 2.0) == [(Kind.nut, 1)]
 }
 
@@ -477,28 +474,28 @@ test "a pick on the magnet outlasts a click, a new setting and a newer pick, whi
   expect next_load(edit works) == pick
   works.cancel_pick(pick.id)
   works.set_tolerance(:fussy)
-  newer = pick_new(edit works, 89, 9)
-  expect works.picks == [pick, newer] and marked_seeds(works, newer) == [26, can]
+  newer = pick_new(edit works, other_can, 9)
+  expect works.picks == [pick, newer] and marked_seeds(works, newer) == [middle_plug, can]
   weld_load(edit works)
   expect welded(works).has((pick.id, pick.fit)) and next_load(edit works) == newer
 }
 
 test "a pick on the magnet is lost with the crane, and a moored one drifts on" {
   var works = with_sculpture(welded_row(three_plugs))
-  (load, moored) = (pick_new(edit works, can, 7), pick_new(edit works, 89, 17))
+  (load, moored) = (pick_new(edit works, can, 7), pick_new(edit works, other_can, 17))
   expect next_load(edit works) == load
   works.replace_yard(Keepsake(works.yard).rebuild())
   run(edit works, 5)
   expect spans(works) == [(0, 7), (7, 13), (13, 20)] and works.picks.is_empty()
 
   places = Map.of(works.yard.objects.values(), it => (it.scrap.seed, works.pose_of(it).at.x))
-  expect not places.has(can) and places.get(89) is some(x) and x.is_near(990.0, 0.01)
+  expect not places.has(can) and places.get(other_can) is some(x) and x.is_near(990.0, 0.01)
 }
 
 test "the loss of a line cancels just its picks, even one on the magnet" {
   var works = Works(0)
   works.redraw([level_line(20)])
-  (first, second) = (pick_new(edit works, can, 2), pick_new(edit works, 89, 12))
+  (first, second) = (pick_new(edit works, can, 2), pick_new(edit works, other_can, 12))
   works.redraw([level_line(20), level_line(30)])
   third = pick_new(edit works, bolt, 9)
   is_lifted = each(false, true)
@@ -517,7 +514,7 @@ test "a stricter setting cancels just the picks that aren't close enough, and so
   curve = Line { points: List.filled_by(8, i => Point(F64(i * 8), F64(i * (7 - i)) * 0.75)) }
   works.redraw([curve, level_line(20)])
   straight = pick_new(edit works, can, 9)
-  plug = float(edit works, 13)
+  plug = float(edit works, first_plug)
   _ = pick_at(edit works, plug, 3, line: works.yard.lines.keys()[0])
   expect works.picks.size == 2
 
@@ -657,7 +654,9 @@ test "a marked piece can be turned and still falls, but a pick can't be turned u
   var works = with_sculpture(welded_row(three_plugs))
   pick = pick_new(edit works, can, 7)
   marked = marked_by(works.yard, pick)[0]
-  expect works.turn(marked) and not works.turn(pick.id) and marked_seeds(works, pick) == [26]
+  expect works.turn(marked)
+    and not works.turn(pick.id)
+    and marked_seeds(works, pick) == [middle_plug]
   expect next_load(edit works) == pick and not works.turn(pick.id) and is_turned(works, marked)
 
   weld_load(edit works)

@@ -1,16 +1,9 @@
 import random
 import test_tabs { BrowserTab, becomes_true, css, open_tab, wait }
-import ../driver {
-  Seen, afloat, chalk_ends, click, drag_to, draw, finger_tap, hold_at, is_at, is_can_of_five,
-  marked_seeds, moving_parts, open_page, open_phone, open_window, pause_for, places_of, point_along,
-  point_at, pose_of, position_of, put_up, saved_lines, see, seeds, stage, status, steer,
-  wait_until_built, welded,
-}
+import ../driver { Seen, afloat, chalk_ends, click, drag_to, draw, finger_tap, hold_at, is_at, is_can_of_five, marked_seeds, moving_parts, open_page, open_phone, open_window, pause_for, places_of, point_along, point_at, pose_of, position_of, put_up, saved_lines, see, seeds, stage, status, steer, wait_until_built, welded }
 import ../rules/geometry { Point, Pose }
 import ../rules/keepsake { KeptLine }
-import ../rules/samples {
-  finished, starting_at, three_plugs, welded_alone, welded_mudguard, welded_row,
-}
+import ../rules/samples { finished, first_plug, last_plug, middle_plug, starting_at, three_plugs, welded_alone, welded_mudguard, welded_row }
 
 with test_tabs
 
@@ -61,14 +54,14 @@ test "a marked piece stays while the can is on the magnet, and falls as it's wel
   set_time_limit(120s)
   (tab, can) = open_with_row_and_can()
   hold_at(tab, can, 7.5)
-  expect ghost_span(tab, ".trial", can) == (7.0, 12.0) and marked_seeds(tab) == [26]
+  expect ghost_span(tab, ".trial", can) == (7.0, 12.0) and marked_seeds(tab) == [middle_plug]
   expect tab.count(css(".aimed")) == 0
   tab.pointer_up()
   tab.click("Pause")
-  expect wait_for_lift(tab).id == can.id and seeds(tab) == three_plugs and marked_seeds(tab) == [26]
+  expect wait_for_lift(tab).id == can.id and seeds(tab) == three_plugs and marked_seeds(tab) == [middle_plug]
 
   expect becomes_true(5s, () => tab.count(css(".crane .object")) == 0)
-  expect seeds(tab) == [13, can.scrap.seed, 57] and tab.count(css(".spent[data-seed='26']")) == 1
+  expect seeds(tab) == [first_plug, can.scrap.seed, last_plug] and tab.count(css(".spent[data-seed='{middle_plug}']")) == 1
   wait_until_built(tab)
   expect welded(tab).map(piece => piece.scrap.steps()) == [7, 5, 1, 7]
 }
@@ -78,7 +71,7 @@ test "a bolt that has to lie across two pieces marks both" {
   tab = open_page()
   bolt = pause_for(tab, [welded_row(three_plugs)], it => it.kind == :bolt and it.steps() == 7)
   drag_to(tab, bolt, 7.5)
-  expect ghost_span(tab, ".pick", bolt) == (4.0, 11.0) and marked_seeds(tab) == [13, 26]
+  expect ghost_span(tab, ".pick", bolt) == (4.0, 11.0) and marked_seeds(tab) == [first_plug, middle_plug]
 }
 
 test "a click on a moored can cancels its pick, and it drifts on" {
@@ -103,7 +96,7 @@ test "a moored can that's dragged keeps its pick, unless it's let go on another 
   drag_to(tab, can, 60.0)
   expect ghost_span(tab, ".pick", can) == (7.0, 12.0)
   drag_to(tab, can, 2.5)
-  expect ghost_span(tab, ".pick", can) == (0.0, 5.0) and marked_seeds(tab) == [13]
+  expect ghost_span(tab, ".pick", can) == (0.0, 5.0) and marked_seeds(tab) == [first_plug]
 }
 
 test "holding a horseshoe where it doesn't fit stops the clock, and changes nothing" {
@@ -132,7 +125,7 @@ test "holding a horseshoe where it doesn't fit stops the clock, and changes noth
 test "a rejected nut can't be chosen, but another nut for the eye is welded without a wait" {
   set_time_limit(120s)
   tab = open_page()
-  nut = pause_for(tab, [welded_row([9])], it => it.kind == :nut)
+  nut = pause_for(tab, [welded_row([samples.nut])], it => it.kind == :nut)
   point_along(tab, 0.5)
   click(tab)
   drag_to(tab, nut, 0.5)

@@ -1,12 +1,9 @@
 import random { Rng }
 import test_tabs { BrowserTab, css, wait }
-import ../driver {
-  chalk_ends, finger_tap, is_can_of_five, open_phone, pause_for, put_up, saved_lines, seeds, stage,
-  welded,
-}
+import ../driver { chalk_ends, finger_tap, is_can_of_five, open_phone, pause_for, put_up, saved_lines, seeds, stage, welded }
 import ../rules/geometry { Point }
 import ../rules/keepsake { KeptLine }
-import ../rules/samples { can, finished, starting_at, welded_row }
+import ../rules/samples { bolt, can, finished, first_plug, last_plug, middle_plug, other_short_can, other_straight_wrench, short_can, starting_at, straight_wrench, welded_row }
 import ../rules/scrap { Scrap }
 
 with test_tabs
@@ -18,7 +15,7 @@ fn tap_twice(tab: BrowserTab, first: Point, second: Point) {
 }
 
 // The wrench runs from 500 to its weld with the can at 596. The last piece's middle is at 752.
-const wrench_and_others: List<Int> = [51, can, 11, 13, 57]
+const wrench_and_others: List<Int> = [straight_wrench, can, short_can, first_plug, last_plug]
 
 fn wrench_row() -> KeptLine { starting_at(welded_row(wrench_and_others), 500.0, 300.0) }
 
@@ -39,7 +36,7 @@ test "two quick taps on a long wrench reject just that, and leave no dot" {
 test "quick taps on different pieces, or on separate places of the bare wall, each count" {
   tab = open_phone_with([wrench_row()])
   tap_twice(tab, Point(548.0, 300.0), Point(752.0, 300.0))
-  expect seeds(tab) == [can, 11, 13] and chalk_ends(tab).size == 2
+  expect seeds(tab) == [can, short_can, first_plug] and chalk_ends(tab).size == 2
   wait(1s)
   tap_twice(tab, Point(600.0, 450.0), Point(680.0, 450.0))
   expect chalk_ends(tab).size == 4
@@ -76,7 +73,7 @@ test "a quick second tap does nothing on what the first hit, and as a slow one d
   // The first two lines are so near that a finger on one can reach the other.
   lines: List<KeptLine> = [
     wrench_row(),
-    starting_at(welded_row([1816, 26, 79, 28]), 500.0, 328.0),
+    starting_at(welded_row([other_straight_wrench, middle_plug, bolt, other_short_can]), 500.0, 328.0),
     KeptLine { ..starting_at(wrench_row(), 500.0, 420.0), pieces: [] },
   ]
   tab = open_phone()
@@ -117,10 +114,11 @@ test "a quick second tap does nothing on what the first hit, and as a slow one d
 test "a double tap turns a whisker once, even where turning it uncovers the cheek" {
   set_time_limit(120s)
   tab = open_phone_with(finished(:cat, tick: 0.25))
+  lower_right_whisker = 10708603
   tab.press("t")
   before = welded(tab)
   tap_twice(tab, Point(718.85, 261.08), Point(770.0, 272.0))
-  expect welded(tab).filter(it => not before.has(it)).map(it => it.scrap.seed) == [10708603]
+  expect welded(tab).filter(it => not before.has(it)).map(it => it.scrap.seed) == [lower_right_whisker]
 }
 
 test "a double tap on an object chooses it, puts it down or casts it off, and no more" {
@@ -159,7 +157,7 @@ test "a second tap that begins within half a second does nothing, though it ends
 }
 
 test "a double tap rubs out one line, even if the phone then zooms in and puts another under it" {
-  tab = open_phone_with([welded_row([26, 79, 28]), wrench_row()])
+  tab = open_phone_with([welded_row([middle_plug, bolt, other_short_can]), wrench_row()])
   tab.press("s")
   finger_tap(tab, Point(200.0, 200.0))
   expect tab.attribute(stage, "viewBox") == "350 0 700 780"

@@ -1,21 +1,12 @@
 import test_tabs { BrowserTab, becomes_true, css, open_tab, role, wait }
 import ../commands
-import ../driver {
-  Seen, chalk_ends, click, drag_to, draw, finger_tap, is_at, is_can_of_five, marked_seeds,
-  open_page, open_phone, open_window, pause_for, places_of, point_at, pose_of, put_up, saved_lines,
-  see, stage, status, steer, wait_until_built, welded, welds,
-}
+import ../driver { Seen, chalk_ends, click, drag_to, draw, finger_tap, is_at, is_can_of_five, marked_seeds, open_page, open_phone, open_window, pause_for, places_of, point_at, pose_of, put_up, saved_lines, see, stage, status, steer, wait_until_built, welded, welds }
 import ../rules/geometry { Point, Pose }
 import ../rules/keepsake { KeptLine }
-import ../rules/samples {
-  bolt, finished, horseshoe, starting_at, tight_hook, welded_alone, welded_row,
-}
+import ../rules/samples { bolt, curved_wrench, finished, first_plug, horseshoe, nut, other_short_can, short_can, starting_at, straight_wrench, tight_hook, welded_alone, welded_row }
 import ./svg
 
 with test_tabs
-
-const straight_wrench = 51
-const curved_wrench = 12
 
 fn open_to_turn(lines: List<KeptLine>) -> BrowserTab {
   tab = open_page()
@@ -42,7 +33,7 @@ fn has_swapped_ends(after: Seen, before: Seen) -> Bool {
 }
 
 test "a click swaps a bolt's ends and changes nothing else, and another swaps them back" {
-  tab = open_to_turn([welded_row([11, bolt, 28])])
+  tab = open_to_turn([welded_row([short_can, bolt, other_short_can])])
   (before, blobs, saved) = (welded(tab), welds(tab), tab.stored(:local, "sculpture"))
   expect is_at(head(before[1]), 132.0, 200.0)
   expect status(tab) == "Click a piece to turn it end for end."
@@ -88,7 +79,7 @@ test "a hook that wouldn't fit the other way round isn't lit or turned, and the 
 test "Turn does nothing to the load, bare chalk or the empty wall, and a drag draws nothing" {
   set_time_limit(120s)
   tab = open_page()
-  put_up(tab, [welded_row([11, bolt, 28])])
+  put_up(tab, [welded_row([short_can, bolt, other_short_can])])
   draw(tab, [(600.0, 150.0), (1000.0, 150.0)])
   expect becomes_true(
     9s,
@@ -215,7 +206,7 @@ test "a whisker that's turned points outward on the plinth and in the picture" {
 test "a phone shows every button, and a double tap turns a spark plug once" {
   set_time_limit(120s)
   tab = open_phone()
-  put_up(tab, [welded_alone(13)])
+  put_up(tab, [welded_alone(first_plug)])
   expect not tab.overflows_horizontally(css("html"))
   for name in commands.all.map(it => it.label) + ["Animals", "Fussy", "Fair", "Loose"] {
     box = tab.bounding_box(role(:button, name))
@@ -236,7 +227,7 @@ fn looks(tab: BrowserTab) -> List<(Int, Pose)> { welded(tab).map(it => (it.scrap
 
 test "a turn that brings the crane over shows in both windows, and outlasts a reload" {
   set_time_limit(120s)
-  first = open_to_turn([welded_row([11, bolt, 28])])
+  first = open_to_turn([welded_row([short_can, bolt, other_short_can])])
   second = open_window()
   (before, as_welded) = (welded(first), looks(first))
   click_on(first, before[1])
@@ -335,7 +326,7 @@ test "activating any piece does just what Enter does on it, whatever is in hand"
   // The middle of the horseshoe's box isn't on its metal, but on the nut inside it.
   lines: List<KeptLine> = [
     welded_alone(horseshoe),
-    starting_at(welded_row([9]), 696.0, 300.0),
+    starting_at(welded_row([nut]), 696.0, 300.0),
     starting_at(welded_alone(tight_hook), 400.0, 300.0),
     welded_row([straight_wrench, bolt]),
   ]

@@ -1,8 +1,5 @@
 import test_tabs { css }
-import ../driver {
-  chalk_ends, click, draw, ids, is_at, open_page, open_with_sculpture, places_of, point_at, stage,
-  wait_until_built, welded, welds,
-}
+import ../driver { chalk_ends, click, draw, ids, is_at, open_page, open_with_sculpture, places_of, point_at, stage, wait_until_built, welded, welds }
 
 with test_tabs
 
