@@ -1,5 +1,8 @@
 import test_tabs { becomes_true, css, open_tab, wait }
-import ./driver { chalk_ends, draw, is_at, open_page, open_window, places_of, pose_of, position_of, see, stage, wait_until_built, welded }
+import ./driver {
+  chalk_ends, draw, is_at, open_page, open_window, places_of, pose_of, position_of, see, stage,
+  wait_until_built, welded,
+}
 import ./rules/geometry { Point }
 
 with test_tabs

@@ -1,5 +1,8 @@
 import test_tabs { BrowserTab, css, wait }
-import ./driver { afloat, chalk_ends, click, draw, ids, is_at, open_page, open_with_sculpture, places_of, point_at, stage, welded }
+import ./driver {
+  afloat, chalk_ends, click, draw, ids, is_at, open_page, open_paused, open_with_sculpture,
+  places_of, point_at, stage, welded,
+}
 
 with test_tabs
 
@@ -12,6 +15,22 @@ test "Undo takes back the last line, and leaves the other's pieces alone" {
   expect welded(tab) == before and chalk_ends(tab).is_empty()
   tab.click("Redo line")
   expect is_at(chalk_ends(tab)[0].0, 200.0, 150.0) and tab.is_disabled("Redo line")
+}
+
+test "Undo takes back the last 100 lines, and no more" {
+  set_time_limit(120s)
+  tab = open_paused([])
+  for i in 0..101 {
+    draw(tab, [(F64(100 + i % 25 * 50), F64(150 + i / 25 * 50))])
+  }
+
+  for left in reverse 1..=100 {
+    tab.press("ctrl+z")
+    expect tab.count(css(".bare")) == left
+  }
+
+  [(from, to)] = chalk_ends(tab) else panic("there should be one dot")
+  expect is_at(from.toward(to, 0.5), 100.0, 150.0) and tab.is_disabled("Undo line")
 }
 
 test "the sponge drops a line's pieces in the river, and Undo brings back its chalk" {

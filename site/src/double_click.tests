@@ -1,8 +1,11 @@
 import test_tabs { BoundingBox, BrowserTab, css, wait }
-import ./driver { chalk_ends, click, draw, open_page, open_phone, put_up, saved_lines, stage, view_box, welded }
+import ./driver {
+  chalk_ends, click, draw, open_page, open_paused, open_phone, put_up, saved_lines, seeds, stage,
+  view_box, welded,
+}
 import ./rules/geometry { Point }
 import ./rules/keepsake { KeptLine, KeptPiece }
-import ./rules/samples { can, finished }
+import ./rules/samples { can, finished, last_plug, middle_plug, three_plugs, welded_row }
 
 with test_tabs
 
@@ -171,4 +174,24 @@ test "a quick tap well away from a menu counts, and so does each quick click on 
   expect chalk_ends(tab).size == 8
   tab.double_click("Undo line")
   expect chalk_ends(tab).size == 6
+}
+
+test "a mouse's two quick clicks on the bare wall leave one dot if 6 apart, and two if 12" {
+  tab = open_paused([])
+  (x, dots) = each((906.0, 1), (912.0, 2))
+  draw(tab, [(900.0, 400.0)])
+  wait(200ms)
+  draw(tab, [(x, 400.0)])
+  expect chalk_ends(tab).size == dots
+}
+
+test "a click off the scene doesn't end a tap's half second, or make it longer" {
+  tab = open_paused([welded_row(three_plugs)])
+  (gap, dots) = each((100ms, 0), (300ms, 1))
+  draw(tab, [(120.0, 200.0)])
+  wait(300ms)
+  tab.click("Fair")
+  wait(gap)
+  draw(tab, [(120.0, 200.0)])
+  expect seeds(tab) == [middle_plug, last_plug] and saved_lines(tab).size == 1 + dots
 }

@@ -31,6 +31,13 @@ pub fn open_with_sculpture() -> BrowserTab {
   tab
 }
 
+pub fn open_paused(lines: List<KeptLine>) -> BrowserTab {
+  tab = open_page()
+  tab.click("Pause")
+  put_up(tab, lines)
+  tab
+}
+
 // A page that finds this sculpture saved from an earlier visit.
 pub fn open_saved(lines: List<KeptLine>) -> BrowserTab {
   tab = open_blank_tab()
@@ -241,3 +248,5 @@ pub fn moving_parts(tab: BrowserTab) -> List<Text?> {
 }
 
 pub fn status(tab: BrowserTab) -> Text { tab.texts(css(".activity"))[0] }
+
+pub fn tally(tab: BrowserTab) -> Text { tab.texts(css(".tally"))[0] }

@@ -1,7 +1,10 @@
 import json
 import test_tabs { BrowserTab, css, wait }
-import ./driver { chalk_ends, draw, is_at, open_page, put_up, saved_lines, seeds, stage }
-import ./rules/samples { starting_at, two_cans, welded_row }
+import ./driver {
+  chalk_ends, draw, is_at, open_page, open_paused, position_of, put_up, saved_lines, seeds, stage,
+  tally, welded,
+}
+import ./rules/samples { starting_at, three_plugs, two_cans, welded_row }
 
 with test_tabs
 
@@ -169,5 +172,39 @@ test "a press shows and leaves chalk just when it has touched the painted wall" 
     expect (path, chalk_ends(tab).size) == (path, Int(has_touched))
     if has_touched { tab.click("Undo line") }
     expect tab.is_disabled("Undo line")
+  }
+}
+
+test "a wipe rubs out just the first line that it touches" {
+  tab = open_paused([])
+  for y in [200.0, 300.0] { draw(tab, [(300.0, y), (700.0, y)]) }
+  tab.click("Sponge")
+  (from, to, spared) = each((400.0, 120.0, 200.0), (120.0, 400.0, 300.0))
+  draw(tab, [(500.0, from), (500.0, to)])
+  [(left, right)] = chalk_ends(tab) else panic("there should be one line")
+  expect is_at(left, 300.0, spared) and is_at(right, 700.0, spared)
+}
+
+test "a right click rejects nothing, rubs out nothing and leaves no dot" {
+  tab = open_paused([welded_row(three_plugs)])
+  expect welded(tab).map(plug => plug.scrap.steps()) == [7, 6, 7]
+  tab.click(each("Chalk", "Sponge"))
+  for at in [welded(tab)[1].grip(), Point(900.0, 400.0)] {
+    wait(1s)
+    tab.point_at(stage, at.x, at.y)
+    tab.right_click(stage)
+    expect tally(tab) == "3 pieces · 100%" and chalk_ends(tab).is_empty()
+  }
+}
+
+test "an arrow moves the cursor by 10, by 50 with Shift, and not at all with Ctrl or Alt" {
+  tab = open_paused([])
+  tab.focus(stage)
+  for (key, x) in [
+    ("up", 700.0), ("ctrl+left", 700.0), ("alt+right", 700.0), ("left", 690.0),
+    ("shift+left", 640.0),
+  ] {
+    tab.press(key)
+    expect (key, position_of(tab, ".cursor")) == (key, Point(x, 299.0))
   }
 }

@@ -1,5 +1,7 @@
 import test_tabs { BrowserTab, becomes_true, css, role, wait }
-import ./driver { chalk_ends, draw, is_at, moving_parts, open_page, open_saved, open_window, stage, status, store }
+import ./driver {
+  chalk_ends, draw, is_at, moving_parts, open_page, open_saved, open_window, stage, status, store,
+}
 import ./rules/keepsake { Keepsake }
 import ./rules/samples { can, three_plugs, two_cans, welded_row }
 

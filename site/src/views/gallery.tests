@@ -1,5 +1,6 @@
 import test_tabs { BrowserTab, css, open_tab }
-import ../driver { open_page, welded }
+import ../driver { open_page, open_paused, saved_sculpture, welded }
+import ../rules/samples { three_plugs, welded_row }
 
 with test_tabs
 
@@ -44,6 +45,23 @@ test "a line break that's pasted from a slide doesn't spoil the picture" {
   tab = open_tab("/")
   tab.click("Unveil")
   expect download_titled(tab, "Old\u{b}Pike").contains(">Old Pike<")
+}
+
+test "a title is trimmed on the label and in the download's name, and a blank one is Untitled" {
+  tab = open_paused([welded_row(three_plugs)])
+  tab.click("Unveil")
+  (typed, shown) = each(("   ", "Untitled"), ("  Pike ", "Pike"))
+  picture = download_titled(tab, typed)
+  expect tab.texts(css(".exhibit text"))[0] == shown and picture.contains(">{shown}<")
+  expect tab.downloads().map(file => file.name) == ["{shown}.svg"]
+}
+
+test "a title keeps the first 36 letters that are typed" {
+  tab = open_paused([welded_row(three_plugs)])
+  tab.click("Unveil")
+  letters = "abcdefghij".repeat(4)
+  tab.type("Title", letters)
+  expect tab.value("Title") == letters[..36] and saved_sculpture(tab).title == letters[..36]
 }
 
 fn is_title_on_plinth(tab: BrowserTab) -> Bool {

@@ -1,9 +1,17 @@
 import random
 import test_tabs { BrowserTab, becomes_true, css, open_tab, wait }
-import ../driver { Seen, afloat, chalk_ends, click, drag_to, draw, finger_tap, hold_at, is_at, is_can_of_five, marked_seeds, moving_parts, open_page, open_phone, open_window, pause_for, places_of, point_along, point_at, pose_of, position_of, put_up, saved_lines, see, seeds, stage, status, steer, wait_until_built, welded }
+import ../driver {
+  Seen, afloat, chalk_ends, click, drag_to, draw, finger_tap, hold_at, is_at, is_can_of_five,
+  marked_seeds, moving_parts, open_page, open_phone, open_window, pause_for, places_of, point_along,
+  point_at, pose_of, position_of, put_up, saved_lines, see, seeds, stage, status, steer,
+  wait_until_built, welded,
+}
 import ../rules/geometry { Point, Pose }
 import ../rules/keepsake { KeptLine }
-import ../rules/samples { finished, first_plug, last_plug, middle_plug, starting_at, three_plugs, welded_alone, welded_mudguard, welded_row }
+import ../rules/samples {
+  finished, first_plug, last_plug, middle_plug, starting_at, three_plugs, welded_alone,
+  welded_mudguard, welded_row,
+}
 
 with test_tabs
 
@@ -58,10 +66,13 @@ test "a marked piece stays while the can is on the magnet, and falls as it's wel
   expect tab.count(css(".aimed")) == 0
   tab.pointer_up()
   tab.click("Pause")
-  expect wait_for_lift(tab).id == can.id and seeds(tab) == three_plugs and marked_seeds(tab) == [middle_plug]
+  expect wait_for_lift(tab).id == can.id
+    and seeds(tab) == three_plugs
+    and marked_seeds(tab) == [middle_plug]
 
   expect becomes_true(5s, () => tab.count(css(".crane .object")) == 0)
-  expect seeds(tab) == [first_plug, can.scrap.seed, last_plug] and tab.count(css(".spent[data-seed='{middle_plug}']")) == 1
+  expect seeds(tab) == [first_plug, can.scrap.seed, last_plug]
+    and tab.count(css(".spent[data-seed='{middle_plug}']")) == 1
   wait_until_built(tab)
   expect welded(tab).map(piece => piece.scrap.steps()) == [7, 5, 1, 7]
 }
@@ -71,7 +82,8 @@ test "a bolt that has to lie across two pieces marks both" {
   tab = open_page()
   bolt = pause_for(tab, [welded_row(three_plugs)], it => it.kind == :bolt and it.steps() == 7)
   drag_to(tab, bolt, 7.5)
-  expect ghost_span(tab, ".pick", bolt) == (4.0, 11.0) and marked_seeds(tab) == [first_plug, middle_plug]
+  expect ghost_span(tab, ".pick", bolt) == (4.0, 11.0)
+    and marked_seeds(tab) == [first_plug, middle_plug]
 }
 
 test "a click on a moored can cancels its pick, and it drifts on" {

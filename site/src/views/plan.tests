@@ -1,5 +1,7 @@
 import test_tabs { becomes_true, css, wait }
-import ../driver { chalk_ends, draw, open_page, pose_of, position_of, see, wait_until_built, welded }
+import ../driver {
+  chalk_ends, draw, open_page, pose_of, position_of, see, wait_until_built, welded,
+}
 import ../rules/chalk { Line }
 import ../rules/geometry { Point }
 

@@ -1,6 +1,6 @@
 import test_tabs { BrowserTab, css, open_tab, wait }
-import ../driver { open_saved, wait_until_built }
-import ../rules/samples { welded_mudguard }
+import ../driver { click, open_paused, open_saved, point_at, tally, wait_until_built, welded }
+import ../rules/samples { three_plugs, welded_mudguard, welded_row }
 
 with test_tabs
 
@@ -69,4 +69,13 @@ test "a stretch holds out when it's rejected by the key that brings the crane ov
   first.press_in("Reject the mudguard", "enter")
   wait(14s)
   expect is_holding_out(first)
+}
+
+test "a screen reader is told that the sculpture is finished, only while it is" {
+  tab = open_paused([welded_row(three_plugs)])
+  spoken = css(".sr-only[role=status]")
+  expect tab.texts(spoken) == ["The sculpture is finished."]
+  point_at(tab, welded(tab)[0])
+  click(tab)
+  expect tab.texts(spoken) == [""] and tally(tab) == "2 pieces · 65%"
 }

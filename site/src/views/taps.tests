@@ -1,9 +1,15 @@
 import random { Rng }
 import test_tabs { BrowserTab, css, wait }
-import ../driver { chalk_ends, finger_tap, is_can_of_five, open_phone, pause_for, put_up, saved_lines, seeds, stage, welded }
+import ../driver {
+  chalk_ends, finger_tap, is_can_of_five, open_phone, pause_for, put_up, saved_lines, seeds, stage,
+  welded,
+}
 import ../rules/geometry { Point }
 import ../rules/keepsake { KeptLine }
-import ../rules/samples { bolt, can, finished, first_plug, last_plug, middle_plug, other_short_can, other_straight_wrench, short_can, starting_at, straight_wrench, welded_row }
+import ../rules/samples {
+  bolt, can, finished, first_plug, last_plug, middle_plug, other_short_can, other_straight_wrench,
+  short_can, starting_at, straight_wrench, welded_row,
+}
 import ../rules/scrap { Scrap }
 
 with test_tabs
@@ -73,7 +79,11 @@ test "a quick second tap does nothing on what the first hit, and as a slow one d
   // The first two lines are so near that a finger on one can reach the other.
   lines: List<KeptLine> = [
     wrench_row(),
-    starting_at(welded_row([other_straight_wrench, middle_plug, bolt, other_short_can]), 500.0, 328.0),
+    starting_at(
+      welded_row([other_straight_wrench, middle_plug, bolt, other_short_can]),
+      500.0,
+      328.0,
+    ),
     KeptLine { ..starting_at(wrench_row(), 500.0, 420.0), pieces: [] },
   ]
   tab = open_phone()
@@ -118,7 +128,8 @@ test "a double tap turns a whisker once, even where turning it uncovers the chee
   tab.press("t")
   before = welded(tab)
   tap_twice(tab, Point(718.85, 261.08), Point(770.0, 272.0))
-  expect welded(tab).filter(it => not before.has(it)).map(it => it.scrap.seed) == [lower_right_whisker]
+  expect welded(tab).filter(it => not before.has(it)).map(it => it.scrap.seed)
+    == [lower_right_whisker]
 }
 
 test "a double tap on an object chooses it, puts it down or casts it off, and no more" {

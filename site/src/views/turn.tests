@@ -1,9 +1,16 @@
 import test_tabs { BrowserTab, becomes_true, css, open_tab, role, wait }
 import ../commands
-import ../driver { Seen, chalk_ends, click, drag_to, draw, finger_tap, is_at, is_can_of_five, marked_seeds, open_page, open_phone, open_window, pause_for, places_of, point_at, pose_of, put_up, saved_lines, see, stage, status, steer, wait_until_built, welded, welds }
+import ../driver {
+  Seen, chalk_ends, click, drag_to, draw, finger_tap, is_at, is_can_of_five, marked_seeds,
+  open_page, open_phone, open_window, pause_for, places_of, point_at, pose_of, put_up, saved_lines,
+  see, stage, status, steer, wait_until_built, welded, welds,
+}
 import ../rules/geometry { Point, Pose }
 import ../rules/keepsake { KeptLine }
-import ../rules/samples { bolt, curved_wrench, finished, first_plug, horseshoe, nut, other_short_can, short_can, starting_at, straight_wrench, tight_hook, welded_alone, welded_row }
+import ../rules/samples {
+  bolt, curved_wrench, finished, first_plug, horseshoe, nut, other_short_can, short_can,
+  starting_at, straight_wrench, tight_hook, welded_alone, welded_row,
+}
 import ./svg
 
 with test_tabs

@@ -1,5 +1,10 @@
 import test_tabs { css }
-import ../driver { chalk_ends, click, draw, ids, is_at, open_page, open_with_sculpture, places_of, point_at, stage, wait_until_built, welded, welds }
+import ../driver {
+  chalk_ends, click, draw, ids, is_at, open_page, open_paused, open_with_sculpture, places_of,
+  point_at, seeds, stage, status, wait_until_built, welded, welds,
+}
+import ../rules/geometry { Point }
+import ../rules/samples { last_plug, middle_plug, three_plugs, welded_row }
 
 with test_tabs
 
@@ -54,6 +59,15 @@ test "a piece can be rejected from the keyboard" {
   id = welded(tab)[0].id
   tab.press_in(css(".object[data-id='{id}']"), each("enter", "space"))
   expect places_of(tab, id) == [1, 0, 0]
+}
+
+test "with Sponge in hand, Enter on a piece rejects just that, and leaves its line" {
+  tab = open_paused([welded_row(three_plugs)])
+  tab.click("Sponge")
+  expect status(tab) == "Click a line to rub it out, metal and all."
+  tab.press_in(css(".sculpture .object:first-child"), "enter")
+  expect seeds(tab) == [middle_plug, last_plug]
+  expect chalk_ends(tab) == [(Point(100.0, 200.0), Point(156.0, 200.0))]
 }
 
 test "a tap on the bare wall makes an eye" {
