@@ -2,11 +2,11 @@
 import ./double_click
 import ./rules/chalk { Line }
 import ./rules/geometry { Bounds, Point }
-import ./rules/ghost { Aim, aim_at, ghost_at, object_at }
+import ./rules/ghost { ghost_at }
 import ./rules/layout
 import ./rules/planner { Job }
+import ./rules/pointing { Aim, aim_at, object_at }
 import ./rules/scrap { Scrap }
-import ./rules/sculpture
 import ./rules/taps { Tap }
 import ./rules/turning { Outcome, Snag }
 import ./studio
@@ -85,13 +85,13 @@ pub live trail: List<Point> = if @tool_in_use == Tool.chalk {
 
 // The piece that a click would reject, and the line that it would rub out.
 pub live aimed_piece: Int? = if @tool_in_use == Tool.chalk and @aim is some(at) {
-  sculpture.piece_at(studio.pieces, at, @device.radius)
+  pointing.piece_at(studio.pieces, at, @device.radius)
 } else {
   none
 }
 
 pub live aimed_line: Line? = if @tool_in_use == Tool.sponge and @aim is some(at) {
-  sculpture.line_at(studio.works.yard, at, @device.radius)
+  pointing.line_at(studio.works.yard, at, @device.radius)
 } else {
   none
 }
@@ -240,7 +240,7 @@ fn use_tool(path: [Point]) {
 // A wipe rubs out just the first line that it touches.
 fn wipe(points: [Point]) {
   for point in points {
-    if sculpture.line_at(studio.works.yard, point, @device.radius) is some(line) {
+    if pointing.line_at(studio.works.yard, point, @device.radius) is some(line) {
       return studio.rub_out(line)
     }
   }
@@ -281,7 +281,7 @@ fn tap(at: Point) {
     wipe([at])
   } else if @tool == :turn {
     turn(outcome_at(at))
-  } else if sculpture.piece_at(studio.pieces, at, @device.radius) is some(id) {
+  } else if pointing.piece_at(studio.pieces, at, @device.radius) is some(id) {
     studio.reject(id)
   } else {
     leave_chalk(on_wall([at]))

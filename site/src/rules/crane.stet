@@ -56,5 +56,5 @@ pub fn Crane.load_pose(self, scrap: Scrap, now: F64) -> Pose? {
     degrees: picked_up.degrees + turn * @eased(now),
   }
 
-  Pose { ..turned, at: @magnet(now) - turned.place(scrap.grip()) }
+  Pose { ..turned, at: @magnet(now) - scrap.grip_in(turned) }
 }

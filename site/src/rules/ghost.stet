@@ -1,59 +1,10 @@
-// Choosing an object by hand, and where it would go.
+// Where an object that's chosen by hand would go.
 import ./chalk { Line, Stretch }
 import ./fit { Fit, Tolerance, best_fit }
-import ./geometry { Point }
-import ./layout
 import ./planner { Job }
+import ./pointing { Aim, parts_in_step }
 import ./scrap { Scrap }
 import ./yard { Yard }
-
-// The thickest metal is this far from its spine.
-pub const half_thickness = 12.0
-
-// A place is counted in whole parts of a step, so that a rounding error can't break a tie.
-const parts_in_step = 1000
-
-// A place on the line with this id. It's so many parts along the step that begins at point `step`.
-pub data Aim { line: Int, step: Size, parts: Int }
-
-// The id of the object in the river that the pointer is on, unless that's one that has fallen.
-pub fn object_at(yard: Yard, now: F64, pointer: Point, radius: F64) -> Int? {
-  claim if result is some(id) { yard.objects.get(id) is some(object) and object.is_fresh() }
-
-  if pointer.y <= layout.waterline { return none }
-  var near = List<(Int, F64, Int)>()
-  for id, object in yard.objects {
-    :river(drift) = object.place else continue
-    pose = drift.pose(object.scrap.seed, now)
-    distance = pointer.distance_to_path(object.scrap.spine.map(point => pose.place(point)))
-
-    // Where metal overlaps, what's moored comes first, and what has fallen hides nothing.
-    is_on_metal = distance <= half_thickness and object.is_fresh()
-    rank = if not is_on_metal { 2 } else if object.is_moored() { 0 } else { 1 }
-    if distance <= radius { near.push((rank, distance, id)) }
-  }
-
-  (_, _, id) = try near.min_by(((rank, distance, _)) => (rank, distance))
-  if (try yard.objects.get(id)).is_fresh() { id } else { none }
-}
-
-// The place on any line that's nearest the pointer, if that's within the radius.
-pub fn aim_at(yard: Yard, pointer: Point, radius: F64) -> Aim? {
-  var nearest: Aim? = none, least = F64.infinity()
-  for id, line in yard.lines {
-    for step in 0..line.steps() {
-      (from, to) = (line.points[step], line.points[step + 1])
-      share = pointer.share_along(from, to)
-      distance = pointer.distance_to(from.toward(to, share))
-      if distance < least {
-        parts = (share * F64(parts_in_step)).round().to_int() else panic("a share isn't a number")
-        (nearest, least) = (Aim { line: id, step, parts }, distance)
-      }
-    }
-  }
-
-  if least <= radius { nearest } else { none }
-}
 
 // How the object would be welded, or none if it doesn't fit there.
 pub fn ghost_at(yard: Yard, scrap: Scrap, aim: Aim, tolerance: Tolerance) -> Fit? {

@@ -1,15 +1,9 @@
 import ./animals { Animal }
-import ./geometry { Pose }
+import ./geometry { Point }
 import ./keepsake { Keepsake }
+import ./pointing { aim_at }
 import ./river { Drift }
-import ./samples { bolt, can, horseshoe, level_line, nut, three_plugs, welded_row }
-import ./sculpture
-
-fn bare_line() -> Yard {
-  var yard = Yard()
-  yard.draw(level_line(20))
-  yard
-}
+import ./samples { bare_line, bolt, can, horseshoe, three_plugs, welded_row }
 
 // The pieces are on 0 to 7, 7 to 13 and 13 to 20.
 fn row_of_three() -> Yard { Keepsake { lines: [welded_row(three_plugs)] }.rebuild() }
@@ -48,21 +42,9 @@ test "the crane's load counts as a piece" {
   expect covered(yard, bolt, 12.5) == (12, 19)
 }
 
-test "there's no ghost where the object doesn't fit, or beyond the pointer's reach" {
+test "there's no ghost where the object doesn't fit" {
   expect covered(bare_line(), horseshoe, 9.5, tolerance: :loose) is none
   expect places_for(bare_line(), Scrap(horseshoe), :loose).is_empty()
-  expect aim_at(bare_line(), Point(176.0, 216.0), 16.0) == Aim { line: 0, step: 9, parts: 500 }
-  expect aim_at(bare_line(), Point(176.0, 216.1), 16.0) is none
-  expect aim_at(Yard(), Point(176.0, 200.0), 16.0) is none
-}
-
-test "the pointer is on the line that the sponge would take" (x: u8, y: u8) {
-  var yard = Yard()
-  for line in Animal.cat.lines() { yard.draw(line) }
-  pointer = Point(480.0 + F64(x) * 1.5, 100.0 + F64(y) * 1.5)
-  aimed = aim_at(yard, pointer, 26.0)?.line
-  expect aimed.map(id => yard.lines.get(id) else panic("there's no such line"))
-    == sculpture.line_at(yard, pointer, 26.0)
 }
 
 test "a step lights up just when pointing at it would show a ghost" (
@@ -80,22 +62,4 @@ test "a step lights up just when pointing at it would show a ghost" (
       expect lights == Int(ghost is not none)
     }
   }
-}
-
-test "the pointer takes what's moored, then what's afloat, and never what has fallen" {
-  var yard = Yard()
-  lane = river.lanes[1]
-  (afloat, fallen) =
-    (Drift { lane, x: 700.0, since: 0.0 }, Drift.falling(Pose { at: Point(600.0, 200.0) }, -0.8))
-  [some(under), some(over), some(_)] = [
-    yard.launch(Scrap(can), afloat),
-    yard.launch(Scrap(bolt), Drift { ..afloat, x: 740.0 }),
-    yard.launch(Scrap(nut), fallen),
-  ] else panic("one was refused")
-  expect object_at(yard, 0.0, Point(705.0, 646.0), 16.0) == under
-  yard.moor_only([over], 0.0)
-  expect object_at(yard, 0.0, Point(705.0, 646.0), 16.0) == over
-  expect object_at(yard, 0.0, Point(690.0, 646.0), 16.0) == under
-  expect object_at(yard, 0.0, Point(600.0, 670.0), 16.0) is none
-  expect object_at(yard, 0.0, Point(700.0, 700.0), 16.0) is none
 }

@@ -5,6 +5,7 @@ import ./geometry { Point }
 import ./keepsake { Keepsake, KeptLine, KeptPiece }
 import ./scrap { Scrap, shaped }
 import ./works { Works }
+import ./yard { Yard }
 
 // These are seeds. The objects in this first group are straight, and their lengths are in steps.
 pub const nut = 9                       // 1
@@ -41,6 +42,13 @@ pub fn bar(steps: Int, seed: Int = 0) -> Scrap {
 // It runs to the right from (100, 200).
 pub fn level_line(steps: Int) -> Line {
   Line { points: List.filled_by(steps + 1, i => Point(F64(100 + i * 8), 200.0)) }
+}
+
+// A yard with just that line, 20 steps long.
+pub fn bare_line() -> Yard {
+  var yard = Yard()
+  yard.draw(level_line(20))
+  yard
 }
 
 pub fn whole(line: Line, id: Int = 0) -> Stretch { Stretch { line: id, from: 0, to: line.steps() } }

@@ -71,6 +71,10 @@ pub fn Scrap.steps(self) -> Int { @spine.size - 1 }
 // The point halfway along, where the magnet takes hold.
 pub fn Scrap.grip(self) -> Point { @spine[@steps() / 2].toward(@spine[@spine.size / 2], 0.5) }
 
+// Where its spine and its grip lie, once it's put in a pose.
+pub fn Scrap.spine_in(self, pose: Pose) -> List<Point> { @spine.map(point => pose.place(point)) }
+pub fn Scrap.grip_in(self, pose: Pose) -> Point { pose.place(@grip()) }
+
 // How much of the bend each joint of the spine takes.
 fn shares_of_bend(form: Form, joints: Int, edit rng: Rng) -> List<F64> {
   if joints == 0 { return [] }

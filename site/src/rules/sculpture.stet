@@ -1,5 +1,5 @@
 // What's on the wall, as someone who looks at it would tell it.
-import ./chalk { Line, Spot, Stretch, is_drawn, layers, uncovered }
+import ./chalk { Spot, Stretch, is_drawn, layers, uncovered }
 import ./fit { Fit }
 import ./geometry { Point }
 import ./scrap { Scrap }
@@ -9,7 +9,7 @@ import ./yard { Object, Yard }
 pub data Piece { key id: Int, scrap: Scrap, fit: Fit, welds: List<Point> }
 
 // Where its spine lies on the wall.
-pub fn Piece.outline(self) -> List<Point> { @scrap.spine.map(point => @fit.pose.place(point)) }
+pub fn Piece.outline(self) -> List<Point> { @scrap.spine_in(@fit.pose) }
 
 // A nut or a cog is wider than it's long, so it hides its own welds.
 pub fn Piece.showing_welds(self) -> List<Point> {
@@ -85,16 +85,4 @@ pub fn steps_drawn(yard: Yard) -> Int { yard.lines.values().sum(line => line.ste
 pub fn percent_welded(yard: Yard) -> Int {
   drawn = steps_drawn(yard)
   if drawn == 0 { 0 } else { 100 * pieces(yard).sum(piece => piece.scrap.steps()) / drawn }
-}
-
-// The id of the piece that the pointer is on.
-pub fn piece_at(welded: [Piece], pointer: Point, radius: F64) -> Int? {
-  nearest = try welded.min_by(piece => pointer.distance_to_path(piece.outline()))
-  if pointer.distance_to_path(nearest.outline()) <= radius { nearest.id } else { none }
-}
-
-// The line that the pointer is on, whether that's chalk or metal.
-pub fn line_at(yard: Yard, pointer: Point, radius: F64) -> Line? {
-  nearest = try yard.lines.values().min_by(line => pointer.distance_to_path(line.points))
-  if pointer.distance_to_path(nearest.points) <= radius { nearest } else { none }
 }

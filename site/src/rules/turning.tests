@@ -1,5 +1,6 @@
-import ./ghost { Aim, ghost_at }
+import ./ghost { ghost_at }
 import ./keepsake { Keepsake }
+import ./pointing { Aim }
 import ./river { Drift }
 import ./samples { can, straight_wrench, welded_row }
 import ./scrap { Scrap }

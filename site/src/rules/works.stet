@@ -2,7 +2,7 @@
 import ./chalk { Line, Stretch }
 import ./crane { Crane, Duty }
 import ./fit { Fit, Tolerance }
-import ./geometry { Bounds, Pose }
+import ./geometry { Bounds, Point, Pose }
 import ./holdout { Holdout, after_rejection }
 import ./layout
 import ./planner { Job, Offer, fits_nowhere, is_no_better, names_each_once }
@@ -538,6 +538,8 @@ pub fn Works.pose_of(self, object: Object) -> Pose {
   }
 }
 
+pub fn Works.grip_of(self, object: Object) -> Point { object.scrap.grip_in(@pose_of(object)) }
+
 fn Works.rub_out(edit self, line: Int) {
   claim @tolerance == old @tolerance and identical(@yard.used, old @yard.used)
   claim not @yard.lines.has(line) and same_other_lines(old @yard, @yard, line)
@@ -649,7 +651,7 @@ fn Works.pick_up(edit self, job: Job) {
   if not (is_allowed and @yard.lift(job.id, job.fit)) { return @replan() }
   @holdouts.retain(holdout => holdout.stretch != job.fit.stretch)
   @plan.retain(other => other.id != job.id)
-  @crane.begin(:carrying(job, afloat), job.fit.pose.place(object.scrap.grip()), @now)
+  @crane.begin(:carrying(job, afloat), object.scrap.grip_in(job.fit.pose), @now)
 }
 
 fn Works.weld(edit self, job: Job) {
@@ -777,7 +779,7 @@ fn Works.fetch(edit self, job: Job) {
   Object { scrap, place } = copy @object(job.id)
   :river(drift) = place else panic("a planned object isn't in the river")
   arrival = @crane.arrival(drift.pose(scrap.seed, @now).at, @now)
-  @crane.begin(:fetching(job), drift.pose(scrap.seed, arrival).place(scrap.grip()), @now)
+  @crane.begin(:fetching(job), scrap.grip_in(drift.pose(scrap.seed, arrival)), @now)
 }
 
 fn Works.make_plan(edit self) {

@@ -1,8 +1,8 @@
 import ./animals { Animal }
 import ./fit { Fit, best_fit }
-import ./geometry { Point }
-import ./ghost { Aim, ghost_at, marked_by }
+import ./ghost { ghost_at, marked_by }
 import ./keepsake { Keepsake, KeptLine }
+import ./pointing { Aim }
 import ./samples {
   bolt, can, finishes, first_plug, is_finished, level_line, middle_plug, nut, other_can, other_nut,
   short_wrench, straight_wrench, three_plugs, two_cans, welded_mudguard, welded_row,

@@ -45,7 +45,7 @@ fn gap_to_metal(drawing: [Shape], point: Point) -> F64 {
   drawing.map(shape => shape.distance_to(point)).min() else panic("nothing is drawn")
 }
 
-// Nothing is wider than a can.
+// A can's rims stand out farthest, to 14.
 const most_from_spine = 14.1
 
 fn fault_in(drawing: [Shape], object: Scrap, weld_radius: F64) -> Text? {

@@ -1,10 +1,8 @@
 // Shows what's being chosen from the river, and what has been picked.
 import ../hand
-import ../rules/geometry { Point }
 import ../rules/ghost { marked_by, places_for }
 import ../rules/planner { Job }
 import ../rules/sculpture
-import ../rules/yard { Object }
 import ../studio
 import ./junk { Junk }
 import ./svg
@@ -32,11 +30,9 @@ pub view Picks() {
     <Ghost class="trial" job={job}/>
   } else if hand.chosen is some(id) and hand.offered_at is some(at) {
     object = studio.works.yard.objects.get(id) else return
-    <path class="rope" d={svg.path([grip_of(object), at])}/>
+    <path class="rope" d={svg.path([studio.works.grip_of(object), at])}/>
   }
 }
-
-fn grip_of(object: Object) -> Point { studio.works.pose_of(object).place(object.scrap.grip()) }
 
 // An object as it would be welded, with a rope to where it is now, and marks on what would fall.
 view Ghost(job: Job, ...g) {
@@ -54,7 +50,10 @@ view Ghost(job: Job, ...g) {
         transform={svg.transform(studio.works.pose_of(piece))}
       />
     }
-    <path class="rope" d={svg.path([grip_of(object), job.fit.pose.place(object.scrap.grip())])}/>
+    <path
+      class="rope"
+      d={svg.path([studio.works.grip_of(object), object.scrap.grip_in(job.fit.pose)])}
+    />
     <g class="ghost" transform={svg.transform(job.fit.pose)}>
       <path class="aura" d={svg.path(object.scrap.spine)}/>
       <Junk scrap={object.scrap}/>

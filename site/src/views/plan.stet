@@ -32,7 +32,7 @@ view Destination(job: Job, object: Object, number: Int) {
 }
 
 view Choice(object: Object, number: Int) {
-  live grip = studio.works.pose_of(object).place(object.scrap.grip())
+  live grip = studio.works.grip_of(object)
 
   <g class="choice" transform={svg.moved_to(@grip)}>
     <path class="pin" d="M0 0v-14"/>
