@@ -1,5 +1,7 @@
 // The scene, with its layers from back to front.
+import ../cursor
 import ../hand
+import ../pointer
 import ../studio
 import ../windows
 import ./gantry { Gantry }
@@ -21,7 +23,7 @@ pub view Stage() {
       if windows.has_crane { <Plan/> }
       <Picks/>
       <Gantry/>
-      if hand.cursor is some(at) {
+      if cursor.position is some(at) {
         <path class="cursor" d="M-15 0h10m10 0h10M0-15v10m0 10v10" transform={svg.moved_to(at)}/>
       }
     </svg>
@@ -52,11 +54,11 @@ view Backdrop() {
     aria-describedby="wall-keys"
     tabindex="0"
     on.keydown={hand.press_key(event)}
-    on.blur={hand.hide_idle_cursor()}
+    on.blur={cursor.hide_if_idle()}
     on.pointerdown={hand.press(event)}
     on.pointermove={hand.move(event)}
     on.pointerup={hand.release(event)}
-    on.pointerleave={hand.leave()}
+    on.pointerleave={pointer.stop_hovering()}
     on.pointercancel={hand.cancel()}
   >
     <Scenery/>

@@ -1,5 +1,6 @@
 // Says what the crane is doing, and how far it has got.
 import ../hand
+import ../notice
 import ../rules/sculpture
 import ../rules/turning { Snag }
 import ../studio
@@ -34,7 +35,7 @@ fn choosing(name: Str) -> Text {
 }
 
 fn with_turn() -> Text {
-  match (hand.aimed_turn, hand.snag) {
+  match (hand.aimed_turn, notice.snag) {
     (some(:turns(id)), _) => "Click to turn this {noun(id)} end for end."
     (some(:snag(:lopsided(kind))), _) => excuse(:lopsided(kind))
     (_, some(snag)) => excuse(snag)
@@ -74,6 +75,6 @@ pub view Status() {
     if @percent == 100 { "The sculpture is finished." }
   </p>
   <p class="sr-only snag" aria-live="polite">
-    if hand.snag is some(snag) { "{excuse(snag)}" }
+    if notice.snag is some(snag) { "{excuse(snag)}" }
   </p>
 }
