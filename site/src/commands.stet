@@ -1,7 +1,9 @@
-// What the buttons and the keyboard can do.
+// What the buttons and the keyboard can do, and when they ask first.
+import widgets/dialog
 import widgets/shortcuts { Command }
 import ./hand
-import ./studio
+import ./rules/chalk { Line }
+import ./studio { Direction }
 
 pub type Deed = chalk | sponge | turn | undo | redo | clear | pause | hurry | unveil | help
 
@@ -42,15 +44,47 @@ pub fn is_possible(deed: Deed) -> Bool {
 pub fn run(deed: Deed) {
   if not is_possible(deed) { return }
   match deed {
-    :chalk => hand.pick_up(:chalk)
-    :sponge => hand.pick_up(:sponge)
-    :turn => hand.pick_up(:turn)
-    :undo => studio.undo_line()
-    :redo => studio.redo_line()
-    :clear => studio.start_over([])
+    :chalk => hand.take_tool(:chalk)
+    :sponge => hand.take_tool(:sponge)
+    :turn => hand.take_tool(:turn)
+    :undo => retrace(:back)
+    :redo => retrace(:forward)
+    :clear => start_over([])
     :pause => studio.toggle_pause()
     :hurry => studio.toggle_hurry()
     :unveil => @panel = :gallery
     :help => @panel = :help
   }
+}
+
+action retrace(direction: Direction) {
+  skip if running
+
+  if studio.would_scrap(direction) {
+    if not await agrees_to_scrap() { return }
+  }
+
+  // This works the step out again, since another tab may have drawn while the question was open.
+  studio.retrace(direction)
+}
+
+pub action start_over(lines: List<Line>) {
+  skip if running
+
+  if studio.is_own_work and not studio.pieces.is_empty() {
+    if not await agrees_to_scrap() { return }
+  }
+
+  hand.take_tool(:chalk)
+  studio.start_over(lines)
+}
+
+fn agrees_to_scrap() -> Bool {
+  await dialog.confirm(
+    "Scrap this sculpture?",
+    detail: "Its pieces will fall in the river. Only the chalk can be brought back.",
+    accept: "Scrap it",
+    decline: "Keep it",
+    is_destructive: true,
+  )
 }

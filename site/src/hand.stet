@@ -1,15 +1,14 @@
 // Turns what the pointer and the keys do on the wall into lines, rejections, turns and picks.
+import ./choice
 import ./cursor
 import ./double_click
 import ./notice
+import ./picking
 import ./pointer
 import ./rules/chalk { Line }
 import ./rules/geometry { Bounds, Point }
-import ./rules/ghost { ghost_at }
 import ./rules/layout
-import ./rules/planner { Job }
-import ./rules/pointing { Aim, aim_at, object_at }
-import ./rules/scrap { Scrap }
+import ./rules/pointing
 import ./rules/taps { Tap }
 import ./rules/turning { Outcome }
 import ./studio
@@ -21,41 +20,8 @@ pub var tool = Tool.chalk
 // A tap that may yet get a second half, and the part of the scene that was showing.
 var recent_tap: (Tap, Bounds)? = none
 
-// An object that's tapped stays chosen until it's picked or put down.
-var tapped_object: Int? = none
-
-// The object that's being chosen, where it's being offered, and how it would be welded there.
-pub live chosen: Int? = if pointer.gesture?.object is some(id) { id } else { @tapped_object }
-
-pub live chosen_scrap: Scrap? = if @chosen is some(id) {
-  studio.works.yard.objects.get(id)?.scrap
-} else {
-  none
-}
-
-pub live offered_at: Point? = if pointer.gesture is some(gesture) {
-  pointer.landing(gesture.trail)
-} else {
-  cursor.aim
-}
-
-pub live place: Aim? = if @chosen is not none and @offered_at is some(at) {
-  place_at(at)
-} else {
-  none
-}
-
-pub live ghost: Job? = if @chosen is some(id) and @place is some(place) {
-  ghost_of(id, place)
-} else {
-  none
-}
-
-pub live is_misfit =
-  @ghost is none and (@place is not none or (notice.is_misfit and pointer.gesture is none))
-
 // The tool does nothing while an object is being chosen.
-live tool_in_use: Tool? = if @chosen is none { @tool } else { none }
+live tool_in_use: Tool? = if choice.chosen is none { @tool } else { none }
 
 // The line that's being drawn.
 pub live trail: List<Point> = if @tool_in_use == Tool.chalk {
@@ -86,25 +52,11 @@ pub live aimed_turn: Outcome? = if @tool_in_use == Tool.turn and cursor.aim is s
 
 pub live piece_to_turn: Int? = if @aimed_turn is some(:turns(id)) { id } else { none }
 
-// The object that a click would choose, or cast off.
-pub live aimed_object: Int? = if cursor.aim is some(at) { afloat_at(at) } else { none }
-
-fn afloat_at(at: Point) -> Int? {
-  object_at(studio.works.yard, studio.works.now, at, pointer.device.radius)
-}
-
 fn outcome_at(at: Point) -> Outcome {
   turning.outcome_at(studio.works, studio.pieces, at, pointer.device.radius)
 }
 
-fn place_at(at: Point) -> Aim? { aim_at(studio.works.yard, at, pointer.device.radius) }
-
-fn ghost_of(id: Int, place: Aim) -> Job? {
-  object = try studio.works.yard.objects.get(id)
-  Job { id, fit: try ghost_at(studio.works.yard, object.scrap, place, studio.works.tolerance) }
-}
-
-pub fn pick_up(tool: Tool) {
+pub fn take_tool(tool: Tool) {
   @tool = tool
   cancel()
 }
@@ -129,7 +81,7 @@ pub fn press(event: PointerEvent) {
 
   pointer.set_device(if event.touch { :finger } else { :mouse })
   at = pointer.position(event, studio.frame)
-  object: Int? = if afloat_at(at) is some(id) { id } else { @tapped_object }
+  object: Int? = if picking.object_at(at) is some(id) { id } else { choice.tapped }
   if object is none and at.y > layout.waterline { return }
   pointer.begin(event, at, object)
   cursor.hide()
@@ -146,7 +98,7 @@ pub fn release(event: PointerEvent) {
 
   finished = pointer.finish(event) else return
   if finished.object is some(id) and not pointer.is_tap(finished.trail) {
-    offer(id, pointer.landing(finished.trail))
+    picking.offer(id, pointer.landing(finished.trail))
   } else {
     use_tool(finished.trail)
   }
@@ -160,7 +112,7 @@ pub fn press_key(event: KeyEvent) {
     "ArrowRight" => cursor.move_by(Point(stride, 0.0))
     "ArrowUp" => cursor.move_by(Point(0.0, -stride))
     "ArrowDown" => cursor.move_by(Point(0.0, stride))
-    " " => if @tool != :turn and @chosen is none { cursor.add_corner() }
+    " " => if @tool != :turn and choice.chosen is none { cursor.add_corner() }
     "Enter" => if not event.repeat { use_tool(cursor.finish()) }
     else => return
   }
@@ -191,7 +143,7 @@ fn wipe(points: [Point]) {
 action remember_tap(at: Point) {
   restart if running
 
-  is_for_line = @tool == :sponge or @chosen is not none
+  is_for_line = @tool == :sponge or choice.chosen is not none
   first = Tap { at, yard: studio.works.yard, now: studio.works.now, is_for_line }
   @recent_tap = (first, studio.frame)
   await sleep(double_click.longest_gap)
@@ -214,10 +166,10 @@ fn tap(at: Point) {
   if is_second_half(at) { return }
   remember_tap(at)
   notice.clear()
-  if afloat_at(at) is some(id) {
-    tap_object(id)
-  } else if copy @tapped_object is some(id) {
-    offer(id, at)
+  if picking.object_at(at) is some(id) {
+    picking.tap_object(id)
+  } else if copy choice.tapped is some(id) {
+    picking.offer(id, at)
   } else if @tool == :sponge {
     wipe([at])
   } else if @tool == :turn {
@@ -229,24 +181,6 @@ fn tap(at: Point) {
   }
 }
 
-fn tap_object(id: Int) {
-  @tapped_object = if @tapped_object == id or studio.works.yard.is_moored(id) { none } else { id }
-  studio.cancel_pick(id)
-}
-
-fn offer(id: Int, at: Point) {
-  if place_at(at) is some(place) {
-    if ghost_of(id, place) is some(job) {
-      studio.pick(job)
-    } else if @tapped_object == id {
-      // It stays chosen, or the tap that tries another place would reject the piece there.
-      return notice.show(:misfit)
-    }
-  }
-
-  @tapped_object = none
-}
-
 fn turn(outcome: Outcome) {
   match outcome {
     :turns(id) => studio.turn(id)
@@ -256,7 +190,7 @@ fn turn(outcome: Outcome) {
 
 // Rejects or turns a piece that's pressed as a button, by a key or by assistive software.
 pub fn press_piece(id: Int) {
-  if @chosen is not none { return }
+  if choice.chosen is not none { return }
   if @tool != :turn { return studio.reject(id) }
 
   // The status is to speak of this piece, and not of one that the mouse is resting on.
@@ -265,15 +199,8 @@ pub fn press_piece(id: Int) {
   turn(turning.outcome_for(studio.works, id))
 }
 
-// Stops choosing, but leaves alone a line that's being drawn.
-pub fn put_down() {
-  if @chosen is none { return }
-  pointer.abandon()
-  @tapped_object = none
-}
-
 pub fn cancel() {
   pointer.abandon()
   cursor.abandon()
-  @tapped_object = none
+  choice.put_down()
 }

@@ -1,9 +1,8 @@
-// The page's state, and everything that changes it.
+// The works that the page shows. This runs them, saves them, and keeps the chalk's history.
 import storage
 import extra/undo
-import widgets/dialog
 import widgets/toasts
-import ./hand
+import ./choice
 import ./rules/animals { Animal }
 import ./rules/chalk { Line }
 import ./rules/fit { Tolerance }
@@ -64,7 +63,7 @@ fn opening_works(seed: Int, saved: Keepsake?, tolerance: Tolerance) -> Works {
 }
 
 task run_the_works {
-  run while windows.has_crane and not @is_paused and hand.chosen is none
+  run while windows.has_crane and not @is_paused and choice.chosen is none
 
   var last_frame = await Window.next_frame()
   loop {
@@ -110,7 +109,7 @@ fn save() {
 
 // Every object gets a new id, so whatever was being chosen is put down.
 fn take_in(keepsake: Keepsake) {
-  hand.put_down()
+  choice.put_down()
   @works.replace_yard(keepsake.rebuild())
 }
 
@@ -203,20 +202,10 @@ pub fn pick(ghost: Job) {
 
 pub fn cancel_pick(id: Int) { @works.cancel_pick(id) }
 
-type Direction = back | forward
+pub type Direction = back | forward
 
-pub fn undo_line() { retrace(:back) }
-pub fn redo_line() { retrace(:forward) }
-
-action retrace(direction: Direction) {
-  skip if running
-
-  var trial = copy @history
-  if would_scrap(take_step(edit trial, direction, drawing())) {
-    if not await agrees_to_scrap() { return }
-  }
-
-  // The step is worked out again, since another tab may have drawn while the question was open.
+// Undoes or redoes one change to the chalk.
+pub fn retrace(direction: Direction) {
   lines = take_step(edit @history, direction, drawing())
   @works.redraw(lines)
   @is_own_work = true
@@ -231,31 +220,15 @@ fn take_step(
   lines
 }
 
-// Whether keeping just these lines would take several from someone's work, and metal with them.
-fn would_scrap(staying: [Line]) -> Bool {
+// Whether that step would take several lines from someone's work, and metal with them.
+pub fn would_scrap(direction: Direction) -> Bool {
+  var trial = copy @history
+  staying = take_step(edit trial, direction, drawing())
   going = @works.yard.lines.filter((_, line) => not staying.has(line))
   @is_own_work and going.size > 1 and @pieces.any(piece => going.has(piece.fit.stretch.line))
 }
 
-fn agrees_to_scrap() -> Bool {
-  await dialog.confirm(
-    "Scrap this sculpture?",
-    detail: "Its pieces will fall in the river. Only the chalk can be brought back.",
-    accept: "Scrap it",
-    decline: "Keep it",
-    is_destructive: true,
-  )
-}
-
-pub action start_over(lines: List<Line>) {
-  skip if running
-
-  if @is_own_work and not @pieces.is_empty() {
-    if not await agrees_to_scrap() { return }
-  }
-
-  hand.pick_up(:chalk)
-
+pub fn start_over(lines: [Line]) {
   // The wall is cleared first, so that choosing the same animal again builds it afresh.
   @history.record(drawing())
   @works.redraw([])

@@ -49,7 +49,7 @@ view AnimalMenu() {
   <menus.Menu class="ghost">
     view label() { <Icon name={icons.rabbit}/><span>"Animals"</span> }
     for animal in Animal.all {
-      <menus.MenuItem on.click={studio.start_over(animal.lines())}>{animal.label}</menus.MenuItem>
+      <menus.MenuItem on.click={commands.start_over(animal.lines())}>{animal.label}</menus.MenuItem>
     }
   </menus.Menu>
 }

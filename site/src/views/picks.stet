@@ -1,5 +1,6 @@
 // Shows what's being chosen from the river, and what has been picked.
-import ../hand
+import ../choice
+import ../picking
 import ../rules/ghost { marked_by, places_for }
 import ../rules/planner { Job }
 import ../rules/sculpture
@@ -9,7 +10,7 @@ import ./svg
 
 // The parts of the drawing where the chosen object would fit.
 pub view Lights() {
-  live places = if hand.chosen_scrap is some(scrap) {
+  live places = if picking.chosen_scrap is some(scrap) {
     places_for(studio.works.yard, scrap, studio.works.tolerance)
   } else {
     []
@@ -26,9 +27,9 @@ pub view Picks() {
   <g class="picks">
     for pick in studio.works.picks { <Ghost class="pick" job={pick}/> }
   </g>
-  if hand.ghost is some(job) {
+  if picking.ghost is some(job) {
     <Ghost class="trial" job={job}/>
-  } else if hand.chosen is some(id) and hand.offered_at is some(at) {
+  } else if choice.chosen is some(id) and picking.offered_at is some(at) {
     object = studio.works.yard.objects.get(id) else return
     <path class="rope" d={svg.path([studio.works.grip_of(object), at])}/>
   }

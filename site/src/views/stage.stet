@@ -1,6 +1,8 @@
 // The scene, with its layers from back to front.
+import ../choice
 import ../cursor
 import ../hand
+import ../picking
 import ../pointer
 import ../studio
 import ../windows
@@ -45,9 +47,9 @@ view Backdrop() {
       hand.aimed_piece is not none
         or hand.piece_to_turn is not none
         or hand.aimed_line is not none
-        or hand.aimed_object is not none
+        or picking.aimed_object is not none
     }
-    class.choosing={hand.chosen is not none}
+    class.choosing={choice.chosen is not none}
     viewBox={svg.view_box(studio.frame)}
     role="group"
     aria-label="A wall to draw on, above a river of scrap"

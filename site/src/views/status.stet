@@ -1,6 +1,8 @@
 // Says what the crane is doing, and how far it has got.
+import ../choice
 import ../hand
 import ../notice
+import ../picking
 import ../rules/sculpture
 import ../rules/turning { Snag }
 import ../studio
@@ -12,8 +14,8 @@ fn noun(id: Int) -> Text {
 
 fn activity() -> Text {
   if not windows.has_crane { return "The crane is working in another window." }
-  if hand.chosen is some(id) { return choosing(noun(id)) }
-  if hand.aimed_object is some(id) {
+  if choice.chosen is some(id) { return choosing(noun(id)) }
+  if picking.aimed_object is some(id) {
     if studio.works.yard.is_moored(id) { return "Click to let this {noun(id)} drift on." }
     return "Drag this {noun(id)} to a line, or click it."
   }
@@ -30,8 +32,8 @@ fn activity() -> Text {
 }
 
 fn choosing(name: Str) -> Text {
-  if hand.ghost is not none { return "This {name} would go here." }
-  if hand.is_misfit { "This {name} doesn't fit here." } else { "Choose a line for this {name}." }
+  if picking.ghost is not none { return "This {name} would go here." }
+  if picking.is_misfit { "This {name} doesn't fit here." } else { "Choose a line for this {name}." }
 }
 
 fn with_turn() -> Text {

@@ -1,4 +1,5 @@
 // The chalk and the metal on the wall.
+import ../choice
 import ../hand
 import ../rules/geometry { Point }
 import ../rules/sculpture { Piece }
@@ -43,7 +44,7 @@ view WeldedPiece(piece: Piece) {
     class.aimed={hand.aimed_piece == piece.id}
     class.turnable={hand.piece_to_turn == piece.id}
     role="button"
-    tabindex={if hand.chosen is none { 0 } else { -1 }}
+    tabindex={if choice.chosen is none { 0 } else { -1 }}
     aria-label="{if hand.tool == :turn { "Turn" } else { "Reject" }} the {piece.scrap.kind.noun}"
     on.keydown.enter={if not event.repeat { hand.press_piece(piece.id) }}
     on.keydown.space.prevent={if not event.repeat { hand.press_piece(piece.id) }}

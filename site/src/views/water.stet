@@ -1,5 +1,6 @@
 // The river, and all that floats in it.
-import ../hand
+import ../choice
+import ../picking
 import ../rules/geometry { Point }
 import ../rules/layout
 import ../rules/river { Drift }
@@ -52,12 +53,12 @@ view Floater(id: Int, scrap: Scrap, drift: Drift) {
     class="object"
     class.spent={is_spent}
     class.moored={is_moored}
-    class.chosen={hand.chosen == id}
+    class.chosen={choice.chosen == id}
     data-id={id}
     data-seed={scrap.seed}
     transform={svg.transform(drift.pose(scrap.seed, studio.works.now))}
   >
-    if is_moored or hand.chosen == id or hand.aimed_object == id {
+    if is_moored or choice.chosen == id or picking.aimed_object == id {
       <path class="glow" d={svg.path(scrap.spine)}/>
     }
     <Junk scrap={scrap}/>
