@@ -6,6 +6,7 @@ import widgets/tooltips
 import ./commands
 import ./double_click
 import ./hand
+import ./tools
 import ./views/controls { CraneControls, DrawingTools }
 import ./views/gallery { Gallery }
 import ./views/help { Help }
@@ -24,7 +25,7 @@ view Page() {
     <header><h1>"Drawn in " <em>"River Scrap"</em></h1><DrawingTools/></header>
     <Stage/>
     <p class="hint">
-      if hand.tool == :turn {
+      if tools.in_hand == :turn {
         "Tap a piece to turn it end for end, or tap one in the river to pick it."
       } else {
         "Drag to draw. Tap a piece to send it back, or tap one in the river to pick it."

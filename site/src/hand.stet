@@ -5,71 +5,25 @@ import ./double_click
 import ./notice
 import ./picking
 import ./pointer
-import ./rules/chalk { Line }
 import ./rules/geometry { Bounds, Point }
 import ./rules/layout
-import ./rules/pointing
 import ./rules/taps { Tap }
-import ./rules/turning { Outcome }
 import ./studio
-
-pub type Tool = chalk | sponge | turn
-
-pub var tool = Tool.chalk
+import ./tools { Tool }
 
 // A tap that may yet get a second half, and the part of the scene that was showing.
 var recent_tap: (Tap, Bounds)? = none
 
-// The tool does nothing while an object is being chosen.
-live tool_in_use: Tool? = if choice.chosen is none { @tool } else { none }
-
-// The line that's being drawn.
-pub live trail: List<Point> = if @tool_in_use == Tool.chalk {
-  on_wall(pointer.gesture?.trail else cursor.trail)
-} else {
-  []
-}
-
-// The piece that a click would reject, and the line that it would rub out.
-pub live aimed_piece: Int? = if @tool_in_use == Tool.chalk and cursor.aim is some(at) {
-  pointing.piece_at(studio.pieces, at, pointer.device.radius)
-} else {
-  none
-}
-
-pub live aimed_line: Line? = if @tool_in_use == Tool.sponge and cursor.aim is some(at) {
-  pointing.line_at(studio.works.yard, at, pointer.device.radius)
-} else {
-  none
-}
-
-// What a click with Turn would do, and the piece that it would turn.
-pub live aimed_turn: Outcome? = if @tool_in_use == Tool.turn and cursor.aim is some(at) {
-  outcome_at(at)
-} else {
-  none
-}
-
-pub live piece_to_turn: Int? = if @aimed_turn is some(:turns(id)) { id } else { none }
-
-fn outcome_at(at: Point) -> Outcome {
-  turning.outcome_at(studio.works, studio.pieces, at, pointer.device.radius)
-}
-
 pub fn take_tool(tool: Tool) {
-  @tool = tool
+  tools.select(tool)
   cancel()
 }
 
-// Chalk stops at the edges of the wall, though the pointer doesn't. A path that never touches the
-// wall leaves none.
-fn on_wall(path: [Point]) -> List<Point> {
-  if not layout.painted_wall_in(studio.frame).meets(path) { return [] }
-  path.map(point => studio.wall.nearest_to(point))
-}
-
-fn leave_chalk(marks: [Point]) {
-  if not marks.is_empty() { studio.draw(Line.along(marks)) }
+// Abandons a line that's being drawn, and puts down a chosen object.
+pub fn cancel() {
+  pointer.abandon()
+  cursor.abandon()
+  choice.put_down()
 }
 
 pub fn press(event: PointerEvent) {
@@ -100,7 +54,7 @@ pub fn release(event: PointerEvent) {
   if finished.object is some(id) and not pointer.is_tap(finished.trail) {
     picking.offer(id, pointer.landing(finished.trail))
   } else {
-    use_tool(finished.trail)
+    finish(finished.trail)
   }
 }
 
@@ -112,38 +66,25 @@ pub fn press_key(event: KeyEvent) {
     "ArrowRight" => cursor.move_by(Point(stride, 0.0))
     "ArrowUp" => cursor.move_by(Point(0.0, -stride))
     "ArrowDown" => cursor.move_by(Point(0.0, stride))
-    " " => if @tool != :turn and choice.chosen is none { cursor.add_corner() }
-    "Enter" => if not event.repeat { use_tool(cursor.finish()) }
+    " " => if tools.in_hand != :turn and choice.chosen is none { cursor.add_corner() }
+    "Enter" => if not event.repeat { finish(cursor.finish()) }
     else => return
   }
 
   event.prevent_default()
 }
 
-fn use_tool(path: [Point]) {
+// A path ends, whether the pointer or the cursor made it.
+fn finish(path: [Point]) {
   if path.is_empty() { return }
-  if pointer.is_tap(path) { return tap(path[0]) }
-  match @tool {
-    :chalk => leave_chalk(on_wall(path))
-    :sponge => wipe(path[..1] + Line.along(path).points)
-    :turn => {}
-  }
-}
-
-// A wipe rubs out just the first line that it touches.
-fn wipe(points: [Point]) {
-  for point in points {
-    if pointing.line_at(studio.works.yard, point, pointer.device.radius) is some(line) {
-      return studio.rub_out(line)
-    }
-  }
+  if pointer.is_tap(path) { tap(path[0]) } else { tools.drag(path) }
 }
 
 // The second half of a double tap would undo the first, or hit whatever that has uncovered.
 action remember_tap(at: Point) {
   restart if running
 
-  is_for_line = @tool == :sponge or choice.chosen is not none
+  is_for_line = tools.in_hand == :sponge or choice.chosen is not none
   first = Tap { at, yard: studio.works.yard, now: studio.works.now, is_for_line }
   @recent_tap = (first, studio.frame)
   await sleep(double_click.longest_gap)
@@ -170,37 +111,7 @@ fn tap(at: Point) {
     picking.tap_object(id)
   } else if copy choice.tapped is some(id) {
     picking.offer(id, at)
-  } else if @tool == :sponge {
-    wipe([at])
-  } else if @tool == :turn {
-    turn(outcome_at(at))
-  } else if pointing.piece_at(studio.pieces, at, pointer.device.radius) is some(id) {
-    studio.reject(id)
   } else {
-    leave_chalk(on_wall([at]))
+    tools.click(at)
   }
-}
-
-fn turn(outcome: Outcome) {
-  match outcome {
-    :turns(id) => studio.turn(id)
-    :snag(snag) => notice.show(:snag(snag))
-  }
-}
-
-// Rejects or turns a piece that's pressed as a button, by a key or by assistive software.
-pub fn press_piece(id: Int) {
-  if choice.chosen is not none { return }
-  if @tool != :turn { return studio.reject(id) }
-
-  // The status is to speak of this piece, and not of one that the mouse is resting on.
-  pointer.stop_hovering()
-  notice.clear()
-  turn(turning.outcome_for(studio.works, id))
-}
-
-pub fn cancel() {
-  pointer.abandon()
-  cursor.abandon()
-  choice.put_down()
 }

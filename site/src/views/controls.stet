@@ -2,17 +2,17 @@
 import icons { Icon }
 import widgets/menus
 import ../commands { Deed }
-import ../hand
 import ../rules/animals { Animal }
 import ../rules/fit { Tolerance }
 import ../studio
+import ../tools
 
 pub view DrawingTools() {
   <div class="tools">
     <div class="segmented" role="group" aria-label="Tool">
-      <DeedButton deed={:chalk} icon={icons.pencil} aria-pressed={hand.tool == :chalk}/>
-      <DeedButton deed={:sponge} icon={icons.eraser} aria-pressed={hand.tool == :sponge}/>
-      <DeedButton deed={:turn} icon={icons.arrow_left_right} aria-pressed={hand.tool == :turn}/>
+      <DeedButton deed={:chalk} icon={icons.pencil} aria-pressed={tools.in_hand == :chalk}/>
+      <DeedButton deed={:sponge} icon={icons.eraser} aria-pressed={tools.in_hand == :sponge}/>
+      <DeedButton deed={:turn} icon={icons.arrow_left_right} aria-pressed={tools.in_hand == :turn}/>
     </div>
     <div class="buttons">
       <IconButton deed={:undo} icon={icons.undo_2}/>

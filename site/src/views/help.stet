@@ -2,13 +2,13 @@
 import widgets/dialog
 import widgets/shortcuts
 import ../commands
-import ../hand
 import ../rules/layout
 import ../studio
+import ../tools
 
 pub view WallNotes() {
   // Turn neither draws nor rejects, so the notes would be wrong.
-  if hand.trail.size > 1 or hand.tool == :turn { return }
+  if tools.trail.size > 1 or tools.in_hand == :turn { return }
   if studio.works.yard.lines.is_empty() {
     <Note
       x={layout.width / 2.0}

@@ -5,6 +5,7 @@ import ../hand
 import ../picking
 import ../pointer
 import ../studio
+import ../tools
 import ../windows
 import ./gantry { Gantry }
 import ./help { RiverSign, WallNotes }
@@ -31,7 +32,7 @@ pub view Stage() {
     </svg>
     <p id="wall-keys" class="keys">
       "Arrows move, and faster with Shift. "
-      if hand.tool == :turn {
+      if tools.in_hand == :turn {
         "Enter turns a piece, or clicks in the river."
       } else {
         "Space starts a line or adds a corner. Enter ends it, or clicks, in the river too."
@@ -44,9 +45,9 @@ view Backdrop() {
   <svg
     class="stage"
     class.aiming={
-      hand.aimed_piece is not none
-        or hand.piece_to_turn is not none
-        or hand.aimed_line is not none
+      tools.piece_to_reject is not none
+        or tools.piece_to_turn is not none
+        or tools.line_to_rub_out is not none
         or picking.aimed_object is not none
     }
     class.choosing={choice.chosen is not none}

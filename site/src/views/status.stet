@@ -1,11 +1,11 @@
 // Says what the crane is doing, and how far it has got.
 import ../choice
-import ../hand
 import ../notice
 import ../picking
 import ../rules/sculpture
 import ../rules/turning { Snag }
 import ../studio
+import ../tools
 import ../windows
 
 fn noun(id: Int) -> Text {
@@ -20,9 +20,9 @@ fn activity() -> Text {
     return "Drag this {noun(id)} to a line, or click it."
   }
 
-  if hand.tool == :sponge { return "Click a line to rub it out, metal and all." }
-  if hand.tool == :turn { return with_turn() }
-  if hand.aimed_piece is some(id) { return "Click to send this {noun(id)} back." }
+  if tools.in_hand == :sponge { return "Click a line to rub it out, metal and all." }
+  if tools.in_hand == :turn { return with_turn() }
+  if tools.piece_to_reject is some(id) { return "Click to send this {noun(id)} back." }
   if studio.is_paused { return "The river and the crane are paused." }
   match studio.works.crane.duty {
     :fetching(job) => "Fishing out a {noun(job.id)}…"
@@ -37,7 +37,7 @@ fn choosing(name: Str) -> Text {
 }
 
 fn with_turn() -> Text {
-  match (hand.aimed_turn, notice.snag) {
+  match (tools.aimed_turn, notice.snag) {
     (some(:turns(id)), _) => "Click to turn this {noun(id)} end for end."
     (some(:snag(:lopsided(kind))), _) => excuse(:lopsided(kind))
     (_, some(snag)) => excuse(snag)

@@ -1,20 +1,20 @@
 // The chalk and the metal on the wall.
 import ../choice
-import ../hand
 import ../rules/geometry { Point }
 import ../rules/sculpture { Piece }
 import ../studio
+import ../tools
 import ./junk { Junk }
 import ./metal { Weld }
 import ./svg
 
 pub view Chalk() {
   <g class="chalk" aria-hidden="true">
-    if hand.aimed_line is some(line) { <path class="halo doomed" d={svg.path(line.points)}/> }
+    if tools.line_to_rub_out is some(line) { <path class="halo doomed" d={svg.path(line.points)}/> }
     for stretch in studio.bare_chalk key stretch {
       <ChalkLine class="bare" points={sculpture.points_of(studio.works.yard, stretch)}/>
     }
-    if hand.trail.size > 1 { <ChalkLine class="trail" points={hand.trail}/> }
+    if tools.trail.size > 1 { <ChalkLine class="trail" points={tools.trail}/> }
   </g>
 }
 
@@ -25,7 +25,7 @@ view ChalkLine(points: List<Point>, ...g) {
 }
 
 pub view Sculpture() {
-  <g class="sculpture" class.turning={hand.tool == :turn} tabindex="-1">
+  <g class="sculpture" class.turning={tools.in_hand == :turn} tabindex="-1">
     for piece in studio.pieces { <WeldedPiece piece={piece}/> }
   </g>
   <g class="welds" aria-hidden="true">
@@ -41,14 +41,14 @@ view WeldedPiece(piece: Piece) {
     data-id={piece.id}
     data-seed={piece.scrap.seed}
     transform={svg.transform(piece.fit.pose)}
-    class.aimed={hand.aimed_piece == piece.id}
-    class.turnable={hand.piece_to_turn == piece.id}
+    class.aimed={tools.piece_to_reject == piece.id}
+    class.turnable={tools.piece_to_turn == piece.id}
     role="button"
     tabindex={if choice.chosen is none { 0 } else { -1 }}
-    aria-label="{if hand.tool == :turn { "Turn" } else { "Reject" }} the {piece.scrap.kind.noun}"
-    on.keydown.enter={if not event.repeat { hand.press_piece(piece.id) }}
-    on.keydown.space.prevent={if not event.repeat { hand.press_piece(piece.id) }}
-    on.click={hand.press_piece(piece.id)}
+    aria-label="{if tools.in_hand == :turn { "Turn" } else { "Reject" }} the {piece.scrap.kind.noun}"
+    on.keydown.enter={if not event.repeat { tools.press_piece(piece.id) }}
+    on.keydown.space.prevent={if not event.repeat { tools.press_piece(piece.id) }}
+    on.click={tools.press_piece(piece.id)}
   >
     <path class="halo" d={svg.path(piece.scrap.spine)}/>
     <Junk scrap={piece.scrap}/>
