@@ -20,7 +20,7 @@ view Page() {
     class="page dark"
     on.keydown={if @keys.press(event, commands.all) is some(deed) { commands.run(deed) }}
     on.keydown.escape={hand.cancel()}
-    on.pointerup={double_click.remember(event)}
+    on.pointerup={double_click.release_off_scene(event)}
   >
     <header><h1>"Drawn in " <em>"River Scrap"</em></h1><DrawingTools/></header>
     <Stage/>

@@ -1,18 +1,15 @@
-// Turns what the pointer and the keys do on the wall into lines, rejections, turns and picks.
+// Hears the pointer and the keys on the scene, and passes each tap or drag to picking.stet or to
+// tools.stet.
 import ./choice
 import ./cursor
 import ./double_click
 import ./notice
 import ./picking
 import ./pointer
-import ./rules/geometry { Bounds, Point }
+import ./rules/geometry { Point }
 import ./rules/layout
-import ./rules/taps { Tap }
 import ./studio
 import ./tools { Tool }
-
-// A tap that may yet get a second half, and the part of the scene that was showing.
-var recent_tap: (Tap, Bounds)? = none
 
 pub fn take_tool(tool: Tool) {
   tools.select(tool)
@@ -29,7 +26,7 @@ pub fn cancel() {
 pub fn press(event: PointerEvent) {
   // Only assistive software can send a press to a piece, and its click follows.
   if not event.target_is_self { return }
-  if event.button != 0 or pointer.gesture is not none or double_click.is_second_half(event) {
+  if event.button != 0 or pointer.gesture is not none or double_click.ignores_press(event) {
     return
   }
 
@@ -47,14 +44,12 @@ pub fn move(event: PointerEvent) {
 }
 
 pub fn release(event: PointerEvent) {
-  // Whether two taps on the scene count as one depends on what they hit, so `tap` decides that.
-  event.stop_propagation()
-
+  double_click.release_on_scene(event)
   finished = pointer.finish(event) else return
   if finished.object is some(id) and not pointer.is_tap(finished.trail) {
     picking.offer(id, pointer.landing(finished.trail))
   } else {
-    finish(finished.trail)
+    follow(finished.trail)
   }
 }
 
@@ -67,45 +62,22 @@ pub fn press_key(event: KeyEvent) {
     "ArrowUp" => cursor.move_by(Point(0.0, -stride))
     "ArrowDown" => cursor.move_by(Point(0.0, stride))
     " " => if tools.in_hand != :turn and choice.chosen is none { cursor.add_corner() }
-    "Enter" => if not event.repeat { finish(cursor.finish()) }
+    "Enter" => if not event.repeat { follow(cursor.finish()) }
     else => return
   }
 
   event.prevent_default()
 }
 
-// A path ends, whether the pointer or the cursor made it.
-fn finish(path: [Point]) {
+// The pointer and the cursor both end here.
+fn follow(path: [Point]) {
   if path.is_empty() { return }
   if pointer.is_tap(path) { tap(path[0]) } else { tools.drag(path) }
 }
 
-// The second half of a double tap would undo the first, or hit whatever that has uncovered.
-action remember_tap(at: Point) {
-  restart if running
-
-  is_for_line = tools.in_hand == :sponge or choice.chosen is not none
-  first = Tap { at, yard: studio.works.yard, now: studio.works.now, is_for_line }
-  @recent_tap = (first, studio.frame)
-  await sleep(double_click.longest_gap)
-
-  // A press that has begun by now is still in time.
-  await until pointer.gesture is none
-  @recent_tap = none
-}
-
-fn is_second_half(at: Point) -> Bool {
-  (first, frame) = @recent_tap else return false
-
-  // If the first tap made a phone zoom in, nothing is where the second was aimed.
-  frame != studio.frame
-    or first.at.distance_to(at) <= pointer.device.wobble
-    or first.is_repeated_at(at, pointer.device.radius, pointer.device.spread)
-}
-
 fn tap(at: Point) {
-  if is_second_half(at) { return }
-  remember_tap(at)
+  if double_click.ignores_tap(at) { return }
+  double_click.remember_tap(at)
   notice.clear()
   if picking.object_at(at) is some(id) {
     picking.tap_object(id)

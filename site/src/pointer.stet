@@ -2,10 +2,9 @@
 import ./rules/geometry { Bounds, Point }
 
 // A pointer is on whatever is within its radius, and a press that stays within its wobble is a tap.
-// The two halves of a double tap can land as far apart as its spread.
-pub table Device | radius: F64 | wobble: F64 | spread: F64 {
-  mouse          | 16.0        | 7.0         | 7.0
-  finger         | 26.0        | 14.0        | 26.0
+pub table Device | radius: F64 | wobble: F64 {
+  mouse          | 16.0        | 7.0
+  finger         | 26.0        | 14.0
 }
 
 // Only the first pointer to come down draws, so that a resting palm doesn't join in. A gesture that
