@@ -59,7 +59,7 @@ pub fn Works.redraw(edit self, lines: [Line]) {
     spec earlier = @yard.lines
     if not lines.has(line) {
       @rub_out(id)
-      proof filter_twice(old @picks, earlier, @yard.lines, id)
+      proof cancelling_by_line_is_one_filter(old @picks, earlier, @yard.lines, id)
     }
   }
 
@@ -76,8 +76,14 @@ pub fn Works.redraw(edit self, lines: [Line]) {
   @replan()
 }
 
-// Cancelling one line's picks at a time keeps the rest in order.
-proof fn filter_twice(picks: [Job], before: Map<Int, Line>, after: Map<Int, Line>, gone: Int) {
+// `redraw` cancels the picks one line at a time, but claims that it filters them just once. This
+// shows that the two come to the same, which takes an induction that the prover won't find alone.
+proof fn cancelling_by_line_is_one_filter(
+  picks: [Job],
+  before: Map<Int, Line>,
+  after: Map<Int, Line>,
+  gone: Int,
+) {
   require every id: Int { after.has(id) == (before.has(id) and id != gone) }
 
   claim identical(
@@ -87,7 +93,9 @@ proof fn filter_twice(picks: [Job], before: Map<Int, Line>, after: Map<Int, Line
     picks.filter(pick => after.has(pick.fit.stretch.line)),
   )
 
-  if picks.size > 0 { filter_twice(picks[..picks.size - 1], before, after, gone) }
+  if picks.size > 0 {
+    cancelling_by_line_is_one_filter(picks[..picks.size - 1], before, after, gone)
+  }
 }
 
 // A float that isn't a number doesn't equal itself.
@@ -152,23 +160,6 @@ fn Works.call_off(edit self, line: Int) {
     @crane.park(@now)
   }
 
-  prove @crane.duty is :carrying(_, _) or @yard.is_crane_empty()
-  prove if @crane.duty is :carrying(job, _) {
-    @yard.objects.get(job.id) is some(load) and identical(load.place, Place.crane(job.fit))
-  }
-
   @picks.retain(pick => pick.fit.stretch.line != line)
-  prove every pick in @picks {
-    is_ready(pick, @yard, @tolerance) or (@crane.duty is :carrying(job, _) and identical(job, pick))
-  }
-
-  spec before = @yard
-  @yard.moor_only(@picks.map(pick => pick.id), @now)
-  prove every pick in @picks {
-    identical(@yard.objects.get(pick.id), before.objects.get(pick.id))
-  }
-
-  prove if @crane.duty is :carrying(job, _) {
-    @yard.objects.get(job.id) is some(load) and identical(load.place, Place.crane(job.fit))
-  }
+  moor_picks(edit @yard, @picks, @now)
 }

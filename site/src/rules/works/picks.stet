@@ -27,16 +27,8 @@ pub fn Works.pick(edit self, id: Int, fit: Fit) {
     pick => not @yard.is_moored(pick.id)
       or (pick.id != id and not pick.fit.stretch.overlaps(fit.stretch))
   )
-  prove every pick in @picks {
-    @yard.is_moored(pick.id) or @yard.objects.get(pick.id)?.place is some(:crane(_))
-  }
-
   @picks.push(Job { id, fit })
-  prove every pick in @picks {
-    @yard.suits(pick.id, pick.fit) or (@crane.duty is :carrying(job, _) and identical(job, pick))
-  }
-
-  @yard.moor_only(@picks.map(pick => pick.id), @now)
+  moor_picks(edit @yard, @picks, @now)
   @replan()
 }
 
@@ -54,12 +46,7 @@ pub fn Works.cancel_pick(edit self, id: Int) {
   if not @yard.is_moored(id) { return }
   @drop_plan()
   @picks.retain(pick => pick.id != id)
-  spec before = @yard
-  @yard.moor_only(@picks.map(pick => pick.id), @now)
-  prove every pick in @picks {
-    identical(@yard.objects.get(pick.id), before.objects.get(pick.id))
-  }
-
+  moor_picks(edit @yard, @picks, @now)
   @replan()
 }
 
@@ -73,16 +60,7 @@ pub fn Works.set_tolerance(edit self, tolerance: Tolerance) {
   @drop_plan()
   @tolerance = tolerance
   @picks = @picks.filter_map(pick => at_setting(pick, @yard, tolerance))
-  prove every pick in @picks {
-    is_ready(pick, @yard, @tolerance) or (@crane.duty is :carrying(job, _) and identical(job, pick))
-  }
-
-  spec before = @yard
-  @yard.moor_only(@picks.map(pick => pick.id), @now)
-  prove every pick in @picks {
-    identical(@yard.objects.get(pick.id), before.objects.get(pick.id))
-  }
-
+  moor_picks(edit @yard, @picks, @now)
   @replan()
 }
 
@@ -101,6 +79,21 @@ fn at_setting(pick: Job, yard: Yard, tolerance: Tolerance) -> Job? {
   if not yard.is_moored(pick.id) { return pick }
   fit = Fit { ..pick.fit, tolerance }
   if yard.suits(pick.id, fit) { Job { id: pick.id, fit } } else { none }
+}
+
+// Brings the moorings into line with the picks, once those have changed. It can't be a method,
+// since the claims on Works don't hold until it's done.
+fn moor_picks(edit yard: Yard, picks: [Job], now: F64) {
+  claim only_moored(old yard, yard, picks, now)
+
+  // This follows from that, but the prover needs it to see that each pick is still ready.
+  claim every pick in picks {
+    if (old yard).suits(pick.id, pick.fit) {
+      yard.is_moored(pick.id) and yard.suits(pick.id, pick.fit)
+    }
+  }
+
+  yard.moor_only(picks.map(pick => pick.id), now)
 }
 
 // Nothing has changed, except that just the picks are moored. The wall is as it was.
