@@ -54,7 +54,8 @@ pub fn Fit.is_close(self, scrap: Scrap, line: Line) -> Bool {
       and joins(scrap.spine, @pose, line.points[@stretch.from], line.points[@stretch.to])
   }
 
-  // Which end is at which weld follows from whether it's reversed.
+  // Which end is at which weld follows from whether it's reversed. The first claim says so too, but
+  // the proof of `Yard.turn` needs it in these words.
   claim if result {
     (first, last) = (line.points[@stretch.from], line.points[@stretch.to])
     if @is_reversed {

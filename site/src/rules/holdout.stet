@@ -32,7 +32,8 @@ pub fn after_rejection(
       or (not it.stretch.adjoins(stretch) and any other in holdouts { identical(it, other) })
   }
 
-  // So nothing holds out but the rejected stretch, and what did before.
+  // So nothing holds out but the rejected stretch, and what did before. That follows from the claim
+  // above, but the proof of `Works.reject` needs it said.
   claim every it in result {
     every other: Stretch {
       if other.overlaps(it.stretch) {

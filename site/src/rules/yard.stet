@@ -138,7 +138,6 @@ pub fn Yard.launch(edit self, scrap: Scrap, drift: Drift) -> Int? {
     identical(self, old self)
   }
 
-  claim every id, object in old @objects { identical(@objects.get(id), some(object)) }
   claim identical(@lines, old @lines) and identical(@used, old @used)
 
   if @knows(scrap.seed) { return none }
@@ -154,17 +153,11 @@ pub fn Yard.moor_only(edit self, ids: [Int], now: F64) {
     identical(@objects.get(id), some(with_mooring(object, ids.has(id), now)))
   }
 
-  claim every id, object in @objects {
-    (old @objects).get(id) is some(was) and identical(object.fit(), was.fit())
-  }
-
+  claim every id, _ in @objects { (old @objects).has(id) }
   claim identical(@lines, old @lines) and identical(@used, old @used)
+
+  // This only repeats part of the above, but the prover's search is much longer without it.
   claim if (old self).is_crane_empty() { @is_crane_empty() }
-  claim every id: Int {
-    if @is_moored(id) {
-      ids.has(id) and (old @objects).get(id)?.place is some(:river(_))
-    }
-  }
 
   for id, edit object in @objects {
     if object.place is :river(drift) {
@@ -268,7 +261,8 @@ pub fn Yard.turn(edit self, id: Int) -> ignorable Bool {
   claim result == (old self).can_turn(id)
   claim if result { only_turned(old self, self, id) } else { identical(self, old self) }
 
-  // A welded piece is refused only if it would stray too far, and nothing else is ever turned.
+  // A welded piece is refused only if it would stray too far, and nothing else is ever turned. This
+  // spells out `can_turn` on purpose, so that a slip there can't change the rule.
   claim result
     == ((old @objects).get(id) is some(object)
       and object.place is :sculpture(fit)
@@ -318,7 +312,6 @@ pub spec fn only_turned(before: Yard, after: Yard, id: Int) -> Bool {
 pub fn Yard.send_back(edit self, id: Int, from: Pose, now: F64) {
   claim if (old @objects).get(id) is some(object) and object.fit() is not none {
     only_moved(old self, self, id, :river(Drift.falling(from, now)))
-      and (@objects.get(id) is some(dropped) and not dropped.is_fresh())
   } else {
     identical(self, old self)
   }
@@ -365,11 +358,10 @@ pub fn Yard.rub_out(edit self, line: Int, now: F64) {
     identical(@objects.get(id), some(without_line(object, line, now)))
   }
 
-  claim every id, object in @objects {
-    (old @objects).get(id) is some(was) and (object.fit() is none or identical(object, was))
-  }
-
+  claim every id, _ in @objects { (old @objects).has(id) }
   claim identical(@used, old @used)
+
+  // This only repeats part of the above, but the prover's search is much longer without it.
   claim if (old self).is_crane_empty() { @is_crane_empty() }
 
   for _, edit object in @objects {

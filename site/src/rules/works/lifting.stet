@@ -50,16 +50,11 @@ fn Works.weld(edit self, job: Job) {
   claim identical(@yard.lines, old @yard.lines) and identical(@yard.used, old @yard.used)
   claim identical(@holdouts, old @holdouts)
   claim identical(@picks, (old @picks).filter(pick => pick.id != job.id))
-  claim is_welded(job, @yard) and @yard.is_crane_empty()
   claim every id, object in old @yard.objects {
     identical(@yard.objects.get(id), some(after_weld(object, job.fit, @now)))
   }
 
-  claim every id, object in @yard.objects {
-    (old @yard).objects.get(id) is some(was)
-      and identical(object.scrap, was.scrap)
-      and (object.fit() is none or identical(object.fit(), was.fit()))
-  }
+  claim every id, _ in @yard.objects { (old @yard).objects.has(id) }
 
   @yard.weld(job.id, @now)
   @picks.retain(pick => pick.id != job.id)

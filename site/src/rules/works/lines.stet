@@ -141,7 +141,6 @@ fn Works.call_off(edit self, line: Int) {
   claim identical(@yard.lines, old @yard.lines) and identical(@yard.used, old @yard.used)
   claim identical(@holdouts, old @holdouts)
   claim identical(@picks, (old @picks).filter(pick => pick.fit.stretch.line != line))
-  claim if @crane.duty is :carrying(job, _) { job.fit.stretch.line != line }
   claim every id, _ in @yard.objects { (old @yard).objects.has(id) }
   claim every id, object in old @yard.objects {
     @yard.objects.get(id) is some(now)
@@ -153,6 +152,9 @@ fn Works.call_off(edit self, line: Int) {
         identical(now, object)
       }
   }
+
+  // This follows from that, but without it the proof takes several times as long.
+  claim if @crane.duty is :carrying(job, _) { job.fit.stretch.line != line }
 
   @drop_plan()
   if copy @crane.duty is :carrying(job, _) and job.fit.stretch.line == line {

@@ -93,6 +93,11 @@ fn moor_picks(edit yard: Yard, picks: [Job], now: F64) {
     }
   }
 
+  // So does this, which spares it a long search to see that the crane's load is left alone.
+  claim every id, object in old yard.objects {
+    if object.place is :crane(_) { identical(yard.objects.get(id), some(object)) }
+  }
+
   yard.moor_only(picks.map(pick => pick.id), now)
 }
 
