@@ -14,7 +14,7 @@ import ./yard {
   with_mooring,
 }
 
-part works/clock, works/planning, works/lifting, works/picks, works/waits, works/lines
+part works/clock, works/planning, works/lifting, works/picks, works/waits, works/turns, works/lines
 
 pub type Works {
   pub readonly yard: Yard,
@@ -122,15 +122,6 @@ spec fn has_same_wall(before: Yard, after: Yard) -> Bool {
       identical(now, was)
     }
   }
-}
-
-// Turns a piece end for end. The crane, its plan, the picks and the waits carry on as they were.
-pub fn Works.turn(edit self, id: Int) -> ignorable Bool {
-  claim identical(self, Works { ..old self, yard: @yard })
-  claim result == (old @yard).can_turn(id)
-  claim if result { only_turned(old @yard, @yard, id) } else { identical(self, old self) }
-
-  @yard.turn(id)
 }
 
 pub fn Works.pose_of(self, object: Object) -> Pose {
