@@ -3,6 +3,7 @@ import json
 import test_tabs { BrowserTab, css, open_blank_tab, open_tab, wait }
 import ./rules/geometry { Point, Pose }
 import ./rules/keepsake { Keepsake, KeptLine }
+import ./rules/samples { three_plugs, welded_row }
 import ./rules/scrap { Scrap }
 
 pub const stage = css(".stage")
@@ -36,6 +37,19 @@ pub fn open_paused(lines: List<KeptLine>) -> BrowserTab {
   tab.click("Pause")
   put_up(tab, lines)
   tab
+}
+
+pub fn open_to_turn(lines: List<KeptLine>) -> BrowserTab {
+  tab = open_page()
+  put_up(tab, lines)
+  tab.click("Turn")
+  tab
+}
+
+// The pieces are on 0 to 7, 7 to 13 and 13 to 20, of a line that runs right from (100, 200).
+pub fn open_with_row_and_can() -> (BrowserTab, Seen) {
+  tab = open_page()
+  (tab, pause_for(tab, [welded_row(three_plugs)], is_can_of_five))
 }
 
 // A page that finds this sculpture saved from an earlier visit.
@@ -88,6 +102,13 @@ pub fn point_at(tab: BrowserTab, object: Seen) {
 pub fn click(tab: BrowserTab) {
   tab.pointer_down()
   tab.pointer_up()
+}
+
+// This waits first, so that it's never the second half of a double click.
+pub fn click_on(tab: BrowserTab, object: Seen) {
+  wait(1s)
+  point_at(tab, object)
+  click(tab)
 }
 
 pub fn finger_tap(tab: BrowserTab, at: Point) {
@@ -198,10 +219,30 @@ pub fn Seen.spine(self) -> List<Point> { @scrap.spine.map(point => @pose.place(p
 
 pub fn Seen.grip(self) -> Point { @pose.place(@scrap.grip()) }
 
+// A bolt's head and a wrench's jaw are at the start of the spine.
+pub fn head(piece: Seen) -> Point { piece.spine()[0] }
+pub fn tail(piece: Seen) -> Point { piece.spine()[piece.scrap.steps()] }
+
+pub fn has_swapped_ends(after: Seen, before: Seen) -> Bool {
+  after.scrap == before.scrap
+    and head(after).distance_to(tail(before)) < 0.1
+    and tail(after).distance_to(head(before)) < 0.1
+}
+
 pub fn see(tab: BrowserTab, selector: Str) -> Seen {
   id = attribute(tab, selector, "data-id").to_int() else panic("an object has no id")
   seed = attribute(tab, selector, "data-seed").to_int() else panic("an object has no seed")
   Seen { id, scrap: Scrap(seed), pose: pose_of(tab, selector) }
+}
+
+pub fn pose_now(tab: BrowserTab, object: Seen) -> Pose {
+  pose_of(tab, ".object[data-id='{object.id}']")
+}
+
+// The steps of a sample line that a straight object covers, in the pose that a ghost shows.
+pub fn ghost_span(tab: BrowserTab, within: Str, object: Seen) -> (F64, F64) {
+  ends = Seen { ..object, pose: pose_of(tab, "{within} .ghost") }.spine().map(it => it.x).sorted()
+  (((ends[0] - 100.0) / 8.0).round(), ((ends[ends.size - 1] - 100.0) / 8.0).round())
 }
 
 pub fn welded(tab: BrowserTab) -> List<Seen> {

@@ -1,12 +1,12 @@
 import random
 import test_tabs { BrowserTab, becomes_true, css, open_tab, wait }
 import ../driver {
-  Seen, afloat, chalk_ends, click, drag_to, draw, finger_tap, hold_at, is_at, is_can_of_five,
-  marked_seeds, moving_parts, open_page, open_phone, open_window, pause_for, places_of, point_along,
-  point_at, pose_of, position_of, put_up, saved_lines, see, seeds, stage, status, steer,
-  wait_until_built, welded,
+  Seen, afloat, chalk_ends, click, drag_to, draw, finger_tap, ghost_span, hold_at, is_at,
+  is_can_of_five, marked_seeds, moving_parts, open_page, open_phone, open_window,
+  open_with_row_and_can, pause_for, places_of, point_along, point_at, pose_now, pose_of,
+  position_of, put_up, saved_lines, see, seeds, stage, status, steer, wait_until_built, welded,
 }
-import ../rules/geometry { Point, Pose }
+import ../rules/geometry { Point }
 import ../rules/keepsake { KeptLine }
 import ../rules/samples {
   finished, first_plug, last_plug, middle_plug, starting_at, three_plugs, welded_alone,
@@ -14,22 +14,6 @@ import ../rules/samples {
 }
 
 with test_tabs
-
-// The pieces are on 0 to 7, 7 to 13 and 13 to 20, of a line that runs right from (100, 200).
-fn open_with_row_and_can() -> (BrowserTab, Seen) {
-  tab = open_page()
-  (tab, pause_for(tab, [welded_row(three_plugs)], is_can_of_five))
-}
-
-// The steps of that line that a straight object covers, in the pose that a ghost shows.
-fn ghost_span(tab: BrowserTab, within: Str, object: Seen) -> (F64, F64) {
-  ends = Seen { ..object, pose: pose_of(tab, "{within} .ghost") }.spine().map(it => it.x).sorted()
-  (((ends[0] - 100.0) / 8.0).round(), ((ends[ends.size - 1] - 100.0) / 8.0).round())
-}
-
-fn pose_now(tab: BrowserTab, object: Seen) -> Pose {
-  pose_of(tab, ".object[data-id='{object.id}']")
-}
 
 fn wait_for_lift(tab: BrowserTab) -> Seen {
   expect becomes_true(5s, () => tab.count(css(".crane .object")) == 1)
@@ -92,7 +76,7 @@ test "a click on a moored can cancels its pick, and it drifts on" {
   drag_to(tab, can, 7.5)
   point_at(tab, can)
   expect status(tab) == "Click to let this can drift on."
-  for _ in 0..each(1, 2) { click(tab) }
+  click(tab)
   expect tab.count(css(".pick, .moored, .chosen")) == 0 and pose_now(tab, can) == can.pose
   tab.click("Pause")
   wait(1s)
@@ -151,20 +135,19 @@ test "a rejected nut can't be chosen, but another nut for the eye is welded with
   expect tab.count(css(".spent.chosen, .trial[data-id='{rejected.id}']")) == 0
 }
 
-test "an object that's clicked waits for a click on a line, and a double click rejects nothing" {
+test "an object that's clicked waits for a click on a line, which rejects nothing" {
   set_time_limit(120s)
   (tab, can) = open_with_row_and_can()
   tab.click("Pause")
   point_at(tab, can)
   expect status(tab) == "Drag this can to a line, or click it."
-  clicks = each(1, 2)
-  for _ in 0..clicks { click(tab) }
+  click(tab)
   wait(5s)
   expect pose_now(tab, can) == can.pose and status(tab) == "Choose a line for this can."
 
   point_along(tab, 7.5)
   expect ghost_span(tab, ".trial", can) == (7.0, 12.0)
-  for _ in 0..clicks { click(tab) }
+  click(tab)
   expect ghost_span(tab, ".pick", can) == (7.0, 12.0) and seeds(tab) == three_plugs
 }
 

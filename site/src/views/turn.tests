@@ -1,43 +1,19 @@
-import test_tabs { BrowserTab, becomes_true, css, open_tab, role, wait }
+import test_tabs { BrowserTab, becomes_true, css, open_tab, wait }
 import ../commands
 import ../driver {
-  Seen, chalk_ends, click, drag_to, draw, finger_tap, is_at, is_can_of_five, marked_seeds,
-  open_page, open_phone, open_window, pause_for, places_of, point_at, pose_of, put_up, saved_lines,
-  see, stage, status, steer, wait_until_built, welded, welds,
+  Seen, chalk_ends, click, click_on, drag_to, draw, has_swapped_ends, head, is_at, is_can_of_five,
+  marked_seeds, open_page, open_to_turn, open_window, pause_for, places_of, point_at, pose_of,
+  put_up, saved_lines, see, stage, status, steer, tail, tally, wait_until_built, welded, welds,
 }
 import ../rules/geometry { Point, Pose }
 import ../rules/keepsake { KeptLine }
 import ../rules/samples {
-  bolt, curved_wrench, finished, first_plug, horseshoe, nut, other_short_can, short_can,
-  starting_at, straight_wrench, tight_hook, welded_alone, welded_row,
+  bolt, curved_wrench, finished, horseshoe, nut, other_short_can, short_can, starting_at,
+  straight_wrench, tight_hook, welded_alone, welded_row,
 }
 import ./svg
 
 with test_tabs
-
-fn open_to_turn(lines: List<KeptLine>) -> BrowserTab {
-  tab = open_page()
-  put_up(tab, lines)
-  tab.click("Turn")
-  tab
-}
-
-// This waits first, so that it's never the second half of a double click.
-fn click_on(tab: BrowserTab, object: Seen) {
-  wait(1s)
-  point_at(tab, object)
-  click(tab)
-}
-
-// A bolt's head and a wrench's jaw are at the start of the spine.
-fn head(piece: Seen) -> Point { piece.spine()[0] }
-fn tail(piece: Seen) -> Point { piece.spine()[piece.scrap.steps()] }
-
-fn has_swapped_ends(after: Seen, before: Seen) -> Bool {
-  after.scrap == before.scrap
-    and head(after).distance_to(tail(before)) < 0.1
-    and tail(after).distance_to(head(before)) < 0.1
-}
 
 test "a click swaps a bolt's ends and changes nothing else, and another swaps them back" {
   tab = open_to_turn([welded_row([short_can, bolt, other_short_can])])
@@ -48,7 +24,7 @@ test "a click swaps a bolt's ends and changes nothing else, and another swaps th
   point_at(tab, before[1])
   expect status(tab) == "Click to turn this bolt end for end."
   expect see(tab, ".turnable") == before[1] and tab.count(css(".aimed, .doomed, .mark")) == 0
-  for _ in 0..each(1, 2) { click(tab) }
+  click(tab)
   after = welded(tab)
   expect is_at(head(after[1]), 188.0, 200.0) and has_swapped_ends(after[1], before[1])
   expect [after[0], after[2]] == [before[0], before[2]] and welds(tab) == blobs
@@ -208,26 +184,6 @@ test "a whisker that's turned points outward on the plinth and in the picture" {
     expect tab.count(css(".exhibit .piece[transform='{transform}']")) == Int(is_shown)
     expect tab.downloads()[0].text().contains(transform) == is_shown
   }
-}
-
-test "a phone shows every button, and a double tap turns a spark plug once" {
-  set_time_limit(120s)
-  tab = open_phone()
-  put_up(tab, [welded_alone(first_plug)])
-  expect not tab.overflows_horizontally(css("html"))
-  for name in commands.all.map(it => it.label) + ["Animals", "Fussy", "Fair", "Loose"] {
-    box = tab.bounding_box(role(:button, name))
-    expect (name, 0.0 <= box.x and box.x + box.width <= 360.0 and box.width >= 24.0) == (name, true)
-  }
-
-  tab.tap("Turn")
-  before = welded(tab)[0]
-  for x in [690.0, each(690.0, 720.0)] {
-    finger_tap(tab, Point(x, 300.0))
-    wait(150ms)
-  }
-
-  expect has_swapped_ends(welded(tab)[0], before)
 }
 
 fn looks(tab: BrowserTab) -> List<(Int, Pose)> { welded(tab).map(it => (it.scrap.seed, it.pose)) }

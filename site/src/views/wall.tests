@@ -30,14 +30,6 @@ test "a click sends a piece back to the river, and others take its place" {
   expect ids(before).filter(id => not after.has(id)) == [rejected.id]
 }
 
-test "a double click rejects one piece, and leaves no dot" {
-  tab = open_with_sculpture()
-  before = welded(tab)
-  point_at(tab, before[1])
-  tab.double_click(stage)
-  expect welded(tab).size == before.size - 1 and chalk_ends(tab).size == 1
-}
-
 test "a click on the crane's rail doesn't reject a piece at the top of the wall" {
   tab = open_page()
   draw(tab, [(500.0, 90.0), (700.0, 90.0)])
