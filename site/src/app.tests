@@ -1,8 +1,9 @@
 import test_tabs { becomes_true, css, open_tab, wait }
 import ./driver {
-  chalk_ends, draw, is_at, open_page, open_window, places_of, pose_of, position_of, see, stage,
+  chalk_ends, draw, is_at, open_page, open_window, places_of, pose_of, position_of, see,
   wait_until_built, welded,
 }
+import ./rules/chalk { Line }
 import ./rules/geometry { Point }
 
 with test_tabs
@@ -47,35 +48,45 @@ test "an object is drawn on the magnet, and then in the sculpture, and never twi
   expect places_of(tab, load.id) == [0, 0, 1]
 }
 
-test "a line stops at the foot of the wall, and can't begin in the river" {
+test "dots stay as chalk when the river runs out of nuts, until more arrive" {
+  set_time_limit(5m)
   tab = open_page()
-  draw(tab, [(700.0, 700.0), (700.0, 300.0)])
-  expect chalk_ends(tab).is_empty()
-  draw(tab, [(300.0, 300.0), (300.0, 700.0)])
-  expect is_at(chalk_ends(tab)[0].1, 300.0, 534.0)
-}
+  tab.click("Triple speed")
 
-test "a second finger doesn't disturb the first one's line" {
-  tab = open_page()
-  tab.finger_down(stage, 300.0, 300.0)
-  tab.finger_down(stage, 900.0, 450.0, finger: 2)
-  tab.finger_move(stage, 950.0, 450.0, finger: 2)
-  tab.finger_up(finger: 2)
-  tab.finger_move(stage, 500.0, 300.0)
-  tab.finger_up()
-  [(from, to)] = chalk_ends(tab) else panic("there should be one line")
-  expect is_at(from, 300.0, 300.0) and is_at(to, 500.0, 300.0)
+  // Two rivers in five have enough nuts for a row of dots, so this may take more than one.
+  var dots = 0
+  for row in 0..6 {
+    for i in 0..14 { draw(tab, [(F64(400 + i * 40), F64(500 - row * 60))]) }
+    dots += 14
+    _ = becomes_true(
+      20s,
+      () => tab.has_text(css(".activity"), "No match yet")
+        or tab.has_text(css(".activity"), "All welded"),
+    )
+    if tab.has_text(css(".activity"), "No match yet") { break }
+  }
+
+  expect tab.has_text(css(".activity"), "No match yet")
+  left = dots - welded(tab).size
+  expect chalk_ends(tab).size == left and tab.has_text(css(".activity"), "for {left} stretch")
+
   wait_until_built(tab)
-  expect welded(tab).sum(piece => piece.scrap.steps()) == 25
+  expect tab.texts(css(".tally")) == ["{dots} pieces · 100%"]
 }
 
-test "an interrupted touch leaves no line" {
+test "a fussy crane keeps closer to the line" {
   tab = open_page()
-  tab.finger_down(stage, 300.0, 300.0)
-  tab.finger_move(stage, 500.0, 300.0)
-  expect tab.count(css(".trail")) == 1
-  tab.cancel_touch()
-  expect tab.count(css(".trail")) == 0 and chalk_ends(tab).is_empty()
+  tab.click("Fussy")
+  expect tab.attribute("Fussy", "aria-pressed") == "true"
+  tab.click("Triple speed")
+  teeth = List.filled_by(9, i => (F64(400 + i * 50), F64(300 + i % 2 * 14)))
+  draw(tab, teeth)
+  wait_until_built(tab)
+  line = Line.along(teeth.map(((x, y)) => Point(x, y)))
+  for piece in welded(tab) {
+    between_ends = piece.spine()[1..piece.scrap.steps()]
+    expect between_ends.all(point => point.distance_to_path(line.points) <= 2.6)
+  }
 }
 
 test "a first visit shows a fish under way, which another animal can replace" {

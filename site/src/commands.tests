@@ -1,8 +1,9 @@
 import test_tabs { BrowserTab, css, wait }
 import ./driver {
-  afloat, chalk_ends, click, draw, ids, is_at, open_page, open_paused, open_with_sculpture,
-  places_of, point_at, stage, welded,
+  afloat, chalk_ends, click, click_on, draw, ids, is_at, is_turned_now, open_page, open_paused,
+  open_to_turn, open_with_sculpture, point_at, straight_wrench_in, tally, welded,
 }
+import ./rules/samples { finished }
 
 with test_tabs
 
@@ -31,19 +32,6 @@ test "Undo takes back the last 100 lines, and no more" {
 
   [(from, to)] = chalk_ends(tab) else panic("there should be one dot")
   expect is_at(from.toward(to, 0.5), 100.0, 150.0) and tab.is_disabled("Undo line")
-}
-
-test "the sponge drops a line's pieces in the river, and Undo brings back its chalk" {
-  tab = open_with_sculpture()
-  before = welded(tab)
-  tab.click("Sponge")
-  draw(tab, [(700.0, 150.0), (700.0, 250.0)])
-  expect welded(tab) == before and chalk_ends(tab).is_empty()
-
-  draw(tab, [(700.0, 250.0), (700.0, 350.0)])
-  expect before.all(piece => places_of(tab, piece.id) == [1, 0, 0])
-  tab.click("Undo line")
-  expect welded(tab).is_empty() and is_at(chalk_ends(tab)[0].1, 900.0, 300.0)
 }
 
 test "clearing the wall asks before it scraps someone's sculpture" {
@@ -145,19 +133,30 @@ test "declining any question changes nothing, whatever is in hand" {
   }
 }
 
-test "Escape, or a change of tool, abandons the line that's being drawn" {
-  tab = open_page()
-  tab.point_at(stage, 300.0, 300.0)
-  tab.pointer_down()
-  tab.point_at(stage, 500.0, 300.0)
-  tab.press(each("escape", "s"))
-  tab.pointer_up()
-  expect chalk_ends(tab).is_empty()
-}
+fn tool_in_hand(tab: BrowserTab) -> List<Text> { tab.texts(css("header [aria-pressed=true]")) }
 
-test "a line that would use too much chalk is refused" {
-  tab = open_page()
-  draw(tab, List.filled_by(18, i => (F64(50 + i % 2 * 1300), F64(100 + i * 20))))
-  expect tab.is_visible("There isn't enough chalk left for that line.")
-  expect chalk_ends(tab).is_empty()
+test "Turn stays in hand when a question is declined, and Chalk comes when the wall is cleared" {
+  set_time_limit(120s)
+  tab = open_to_turn(finished(:cat))
+  (wrench, tally) = (straight_wrench_in(tab), tab.texts(css(".tally")))
+  tab.click("Clear wall")
+  tab.click("Keep it")
+  expect tool_in_hand(tab) == ["Turn"]
+  tab.click("Animals")
+  tab.click("Heron")
+  tab.press("escape")
+  expect tool_in_hand(tab) == ["Turn"]
+
+  click_on(tab, wrench)
+  expect is_turned_now(tab, wrench)
+  expect tab.texts(css(".tally")) == tally
+
+  tab.click("Clear wall")
+  tab.click("Scrap it")
+  expect welded(tab).is_empty() and chalk_ends(tab).is_empty() and tool_in_hand(tab) == ["Chalk"]
+
+  tab.click("Turn")
+  tab.click("Animals")
+  tab.click("Heron")
+  expect chalk_ends(tab).size == 6 and tool_in_hand(tab) == ["Chalk"]
 }

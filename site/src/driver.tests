@@ -229,6 +229,18 @@ pub fn has_swapped_ends(after: Seen, before: Seen) -> Bool {
     and tail(after).distance_to(head(before)) < 0.1
 }
 
+// On a line that isn't just its own shape, an end is only within 4 units of its weld, either way.
+pub fn is_turned_now(tab: BrowserTab, before: Seen) -> Bool {
+  now = see(tab, ".sculpture .object[data-id='{before.id}']")
+  head(now).distance_to(tail(before)) <= 8.0 and tail(now).distance_to(head(before)) <= 8.0
+}
+
+pub fn straight_wrench_in(tab: BrowserTab) -> Seen {
+  welded(tab).first_where(
+    it => it.scrap.kind == :wrench and it.scrap.spine.all(point => point.y.abs() < 1.0)
+  ) else panic("no wrench is straight")
+}
+
 pub fn see(tab: BrowserTab, selector: Str) -> Seen {
   id = attribute(tab, selector, "data-id").to_int() else panic("an object has no id")
   seed = attribute(tab, selector, "data-seed").to_int() else panic("an object has no seed")

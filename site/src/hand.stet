@@ -84,6 +84,6 @@ fn tap(at: Point) {
   } else if copy choice.tapped is some(id) {
     picking.offer(id, at)
   } else {
-    tools.click(at)
+    tools.click_at(at)
   }
 }

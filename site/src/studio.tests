@@ -1,9 +1,7 @@
 import test_tabs { css, open_blank_tab, open_tab, wait }
 import ./driver {
-  chalk_ends, is_at, open_page, open_window, open_with_sculpture, saved_sculpture, seeds, store,
-  wait_until_built, welded,
+  chalk_ends, is_at, open_page, open_with_sculpture, position_of, see, seeds, welded,
 }
-import ./rules/keepsake { KeptLine }
 import ./rules/samples { short_can }
 
 with test_tabs
@@ -65,56 +63,6 @@ test "a save that names one can twice shows it once, and chalk in its second pla
   expect is_at(from, 532.0, 300.0) and is_at(to, 660.0, 300.0)
 }
 
-test "two tabs work on one sculpture, and neither loses the other's lines" {
-  set_time_limit(120s)
-  (first, second) = (open_page(), open_window())
-  driver.draw(first, [(200.0, 150.0), (400.0, 150.0)])
-  wait(1s)
-  driver.draw(second, [(600.0, 350.0), (760.0, 350.0)])
-  wait_until_built(second)
-  wait(2s)
-  expect first.is_disabled("Undo line")
-
-  second.close()
-  first.reload()
-  expect welded(first).sum(piece => piece.scrap.steps()) == 25 + 20
-}
-
-test "a line can still be undone after another tab's crane has welded to it" {
-  set_time_limit(120s)
-  (first, second) = (open_page(), open_window())
-  driver.draw(first, [(200.0, 150.0), (800.0, 150.0)])
-  second.click("Chalk")
-  wait(4s)
-  expect not welded(first).is_empty() and not first.is_disabled("Undo line")
-  first.click("Undo line")
-  expect welded(first).is_empty() and chalk_ends(first).is_empty()
-}
-
-type Change = title | rejection | new_line | lost_line | moved_line
-
-test "another tab's save ends Undo just when it has changed the chalk" {
-  tab = open_page()
-  for change in Change.all {
-    tab.click("Animals")
-    tab.click("Heron")
-    if tab.is_visible("Scrap it") { tab.click("Scrap it") }
-    wait(3s)
-
-    var saved = saved_sculpture(tab)
-    match change {
-      :title => saved.title = "Stork"
-      :rejection => for edit line in saved.lines { line.pieces = [] }
-      :new_line => saved.lines.push(KeptLine { points: [(90.0, 90.0), (98.0, 90.0)], pieces: [] })
-      :lost_line => _ = saved.lines.pop()
-      :moved_line => saved.lines[0].points[0].1 += 1.0
-    }
-
-    store(tab, saved)
-    expect tab.is_disabled("Undo line") == (change is not :title | :rejection)
-  }
-}
-
 test "someone who has only watched the fish still gets the notes next time" {
   tab = open_tab("/")
   wait(1s)
@@ -127,4 +75,16 @@ test "choosing the same animal again builds it afresh" {
   tab.click("Animals")
   tab.click("Fish")
   expect welded(tab).is_empty() and chalk_ends(tab).size == 6
+}
+
+test "triple speed is three times as fast" {
+  tab = open_page()
+  floater = ".object[data-id='{see(tab, ".river .object:last-child").id}']"
+  start = position_of(tab, floater).x
+  wait(2s)
+  usual = position_of(tab, floater).x - start
+  tab.press("f")
+  middle = position_of(tab, floater).x
+  wait(2s)
+  expect (position_of(tab, floater).x - middle).is_near(3.0 * usual, 0.1)
 }

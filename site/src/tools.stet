@@ -69,7 +69,7 @@ fn carry_out(effect: Effect) {
   }
 }
 
-pub fn click(at: Point) { carry_out(effect_at(at)) }
+pub fn click_at(at: Point) { carry_out(effect_at(at)) }
 
 pub fn drag(path: [Point]) {
   match @in_hand {

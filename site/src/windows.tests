@@ -1,8 +1,9 @@
 import test_tabs { BrowserTab, becomes_true, css, role, wait }
 import ./driver {
-  chalk_ends, draw, is_at, moving_parts, open_page, open_saved, open_window, stage, status, store,
+  chalk_ends, draw, is_at, moving_parts, open_page, open_saved, open_window, saved_sculpture, stage,
+  status, store, wait_until_built, welded,
 }
-import ./rules/keepsake { Keepsake }
+import ./rules/keepsake { Keepsake, KeptLine }
 import ./rules/samples { can, three_plugs, two_cans, welded_row }
 
 with test_tabs
@@ -242,4 +243,54 @@ test "only the crane's window numbers a plan" {
   (first, second) = two_windows_on_a_cat()
   first.click("Loose")
   expect [first, second].map(tab => tab.count(css(".job"))) == [5, 0]
+}
+
+test "two tabs work on one sculpture, and neither loses the other's lines" {
+  set_time_limit(120s)
+  (first, second) = (open_page(), open_window())
+  draw(first, [(200.0, 150.0), (400.0, 150.0)])
+  wait(1s)
+  draw(second, [(600.0, 350.0), (760.0, 350.0)])
+  wait_until_built(second)
+  wait(2s)
+  expect first.is_disabled("Undo line")
+
+  second.close()
+  first.reload()
+  expect welded(first).sum(piece => piece.scrap.steps()) == 25 + 20
+}
+
+test "a line can still be undone after another tab's crane has welded to it" {
+  set_time_limit(120s)
+  (first, second) = (open_page(), open_window())
+  draw(first, [(200.0, 150.0), (800.0, 150.0)])
+  second.click("Chalk")
+  wait(4s)
+  expect not welded(first).is_empty() and not first.is_disabled("Undo line")
+  first.click("Undo line")
+  expect welded(first).is_empty() and chalk_ends(first).is_empty()
+}
+
+type Change = title | rejection | new_line | lost_line | moved_line
+
+test "another tab's save ends Undo just when it has changed the chalk" {
+  tab = open_page()
+  for change in Change.all {
+    tab.click("Animals")
+    tab.click("Heron")
+    if tab.is_visible("Scrap it") { tab.click("Scrap it") }
+    wait(3s)
+
+    var saved = saved_sculpture(tab)
+    match change {
+      :title => saved.title = "Stork"
+      :rejection => for edit line in saved.lines { line.pieces = [] }
+      :new_line => saved.lines.push(KeptLine { points: [(90.0, 90.0), (98.0, 90.0)], pieces: [] })
+      :lost_line => _ = saved.lines.pop()
+      :moved_line => saved.lines[0].points[0].1 += 1.0
+    }
+
+    store(tab, saved)
+    expect tab.is_disabled("Undo line") == (change is not :title | :rejection)
+  }
 }

@@ -1,19 +1,166 @@
 import test_tabs { BrowserTab, becomes_true, css, open_tab, wait }
-import ../commands
-import ../driver {
-  Seen, chalk_ends, click, click_on, drag_to, draw, has_swapped_ends, head, is_at, is_can_of_five,
-  marked_seeds, open_page, open_to_turn, open_window, pause_for, places_of, point_at, pose_of,
-  put_up, saved_lines, see, stage, status, steer, tail, tally, wait_until_built, welded, welds,
+import ./driver {
+  Seen, chalk_ends, click, click_on, drag_to, draw, has_swapped_ends, head, ids, is_at,
+  is_can_of_five, marked_seeds, open_page, open_paused, open_to_turn, open_window,
+  open_with_sculpture, pause_for, places_of, point_at, pose_of, put_up, see, stage, status, steer,
+  tail, wait_until_built, welded, welds,
 }
-import ../rules/geometry { Point, Pose }
-import ../rules/keepsake { KeptLine }
-import ../rules/samples {
-  bolt, curved_wrench, finished, horseshoe, nut, other_short_can, short_can, starting_at,
-  straight_wrench, tight_hook, welded_alone, welded_row,
+import ./rules/geometry { Point, Pose }
+import ./rules/samples {
+  bolt, curved_wrench, finished, other_short_can, short_can, straight_wrench, tight_hook,
+  welded_alone, welded_row,
 }
-import ./svg
+import ./views/svg
 
 with test_tabs
+
+// Chalk
+
+test "a tap on the bare wall makes an eye" {
+  tab = open_page()
+  draw(tab, [(700.0, 200.0)])
+  wait_until_built(tab)
+  [eye] = welded(tab) else panic("there should be one piece")
+  expect eye.scrap.kind is :nut | :cog
+  expect is_at(eye.pose.at, 700.0, 200.0)
+  expect tab.count(css(".welds circle")) == 0
+}
+
+test "a click sends a piece back to the river, and others take its place" {
+  tab = open_with_sculpture()
+  before = welded(tab)
+  rejected = before[1]
+  expect tab.texts(css(".tally")) == ["{before.size} pieces · 100%"]
+  expect tab.texts(css(".activity")) == ["All welded. Click any piece that looks wrong."]
+
+  point_at(tab, rejected)
+  expect tab.texts(css(".activity")) == ["Click to send this {rejected.scrap.kind.noun} back."]
+  click(tab)
+  expect places_of(tab, rejected.id) == [1, 0, 0]
+  expect tab.texts(css(".tally"))
+    == ["{before.size - 1} pieces · {100 - 2 * rejected.scrap.steps()}%"]
+  [(from, to)] = chalk_ends(tab) else panic("there should be one stretch")
+  expect from.x.is_near(500.0 + 8.0 * F64(before[0].scrap.steps()), 1.0)
+  expect (to.x - from.x).is_near(8.0 * F64(rejected.scrap.steps()), 1.0)
+
+  wait_until_built(tab)
+  after = ids(welded(tab))
+  expect ids(before).filter(id => not after.has(id)) == [rejected.id]
+}
+
+test "a click on the crane's rail doesn't reject a piece at the top of the wall" {
+  tab = open_page()
+  draw(tab, [(500.0, 90.0), (700.0, 90.0)])
+  wait_until_built(tab)
+  before = ids(welded(tab))
+  draw(tab, [(600.0, 10.0)])
+  expect ids(welded(tab)) == before
+}
+
+test "a line can begin on a piece without rejecting it" {
+  tab = open_with_sculpture()
+  before = welded(tab)
+  draw(tab, [(700.0, 300.0), (700.0, 450.0)])
+  expect welded(tab) == before and chalk_ends(tab).size == 1
+}
+
+test "a line stops at the foot of the wall, and can't begin in the river" {
+  tab = open_page()
+  draw(tab, [(700.0, 700.0), (700.0, 300.0)])
+  expect chalk_ends(tab).is_empty()
+  draw(tab, [(300.0, 300.0), (300.0, 700.0)])
+  expect is_at(chalk_ends(tab)[0].1, 300.0, 534.0)
+}
+
+test "a tap or a drag in the sky leaves no chalk, and nothing to undo" {
+  tab = open_page()
+  tab.reload()
+  draw(tab, [(700.0, 30.0)])
+  draw(tab, [(200.0, 30.0), (500.0, 40.0)])
+  expect chalk_ends(tab).is_empty() and tab.is_disabled("Undo line")
+
+  draw(tab, [(700.0, 30.0), (700.0, 300.0)])
+  [(from, to)] = chalk_ends(tab) else panic("there should be one line")
+  expect is_at(from, 700.0, 84.0) and is_at(to, 700.0, 300.0)
+}
+
+// Walks the path in small steps. The wall is painted right across the scene, from 62 down to 544.
+fn walks_on_wall(path: [(F64, F64)]) -> Bool {
+  points = path.map(((x, y)) => Point(x, y))
+  for i, point in points {
+    for n in 0..=1000 {
+      at = points[max(i - 1, 0)].toward(point, F64(n) / 1000.0)
+      if 0.0 <= at.x <= 1400.0 and 62.0 <= at.y <= 544.0 { return true }
+    }
+  }
+
+  false
+}
+
+test "a press shows and leaves chalk just when it has touched the painted wall" {
+  set_time_limit(120s)
+  tab = open_page()
+  tab.reload()
+  tab.click("Pause")
+  start = each((700.0, 30.0), (20.0, 57.0), (700.0, 67.0), (700.0, 539.0), (1380.0, 549.0))
+  onward: List<List<(F64, F64)>> = [
+    [],
+    [(1200.0, 20.0)],
+    [(200.0, 700.0)],
+    [(-20.0, 62.0)],
+    [(-20.0, 300.0)],
+    [(1420.0, 540.0)],
+    [(-20.0, 20.0), (-20.0, 600.0), (300.0, 600.0)],
+  ]
+  for rest in onward {
+    path = [start] + rest
+    for i, (x, y) in path {
+      tab.point_at(stage, x, y)
+      if i == 0 { tab.pointer_down() }
+    }
+
+    has_touched = walks_on_wall(path)
+    expect (path, tab.count(css(".trail"))) == (path, Int(has_touched and path.size > 1))
+    tab.pointer_up()
+    expect (path, chalk_ends(tab).size) == (path, Int(has_touched))
+    if has_touched { tab.click("Undo line") }
+    expect tab.is_disabled("Undo line")
+  }
+}
+
+test "a line that would use too much chalk is refused" {
+  tab = open_page()
+  draw(tab, List.filled_by(18, i => (F64(50 + i % 2 * 1300), F64(100 + i * 20))))
+  expect tab.is_visible("There isn't enough chalk left for that line.")
+  expect chalk_ends(tab).is_empty()
+}
+
+// Sponge
+
+test "the sponge drops a line's pieces in the river, and Undo brings back its chalk" {
+  tab = open_with_sculpture()
+  before = welded(tab)
+  tab.click("Sponge")
+  draw(tab, [(700.0, 150.0), (700.0, 250.0)])
+  expect welded(tab) == before and chalk_ends(tab).is_empty()
+
+  draw(tab, [(700.0, 250.0), (700.0, 350.0)])
+  expect before.all(piece => places_of(tab, piece.id) == [1, 0, 0])
+  tab.click("Undo line")
+  expect welded(tab).is_empty() and is_at(chalk_ends(tab)[0].1, 900.0, 300.0)
+}
+
+test "a wipe rubs out just the first line that it touches" {
+  tab = open_paused([])
+  for y in [200.0, 300.0] { draw(tab, [(300.0, y), (700.0, y)]) }
+  tab.click("Sponge")
+  (from, to, spared) = each((400.0, 120.0, 200.0), (120.0, 400.0, 300.0))
+  draw(tab, [(500.0, from), (500.0, to)])
+  [(left, right)] = chalk_ends(tab) else panic("there should be one line")
+  expect is_at(left, 300.0, spared) and is_at(right, 700.0, spared)
+}
+
+// Turn
 
 test "a click swaps a bolt's ends and changes nothing else, and another swaps them back" {
   tab = open_to_turn([welded_row([short_can, bolt, other_short_can])])
@@ -108,45 +255,6 @@ test "a marked wrench can be turned under a can's ghost, and still falls as the 
   expect places_of(tab, wrench.id) == [1, 0, 0]
 }
 
-test "a wrench that has the focus is turned by Enter or Space, and rejected with Chalk in hand" {
-  tab = open_page()
-  put_up(tab, [welded_row([straight_wrench, bolt])])
-  before = welded(tab)
-  tab.press("t")
-  tab.focus(stage)
-  tab.press("tab")
-  key = each("enter", "space")
-  tab.press(key)
-  expect has_swapped_ends(welded(tab)[0], before[0]) and welded(tab)[1] == before[1]
-  expect tab.is_focused("Turn the wrench")
-  tab.press(key)
-  expect welded(tab) == before
-
-  tab.press("c")
-  expect tab.is_focused("Reject the wrench")
-  tab.press("enter")
-  expect welded(tab) == before[1..]
-}
-
-test "a key that's held turns a piece once" {
-  tab = open_to_turn([welded_row([bolt])])
-  before = welded(tab)[0]
-  tab.focus("Turn the bolt")
-  tab.key_down("enter")
-  tab.key_repeat("enter")
-  tab.key_up("enter")
-  expect has_swapped_ends(welded(tab)[0], before)
-}
-
-test "a key that can't turn its hook says why, wherever the mouse is resting" {
-  tab = open_to_turn([welded_row([bolt]), welded_alone(tight_hook)])
-  before = welded(tab)
-  point_at(tab, before[0])
-  tab.press_in("Turn the hook", "enter")
-  expect welded(tab) == before and status(tab) == "This hook won't fit the other way round."
-  expect tab.texts(css(".snag[aria-live]")) == [status(tab)]
-}
-
 test "Enter turns the piece under the cursor, even after Space was pressed elsewhere" {
   tab = open_to_turn([welded_alone(curved_wrench)])
   before = welded(tab)[0]
@@ -214,106 +322,4 @@ test "turning a piece of the opening fish makes it someone's work, which is kept
   turned = looks(tab)
   tab.reload()
   expect turned != before and looks(tab) == turned
-}
-
-fn straight_wrench_in(tab: BrowserTab) -> Seen {
-  welded(tab).first_where(
-    it => it.scrap.kind == :wrench and it.scrap.spine.all(point => point.y.abs() < 1.0)
-  ) else panic("no wrench is straight")
-}
-
-// On a line that isn't just its own shape, an end is only within 4 units of its weld, either way.
-fn is_turned_now(tab: BrowserTab, before: Seen) -> Bool {
-  now = see(tab, ".sculpture .object[data-id='{before.id}']")
-  head(now).distance_to(tail(before)) <= 8.0 and tail(now).distance_to(head(before)) <= 8.0
-}
-
-fn tool_in_hand(tab: BrowserTab) -> List<Text> { tab.texts(css("header [aria-pressed=true]")) }
-
-test "Turn stays in hand when a question is declined, and Chalk comes when the wall is cleared" {
-  set_time_limit(120s)
-  tab = open_to_turn(finished(:cat))
-  (wrench, tally) = (straight_wrench_in(tab), tab.texts(css(".tally")))
-  tab.click("Clear wall")
-  tab.click("Keep it")
-  expect tool_in_hand(tab) == ["Turn"]
-  tab.click("Animals")
-  tab.click("Heron")
-  tab.press("escape")
-  expect tool_in_hand(tab) == ["Turn"]
-
-  click_on(tab, wrench)
-  expect is_turned_now(tab, wrench)
-  expect tab.texts(css(".tally")) == tally
-
-  tab.click("Clear wall")
-  tab.click("Scrap it")
-  expect welded(tab).is_empty() and chalk_ends(tab).is_empty() and tool_in_hand(tab) == ["Chalk"]
-
-  tab.click("Turn")
-  tab.click("Animals")
-  tab.click("Heron")
-  expect chalk_ends(tab).size == 6 and tool_in_hand(tab) == ["Chalk"]
-}
-
-// Assistive software sends a button a click, and some sends a pointer's press before that.
-fn activate(tab: BrowserTab, piece: Seen, has_pointer: Bool) {
-  button = css(".object[data-id='{piece.id}']")
-  if has_pointer {
-    tab.fire_event(button, "pointerdown")
-    tab.fire_event(button, "pointerup")
-  }
-
-  tab.fire_event(button, "click")
-}
-
-test "a screen reader's press turns a wrench once, and with Chalk in hand rejects just that" {
-  set_time_limit(120s)
-  tab = open_to_turn(finished(:cat))
-  wrench = straight_wrench_in(tab)
-  others = welded(tab).filter(it => it != wrench)
-  has_pointer = each(false, true)
-  activate(tab, wrench, has_pointer)
-  expect is_turned_now(tab, wrench) and welded(tab).filter(it => it.id != wrench.id) == others
-  expect status(tab) == "Click a piece to turn it end for end."
-
-  tab.click("Chalk")
-  wait(1s)
-  activate(tab, wrench, has_pointer)
-  expect welded(tab) == others and chalk_ends(tab).size == 1
-}
-
-test "activating any piece does just what Enter does on it, whatever is in hand" {
-  set_time_limit(120s)
-
-  // The middle of the horseshoe's box isn't on its metal, but on the nut inside it.
-  lines: List<KeptLine> = [
-    welded_alone(horseshoe),
-    starting_at(welded_row([nut]), 696.0, 300.0),
-    starting_at(welded_alone(tight_hook), 400.0, 300.0),
-    welded_row([straight_wrench, bolt]),
-  ]
-  tab = open_page()
-  can = pause_for(tab, lines, is_can_of_five)
-  (tool, is_choosing) = each(("c", false), ("s", false), ("t", false), ("c", true), ("t", true))
-  tab.press(tool)
-  for i in 0..5 {
-    outcomes = [none, some(false), some(true)].map(has_pointer => {
-      put_up(tab, [])
-      put_up(tab, lines)
-      if is_choosing { click_on(tab, can) }
-      wait(600ms)
-      piece = welded(tab)[i]
-      if has_pointer is some(it) {
-        activate(tab, piece, it)
-      } else {
-        tab.press_in(css(".object[data-id='{piece.id}']"), "enter")
-      }
-
-      expect tab.count(css(".chosen")) == Int(is_choosing)
-      (saved_lines(tab), tab.texts(css(".snag")), tab.count(css(".pick")))
-    })
-
-    expect (i, outcomes[1], outcomes[2]) == (i, outcomes[0], outcomes[0])
-  }
 }

@@ -1,17 +1,18 @@
 import random
 import test_tabs { BrowserTab, becomes_true, css, open_tab, wait }
-import ../driver {
+import ./driver {
   Seen, afloat, chalk_ends, click, drag_to, draw, finger_tap, ghost_span, hold_at, is_at,
   is_can_of_five, marked_seeds, moving_parts, open_page, open_phone, open_window,
   open_with_row_and_can, pause_for, places_of, point_along, point_at, pose_now, pose_of,
   position_of, put_up, saved_lines, see, seeds, stage, status, steer, wait_until_built, welded,
 }
-import ../rules/geometry { Point }
-import ../rules/keepsake { KeptLine }
-import ../rules/samples {
+import ./rules/geometry { Point }
+import ./rules/keepsake { KeptLine }
+import ./rules/samples {
   finished, first_plug, last_plug, middle_plug, starting_at, three_plugs, welded_alone,
   welded_mudguard, welded_row,
 }
+import ./views/svg
 
 with test_tabs
 
@@ -30,15 +31,15 @@ test "a can that's dragged to a bare line is lifted first, and welded where its 
   expect ghost_span(tab, ".trial", can) == (7.0, 12.0) and status(tab) == "This can would go here."
   expect tab.count(css(".lights path")) == 1 and tab.count(css(".trail, .doomed")) == 0
   expect pose_now(tab, can) == can.pose
-  ghost = pose_of(tab, ".trial .ghost")
+  shown = pose_of(tab, ".trial .ghost")
 
   tab.pointer_up()
-  expect pose_of(tab, ".pick .ghost") == ghost and tab.count(css(".trial, .lights path")) == 0
+  expect pose_of(tab, ".pick .ghost") == shown and tab.count(css(".trial, .lights path")) == 0
   expect chalk_ends(tab).size == 1 and places_of(tab, can.id) == [1, 0, 0]
   tab.click("Pause")
   expect wait_for_lift(tab).id == can.id and places_of(tab, can.id) == [0, 1, 0]
   wait_until_built(tab)
-  expect pose_now(tab, can) == ghost and places_of(tab, can.id) == [0, 0, 1]
+  expect pose_now(tab, can) == shown and places_of(tab, can.id) == [0, 0, 1]
   expect tab.count(css(".pick")) == 0
 }
 
