@@ -1,7 +1,7 @@
 import test_tabs { becomes_true, css, open_tab, wait }
 import ./driver {
-  chalk_ends, draw, is_at, open_page, open_window, places_of, pose_of, position_of, see,
-  wait_until_built, welded,
+  chalk_ends, click_on, draw, is_at, open_page, open_window, places_of, pose_of, position_of, see,
+  tally, wait_until_built, welded,
 }
 import ./rules/chalk { Line }
 import ./rules/geometry { Point }
@@ -96,6 +96,26 @@ test "a first visit shows a fish under way, which another animal can replace" {
   tab.click("Elephant")
   expect welded(tab).is_empty() and chalk_ends(tab).size == 4
   expect is_at(chalk_ends(tab)[3].0, 415.0, 301.0)
+}
+
+test "the first sculpture in README.md can be made as it says" {
+  set_time_limit(120s)
+  tab = open_window()
+  tab.click("Clear wall")
+  draw(tab, List.filled_by(31, i => (F64(400 + i * 20), 300.0 + 50.0 * (F64(i) / 3.0).sin())))
+  wait_until_built(tab)
+  expect tally(tab).ends_with("· 100%")
+
+  rejected = welded(tab)[2]
+  click_on(tab, rejected)
+  expect places_of(tab, rejected.id) == [1, 0, 0] and not tally(tab).ends_with("· 100%")
+  wait_until_built(tab)
+  expect tally(tab).ends_with("· 100%")
+
+  tab.click("Unveil")
+  tab.type("Title", "Eel")
+  tab.click("Download picture")
+  expect tab.downloads().map(file => file.name) == ["Eel.svg"]
 }
 
 test "the page survives someone who presses things at random" {
